@@ -1,0 +1,37 @@
+fn pipe_holding(text: Str) -> Pipe {
+  var pipe = Pipe.new(["cat", "wc"])
+  if not text.is_empty() { pipe.record_write(text, :accepted(text.size)) }
+  pipe
+}
+
+test "bytes leave in the order that they came" {
+  var pipe = pipe_holding("hello")
+  pipe.record_write("world", :accepted(2))
+  pipe.record_read(4, :got("hell".bytes))
+  expect pipe.queued == "owo".bytes and pipe.written == 7 and pipe.consumed == 4
+}
+
+test "end of input needs the last writing end closed and the last byte read" {
+  var pipe = pipe_holding("hi")
+  pipe.record_close("cat", :writing)
+  pipe.record_close("wc", :writing)
+  expect pipe.record_read(9, :end_of_input) fails Contradiction {}
+  pipe.record_read(9, :got("hi".bytes))
+  pipe.record_read(9, :end_of_input)
+  expect pipe.record_read(9, :would_block) fails Contradiction {}
+}
+
+test "a spare writing end keeps end of input away" {
+  var pipe = pipe_holding("")
+  pipe.record_close("cat", :writing)
+  expect pipe.writers == ["wc"] and pipe.readers == ["cat", "wc"]
+  expect pipe.record_read(1, :end_of_input) fails Contradiction {}
+  pipe.record_read(1, :would_block)
+}
+
+test "replies that can't be true are refused" {
+  var pipe = pipe_holding("hi"), empty = pipe_holding("")
+  expect pipe.record_read(2, :got(each("", "h", "ho", "hi!").bytes)) fails Contradiction {}
+  expect pipe.record_write("x", each(:accepted(0), :accepted(2), :broken)) fails Contradiction {}
+  expect empty.record_write("x", :would_block) fails Contradiction {}
+}
