@@ -1,0 +1,132 @@
+// All that the tutor knows about one set of processes and pipes. It has no clock: a call is blocked
+// only because the kernel said that it would block, and never because a child has been quiet.
+import ./orders { End, Order, Transfer, all_ends }
+import ./pipe { Contradiction, Pipe, Reply }
+
+// A longer write is offered to the kernel in pieces, until it takes no more.
+const piece_bytes = 65_536
+
+pub data Process { name: Text, pid: Int, has_exited: Bool = false }
+
+// A read or write that hasn't returned. `sent` counts the bytes that a write has put in so far.
+pub data Pending { process: Text, pipe: Size, transfer: Transfer, sent: Int = 0 }
+
+// How a read or write returned.
+pub type Outcome = got(List<u8>) | end_of_input | wrote(Int) | broken(sent: Int)
+pub data Event { process: Text, pipe: Size, outcome: Outcome }
+
+pub type Refusal = no_such_process | has_exited | is_blocked | is_not_blocked | closed(End)
+
+pub type Board {
+  pub readonly capacity: Int,  // how many bytes an empty pipe takes
+  pub readonly processes: List<Process>,
+  pub readonly pipes: List<Pipe>,
+  pub readonly pending: List<Pending> = [],  // the oldest comes first
+  pub readonly history: List<Event> = [],
+}
+  // A pipe that has given anyone end of input is empty, and has no writing end, then and ever
+  // after.
+  claim every event in @history {
+    if event.outcome is :end_of_input {
+      event.pipe < @pipes.size
+        and @pipes[event.pipe].queued.size == 0
+        and @pipes[event.pipe].writers.size == 0
+    }
+  }
+
+pub fn Board.new(processes: [Process], pipe_count: Size, capacity: Int) -> Board {
+  names = processes.map(process => process.name)
+  Board { capacity, processes, pipes: List.filled(pipe_count, Pipe.new(names)) }
+}
+
+pub fn Board.holds(self, process: Str, end: End) -> Bool {
+  @pipes.get(end.pipe) is some(pipe) and pipe.holders(end.side).has(process)
+}
+
+pub fn Board.ends_of(self, process: Str) -> List<End> {
+  all_ends(@pipes.size).filter(end => @holds(process, end))
+}
+
+pub fn Board.blocked_call(self, process: Str) -> Pending? {
+  @pending.first_where(call => call.process == process)
+}
+
+pub fn Board.refusal(self, order: Order) -> Refusal? {
+  process = @processes.first_where(each => each.name == order.process) else return :no_such_process
+  if process.has_exited { return :has_exited }
+  if @blocked_call(order.process) is not none {
+    return if order.call is :interrupt { none } else { :is_blocked }
+  }
+
+  end = match order.call {
+    :transfer(pipe, transfer) => End { pipe, side: transfer.side() }
+    :close(closing) => closing
+    :exit => return none
+    :interrupt => return :is_not_blocked
+  }
+
+  if @holds(order.process, end) { none } else { :closed(end) }
+}
+
+// Records an order that wasn't refused. A read or write is pending until `record_attempt` ends it.
+pub fn Board.record_order(edit self, order: Order) {
+  claim @history == old @history
+
+  match order.call {
+    :transfer(pipe, transfer) => @pending.push(Pending { process: order.process, pipe, transfer })
+    :close(end) => @record_close(order.process, end)
+    :exit => {
+      for end in @ends_of(order.process) { @record_close(order.process, end) }
+      for edit process in @processes {
+        if process.name == order.process { process.has_exited = true }
+      }
+    }
+    :interrupt => @pending.retain(call => call.process != order.process)
+  }
+}
+
+fn Board.record_close(edit self, process: Str, end: End) {
+  @pipes[end.pipe].record_close(process, end.side)
+}
+
+// One system call, for a child to make without waiting.
+pub type SystemCall =
+  | read(descriptor: Int, count: Int)
+  | write(descriptor: Int, List<u8>)
+  | close(descriptor: Int)
+  | exit
+
+// Returns the system call that tries to take this read or write further.
+pub fn Pending.attempt(self) -> SystemCall {
+  descriptor = End { pipe: @pipe, side: @transfer.side() }.descriptor()
+  match @transfer {
+    :read(count) => :read(descriptor, count)
+    :write(payload) => :write(descriptor, payload.piece(@sent, piece_bytes))
+  }
+}
+
+// Records the kernel's reply to `@pending[at].attempt()`.
+pub fn Board.record_attempt(edit self, at: Size, reply: Reply) {
+  call = @pending[at]
+  match call.transfer {
+    :read(count) => @pipes[call.pipe].record_read(count, reply)
+    :write(payload) => @pipes[call.pipe].record_write(payload.piece(call.sent, piece_bytes), reply)
+  }
+
+  outcome: Outcome = match reply {
+    :got(bytes) => :got(bytes)
+    :end_of_input => :end_of_input
+    :broken => :broken(call.sent)
+    :accepted(count) => {
+      sent = call.sent + count
+      @pending[at].sent = sent
+      if call.transfer is :write(payload) and sent < payload.size { return }
+      :wrote(sent)
+    }
+    :would_block => return
+    :done => fail Contradiction {}
+  }
+
+  _ = @pending.remove(at)
+  @history.push(Event { process: call.process, pipe: call.pipe, outcome })
+}

@@ -1,0 +1,37 @@
+import ./orders { close, exit, filler, interrupt, write }
+
+fn two_processes() -> Board {
+  Board.new([Process { name: "cat", pid: 1 }, Process { name: "wc", pid: 2 }], 2, 16)
+}
+
+test "a blocked process takes no order but interrupt" {
+  var board = two_processes()
+  expect board.refusal(interrupt("wc")) == :is_not_blocked
+  board.record_order(orders.read("wc", 0, 5))
+  expect board.refusal(each(exit("wc"), close("wc", 0, :writing))) == :is_blocked
+  expect board.refusal(interrupt("wc")) is none and board.refusal(exit("cat")) is none
+  board.record_order(interrupt("wc"))
+  expect board.refusal(exit("wc")) is none
+}
+
+test "a closed end, an exited process and a stranger are refused" {
+  var board = two_processes()
+  board.record_order(close("cat", 1, :writing))
+  expect board.refusal(write("cat", 1, filler(1))) == :closed(End { pipe: 1, side: :writing })
+  expect board.refusal(write("wc", 1, filler(1))) is none
+  board.record_order(exit("cat"))
+  expect board.ends_of("cat").is_empty() and board.ends_of("wc").size == 4
+  expect board.refusal(exit("cat")) == :has_exited
+  expect board.refusal(exit("dog")) == :no_such_process
+}
+
+test "a write stays pending until its last byte is in" {
+  var board = two_processes()
+  board.record_order(write("cat", 1, filler(5)))
+  board.record_attempt(0, :accepted(3))
+  board.record_attempt(0, :would_block)
+  expect board.pending[0].attempt() == :write(6, "34".bytes) and board.history.is_empty()
+  board.record_attempt(0, :accepted(2))
+  expect board.history == [Event { process: "cat", pipe: 1, outcome: :wrote(5) }]
+  expect board.pending.is_empty() and board.pipes[1].queued == "01234".bytes
+}

@@ -1,0 +1,72 @@
+// What a student can order a process to do.
+import ./pipe { Count, Side }
+
+// Pipes are numbered from 0, and shown to the student as a, b, c and so on.
+pub type PipeCount = Int where 1 <= it <= 26
+
+pub fn pipe_name(pipe: Size) -> Text { "pipe {Char('a' + u8(pipe))}" }
+
+pub data End { pipe: Size, side: Side }
+
+const first_descriptor = 3
+
+// An end has the same number in every process: the one that pipe() would have given their parent.
+pub fn End.descriptor(self) -> Int { first_descriptor + 2 * @pipe + Int(@side) }
+
+// Returns the ends in the order of their descriptors.
+pub fn all_ends(pipe_count: Int) -> List<End> {
+  var ends = List<End>()
+  for pipe in 0..pipe_count {
+    for side in Side.all { ends.push(End { pipe, side }) }
+  }
+
+  ends
+}
+
+// The bytes of a write are a pattern that repeats, so a write of any size takes little memory.
+pub data Payload { pattern: Text, size: Count } where pattern.size > 0
+
+pub fn text_payload(text: Str) -> Payload { Payload { pattern: text, size: text.size } }
+
+pub fn filler(size: Count) -> Payload { Payload { pattern: "0123456789", size } }
+
+// Returns up to `limit` bytes, beginning at `from`.
+pub fn Payload.piece(self, from: Int, limit: Size) -> List<u8> {
+  List.filled_by(min(@size - from, limit), i => @pattern[(from + i) % @pattern.size])
+}
+
+// These are the calls that can block.
+pub type Transfer = read(Count) | write(Payload)
+
+pub table Transfer.side(self) -> Side {
+  :read(_)  => :reading
+  :write(_) => :writing
+}
+
+pub type Call =
+  | transfer(pipe: Size, Transfer)
+  | close(End)
+  | exit
+  | interrupt  // gives up a blocked call, as a signal would make it
+
+pub data Order { process: Text, call: Call }
+
+pub fn read(process: Str, pipe: Size, count: Count) -> Order {
+  Order { process, call: :transfer(pipe, :read(count)) }
+}
+
+pub fn write(process: Str, pipe: Size, payload: Payload) -> Order {
+  Order { process, call: :transfer(pipe, :write(payload)) }
+}
+
+pub fn close(process: Str, pipe: Size, side: Side) -> Order {
+  Order { process, call: :close(End { pipe, side }) }
+}
+
+pub fn exit(process: Str) -> Order { Order { process, call: :exit } }
+
+pub fn interrupt(process: Str) -> Order { Order { process, call: :interrupt } }
+
+expect all_ends(2).map(end => end.descriptor()) == [3, 4, 5, 6]
+expect filler(13).piece(8, 100) == "89012".bytes
+expect filler(Int.max_value()).piece(1, 2) == "12".bytes
