@@ -1,0 +1,78 @@
+// Carries out orders in slow motion: one system call at a time, each answered before the next.
+import ./board { Board, Event, Process, SystemCall }
+import ./orders { Order, PipeCount }
+import ./pipe { Contradiction, Reply }
+
+// Something outside the lesson went wrong, and the board no longer describes the real pipes.
+pub type Trouble = cannot_start(Text) | died(process: Text) | contradiction | no_answer
+
+pub fn Trouble.message(self) -> Text {
+  match self {
+    :cannot_start(reason) => "The children couldn't be started: {reason}."
+    :died(process) => "{process} ended without being told to."
+    :contradiction => "Something outside the tutor has used or held one of its pipes."
+    :no_answer => "The tutor lost touch with its children."
+  }
+}
+
+// Neither operation has a time limit, so a slow child delays its answer but can't change it.
+pub port Children {
+  // Replaces any earlier children with new ones, each of which holds both ends of every pipe.
+  start(names: [Text], pipe_count: PipeCount) within forever
+    -> started(List<Process>, capacity: Int) | failed(Trouble)
+
+  ask(process: Str, call: SystemCall) within forever -> replied(Reply) | failed(Trouble)
+}
+
+pub fn start(names: [Text], pipe_count: PipeCount) -> Board {
+  match Children.start(names, pipe_count) {
+    :started(processes, capacity) => Board.new(processes, pipe_count, capacity)
+    :failed(trouble) => fail trouble
+    :timed_out | :canceled | :malformed => fail Trouble.no_answer
+  }
+}
+
+// Carries out an order that the board doesn't refuse. Returns the reads and writes that it let
+// finish. The others are still pending, and the kernel has just said that each would block.
+pub fn perform(edit board: Board, order: Order) -> List<Event> {
+  require board.refusal(order) is none
+
+  earlier = board.history.size
+  match order.call {
+    :close(end) => tell(order.process, :close(end.descriptor()))
+    :exit => tell(order.process, :exit)
+    :transfer(_, _) | :interrupt => {}
+  }
+
+  board.record_order(order)
+  settle(edit board)
+  copy board.history[earlier..]
+}
+
+// Tries the pending calls until all of them block. After any progress it begins again with the
+// oldest, so that two blocked processes never race for the same bytes or room.
+fn settle(edit board: Board) {
+  var at = 0
+  while at < board.pending.size {
+    reply = ask(board.pending[at].process, board.pending[at].attempt())
+    board.record_attempt(at, reply) catch Contradiction(_) { fail Trouble.contradiction }
+    at = if reply is :would_block { at + 1 } else { 0 }
+  }
+}
+
+fn ask(process: Str, call: SystemCall) -> Reply {
+  // Silence is never taken for a reply.
+  claim if succeeds {
+    last Children.ask returned :replied(reply) and reply == result
+  }
+
+  match Children.ask(process, call) {
+    :replied(reply) => reply
+    :failed(trouble) => fail trouble
+    :timed_out | :canceled | :malformed => fail Trouble.no_answer
+  }
+}
+
+fn tell(process: Str, call: SystemCall) {
+  if ask(process, call) is not :done { fail Trouble.contradiction }
+}

@@ -1,0 +1,54 @@
+import ./board { Outcome }
+import ./fake_children { FakeChildren }
+import ./moves { Move }
+import ./orders { close, exit, filler, text_payload, write }
+
+with Children = FakeChildren {}
+
+fn outcomes(edit board: Board, order: Order) -> List<(Text, Outcome)> {
+  perform(edit board, order).map(event => (event.process, event.outcome))
+}
+
+test "closing the last writing end wakes a blocked reader" {
+  var board = start(["cat", "wc", "sh"], 1)
+  for order in [close("wc", 0, :writing), orders.read("wc", 0, 5), exit("cat")] {
+    expect outcomes(edit board, order) == []
+  }
+
+  expect outcomes(edit board, close("sh", 0, :writing)) == [("wc", :end_of_input)]
+}
+
+test "the reader that blocked first gets the bytes" {
+  var board = start(["ann", "bob", "eve"], 1)
+  for name in ["eve", "bob"] { _ = perform(edit board, orders.read(name, 0, 3)) }
+  expect outcomes(edit board, write("ann", 0, text_payload("hello")))
+    == [("ann", :wrote(5)), ("eve", :got("hel".bytes)), ("bob", :got("lo".bytes))]
+}
+
+test "a blocked write goes on as room appears, and fails when its last reader leaves" {
+  var board = start(["yes", "head"], 1)
+  _ = perform(edit board, close("yes", 0, :reading))
+  expect outcomes(edit board, write("yes", 0, filler(Int.max_value()))) == []
+  expect outcomes(edit board, orders.read("head", 0, 3)) == [("head", :got("012".bytes))]
+  expect outcomes(edit board, exit("head")) == [("yes", :broken(67))]
+}
+
+test "a child that doesn't answer is trouble, and not a blocked call" {
+  var board = start(["cat", "wc"], 1)
+  Children.ask.answer_next(each(:timed_out, :canceled, :malformed))
+  expect perform(edit board, orders.read("wc", 0, 5)) fails :no_answer
+}
+
+test "the board matches the model's pipes after every order" (moves: List<Move>) {
+  var board = start(["ann", "bob", "eve"], 2)
+  for move in moves {
+    _ = perform(edit board, move.order(board) else return)
+    for index, pipe in board.pipes {
+      expect pipe.queued == Children.buffers[index]
+      expect pipe.readers == Children.holders(3 + 2 * index)
+      expect pipe.writers == Children.holders(4 + 2 * index)
+    }
+
+    for call in board.pending { expect ask(call.process, call.attempt()) == :would_block }
+  }
+}

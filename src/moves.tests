@@ -1,0 +1,30 @@
+// Generated orders, for tests that play at random.
+import ./board { Board }
+import ./orders { Order }
+
+// Sizes reach well past the capacity of a fake pipe.
+pub type Amount = Int where 1 <= it <= 200
+pub type Action = transfer(Amount) | transfer_a_little | close | exit
+pub data Move { process: u8, end: u8, action: Action }
+
+// Returns an order that the board allows, or none once every process has exited.
+pub fn Move.order(self, board: Board) -> Order? {
+  alive = board.processes.filter(process => not process.has_exited)
+  if alive.is_empty() { return none }
+  name = alive[Int(@process) % alive.size].name
+  if board.blocked_call(name) is not none { return orders.interrupt(name) }
+  ends = board.ends_of(name)
+  if ends.is_empty() { return orders.exit(name) }
+  end = ends[Int(@end) % ends.size]
+  size = match @action {
+    :transfer(amount) => amount
+    :transfer_a_little => 3
+    :close => return orders.close(name, end.pipe, end.side)
+    :exit => return orders.exit(name)
+  }
+
+  match end.side {
+    :reading => orders.read(name, end.pipe, size)
+    :writing => orders.write(name, end.pipe, orders.filler(size))
+  }
+}
