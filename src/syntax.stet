@@ -1,0 +1,100 @@
+// Orders as the student types them.
+import ./board { Board, Refusal }
+import ./orders { End, Order, all_ends, filler, pipe_name, text_payload }
+import ./pipe { Count, Side }
+
+pub data BadOrder { message: Text }
+
+// Returns an order that the board allows, or fails with what to tell the student.
+pub fn parse_order(line: Str, board: Board) -> Order {
+  claim if succeeds { board.refusal(result) is none }
+
+  order = parse(line, board.pipes.size)
+  if board.refusal(order) is some(refusal) {
+    fail BadOrder { message: explain(refusal, order.process, board) }
+  }
+
+  order
+}
+
+fn parse(line: Str, pipe_count: Int) -> Order {
+  match line.words().list() {
+    [name, "read", number, count] =>
+      orders.read(name, parse_pipe(number, :reading, pipe_count), parse_count(count))
+    [name, "write", number, _, ..] => orders.write(
+      name,
+      parse_pipe(number, :writing, pipe_count),
+      text_payload(after_words(line, 3)),
+    )
+    [name, "fill", number, count] =>
+      orders.write(name, parse_pipe(number, :writing, pipe_count), filler(parse_count(count)))
+    [name, "close", number] => Order { process: name, call: :close(parse_end(number, pipe_count)) }
+    [name, "exit"] => orders.exit(name)
+    [name, "interrupt"] => orders.interrupt(name)
+    [_, "read", ..] => fail BadOrder { message: "A read looks like: NAME read END COUNT" }
+    [_, "write", ..] => fail BadOrder { message: "A write looks like: NAME write END TEXT" }
+    [_, "fill", ..] => fail BadOrder { message: "A large write looks like: NAME fill END COUNT" }
+    [_, "close", ..] => fail BadOrder { message: "A close looks like: NAME close END" }
+    else => fail BadOrder {
+      message: "An order is a process's name and then a call. Type help to see them.",
+    }
+  }
+}
+
+fn after_words(line: Str, count: Int) -> Str {
+  var rest = line.trim()
+  for word in line.words().list().first_items(count) { rest = rest.trim_prefix(word).trim_start() }
+  rest
+}
+
+fn parse_count(word: Str) -> Count {
+  if word.to_int() is some(number) and number >= 1 { return number }
+  fail BadOrder { message: "A count is a whole number of bytes, from 1 to 2^63 - 1." }
+}
+
+fn parse_end(word: Str, pipe_count: Int) -> End {
+  ends = all_ends(pipe_count)
+  if ends.first_where(end => word.to_int() == end.descriptor()) is some(found) { return found }
+  fail BadOrder { message: "An end is a number from the picture, such as the 4 in cat:4." }
+}
+
+fn parse_pipe(word: Str, side: Side, pipe_count: Int) -> Size {
+  end = parse_end(word, pipe_count)
+  if end.side == side { return end.pipe }
+  fail BadOrder {
+    message: "{word} is {describe(end)}, so {side.name} there would fail with EBADF.",
+  }
+}
+
+pub fn describe(end: End) -> Text { "the {end.side.name} end of {pipe_name(end.pipe)}" }
+
+fn explain(refusal: Refusal, name: Str, board: Board) -> Text {
+  match refusal {
+    :no_such_process =>
+      "The processes here are {board.processes.map(each => each.name).join(", ")}."
+    :has_exited => "{name} has exited."
+    :is_blocked => "{name} is blocked. Free it with another process, or type: {name} interrupt"
+    :is_not_blocked => "{name} isn't blocked, so there's nothing to interrupt."
+    :closed(end) => "{name} has already closed {end.descriptor()}, {describe(end)}."
+  }
+}
+
+// Returns what the student would type to give this order.
+pub fn spell(order: Order) -> Text {
+  call = match order.call {
+    :transfer(pipe, transfer) => {
+      number = End { pipe, side: transfer.side() }.descriptor()
+      match transfer {
+        :read(count) => "read {number} {count}"
+        :write(payload) if payload.size == payload.pattern.size =>
+          "write {number} {payload.pattern}"
+        :write(payload) => "fill {number} {payload.size}"
+      }
+    }
+    :close(end) => "close {end.descriptor()}"
+    :exit => "exit"
+    :interrupt => "interrupt"
+  }
+
+  "{order.process} {call}"
+}

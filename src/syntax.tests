@@ -1,0 +1,48 @@
+import ./fake_children { FakeChildren }
+import ./lab { Children }
+import ./moves { Move }
+
+with Children = FakeChildren {}
+
+fn complaint(line: Str, board: Board) -> Text {
+  _ = parse_order(line, board) catch e { return e.message }
+  ""
+}
+
+test "each kind of order is understood" {
+  board = lab.start(["cat", "wc"], 2)
+  expect parse_order("wc read 5 10", board) == orders.read("wc", 1, 10)
+  expect parse_order(" cat  write\t4  cat  é ", board)
+    == orders.write("cat", 0, text_payload("cat  é"))
+  expect parse_order("cat fill 6 70000", board) == orders.write("cat", 1, filler(70_000))
+  expect parse_order("wc close 4", board) == orders.close("wc", 0, :writing)
+  expect parse_order("wc exit", board) == orders.exit("wc")
+}
+
+test "a bad order says what's wrong with it" {
+  board = lab.start(["cat", "wc"], 1)
+  expect complaint("wc read 4 1", board)
+    == "4 is the writing end of pipe a, so reading there would fail with EBADF."
+  count = each("0", "-1", "x", "9223372036854775808")
+  expect complaint("wc read 3 {count}", board).starts_with("A count is")
+  expect complaint("wc close {each("2", "5", "a")}", board).starts_with("An end is")
+  expect complaint("cat write 4", board).starts_with("A write looks like")
+  expect complaint("dog exit", board) == "The processes here are cat, wc."
+  expect complaint("wc interrupt", board).starts_with("wc isn't blocked")
+}
+
+test "any text can be written" (text: Text) {
+  board = lab.start(["cat"], 1)
+  if text.trim().is_empty() { return }
+  expect parse_order("cat write 4 {text}", board)
+    == orders.write("cat", 0, text_payload(text.trim()))
+}
+
+test "a spelled order reads back" (moves: List<Move>) {
+  var board = lab.start(["ann", "bob"], 3)
+  for move in moves {
+    order = move.order(board) else return
+    expect parse_order(spell(order), board) == order
+    _ = lab.perform(edit board, order)
+  }
+}
