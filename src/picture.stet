@@ -1,0 +1,108 @@
+// Draws the board. Bytes enter a pipe at its top right, and leave at its bottom left.
+import ./board { Board, Event, Pending, Process }
+import ./orders { End, pipe_name }
+import ./pipe { Pipe }
+
+const inner_width = 70
+const visible_bytes = 48
+
+type Contents = end_of_input | bytes(first: List<u8>, more: Int)
+
+fn contents(pipe: Pipe) -> Contents {
+  claim match result {
+    :end_of_input => pipe.written == pipe.consumed and pipe.writers.size == 0
+    :bytes(first, more) => first.size + more == pipe.written - pipe.consumed
+      and pipe.queued.starts_with(first)
+      and (first.size > 0 or (more == 0 and pipe.writers.size > 0))
+  }
+
+  if pipe.is_at_end() { return :end_of_input }
+  first = pipe.queued.first_items(visible_bytes)
+  :bytes(first, pipe.queued.size - first.size)
+}
+
+pub fn draw(board: Board) -> Text {
+  var lines = List<Text>()
+  for index, pipe in board.pipes { lines += draw_pipe(index, pipe, board.capacity) + [""] }
+  for process in board.processes {
+    lines.push("{process.name.pad_end(8)}pid {"{process.pid}".pad_end(9)}{status(process, board)}")
+  }
+
+  lines.map(line => if line.is_empty() { line } else { "  {line}" }).join("\n")
+}
+
+fn draw_pipe(index: Size, pipe: Pipe, capacity: Int) -> List<Text> {
+  inside = match contents(pipe) {
+    :end_of_input => "(end of input)"
+    :bytes([], _) => "(empty)"
+    :bytes(first, 0) => cells(first)
+    :bytes(first, more) => "{cells(first)} and {more.with_commas()} more"
+  }
+
+  writers = "writing ends: {open_ends(pipe, End { pipe: index, side: :writing })} "
+  title = " {pipe_name(index)}, which holds up to {byte_count(capacity)} "
+  sum = " {pipe.written.with_commas()} written - {pipe.consumed.with_commas()} read"
+    + " = {pipe.queued.size.with_commas()} queued "
+  [
+    "     {padded(writers, "─", inner_width - 3)}┐",
+    "┌──{padded(title, "─", inner_width - 1)}▼┐",
+    "│ {padded(inside, " ", inner_width)} │",
+    "└─┬{padded(sum, "─", inner_width)}┘",
+    "  └▶ reading ends: {open_ends(pipe, End { pipe: index, side: :reading })}",
+  ]
+}
+
+fn open_ends(pipe: Pipe, end: End) -> Text {
+  holders = pipe.holders(end.side)
+  if holders.is_empty() { return "all closed" }
+  holders.map(name => "{name}:{end.descriptor()}").join("  ")
+}
+
+fn padded(text: Str, fill: Str, width: Int) -> Text {
+  text + fill.repeat(max(width - text.char_count(), 0))
+}
+
+// Each byte takes one cell. None is drawn as a space, so bytes can't pass for "(end of input)".
+fn cells(bytes: [u8]) -> Text {
+  var text = ""
+  for byte in bytes {
+    text.push_char(match byte {
+      ' ' => '·'
+      '!'..='~' => Char(byte)
+      else => '▒'
+    })
+  }
+
+  text
+}
+
+fn status(process: Process, board: Board) -> Text {
+  if process.has_exited { return "exited" }
+  blocked(board.blocked_call(process.name) else return "ready")
+}
+
+pub fn blocked(call: Pending) -> Text {
+  match call.transfer {
+    :read(count) => "blocked reading up to {byte_count(count)} from {pipe_name(call.pipe)}"
+    :write(payload) => "blocked writing to {pipe_name(call.pipe)}, "
+      + "{call.sent.with_commas()} of {byte_count(payload.size)} in"
+  }
+}
+
+pub fn byte_count(count: Int) -> Text {
+  if count == 1 { "1 byte" } else { "{count.with_commas()} bytes" }
+}
+
+pub fn narrate(event: Event) -> Text {
+  name = event.process
+  match event.outcome {
+    :got(bytes) => {
+      ellipsis = if bytes.size > 32 { "…" } else { "" }
+      "{name}'s read returned {byte_count(bytes.size)}: {cells(bytes.first_items(32))}{ellipsis}"
+    }
+    :end_of_input => "{name}'s read returned 0: end of input."
+    :wrote(count) => "{name}'s write finished, with {byte_count(count)} written."
+    :broken(0) => "{name}'s write met a broken pipe (EPIPE)."
+    :broken(sent) => "{name}'s write met a broken pipe (EPIPE) after {byte_count(sent)}."
+  }
+}
