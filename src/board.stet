@@ -1,5 +1,6 @@
 // All that the tutor knows about one set of processes and pipes. It has no clock: a call is blocked
 // only because the kernel said that it would block, and never because a child has been quiet.
+import json { Json }
 import ./orders { End, Order, Transfer, all_ends }
 import ./pipe { Contradiction, Pipe, Reply }
 
@@ -95,6 +96,8 @@ pub type SystemCall =
   | write(descriptor: Int, List<u8>)
   | close(descriptor: Int)
   | exit
+
+SystemCall is Json
 
 // Returns the system call that tries to take this read or write further.
 pub fn Pending.attempt(self) -> SystemCall {

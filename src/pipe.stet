@@ -1,5 +1,6 @@
 // The tutor's record of one real pipe. Bytes move only when a child reports what the kernel did,
 // and a report that contradicts the record is refused.
+import json { Json }
 
 pub type Side = reading | writing
 
@@ -8,6 +9,7 @@ pub type Count = Int where it >= 1
 
 // The kernel's answer to one system call. `would_block` is EAGAIN, and `broken` is EPIPE.
 pub type Reply = got(List<u8>) | end_of_input | accepted(Int) | broken | would_block | done
+Reply is Json
 
 // The kernel did something that the record can't explain, as when an outsider uses the pipe.
 pub data Contradiction {}

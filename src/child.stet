@@ -1,0 +1,64 @@
+// What runs in each child. It inherits its pipe ends, and makes one system call for each line of
+// JSON on standard input. Its ends are non-blocking, so the kernel itself says when a call would
+// block.
+import exec
+import io
+import json
+import net
+import ./board { SystemCall }
+import ./pipe { Reply }
+
+pub type Failure = not_started_by_the_tutor | closed_descriptor | unexpected_result
+
+pub fn serve(descriptors: [Setting]) {
+  var ends = Map<Int, net.Conn>()
+  for descriptor in descriptors {
+    number = descriptor.to_int() else fail Failure.not_started_by_the_tutor
+    :ok(end) = Exec.inherited(descriptor) else fail Failure.not_started_by_the_tutor
+    ends[number] = end
+  }
+
+  send(:done)
+  var input = io.stdin()
+  while input.read_line() is some(line) {
+    match json.decode<SystemCall>(line) {
+      :read(number, count) =>
+        send(read(ends.get(number) else fail Failure.closed_descriptor, count))
+      :write(number, bytes) =>
+        send(write(ends.get(number) else fail Failure.closed_descriptor, bytes))
+      :close(number) => {
+        Net.close(ends.swap_remove(number) else fail Failure.closed_descriptor)
+        send(:done)
+      }
+      :exit => return
+    }
+  }
+}
+
+fn send(reply: Reply) { io.write_stdout("{json.encode(reply)}\n") }
+
+// Takes what one read() of this count would. The library reads in smaller pieces, but no other
+// child touches the pipe between them.
+fn read(end: net.Conn, count: Int) -> Reply {
+  var bytes = List<u8>()
+  while bytes.size < count {
+    match Net.read_some(end, edit bytes, count - bytes.size) {
+      :ok(0) if bytes.is_empty() => return :would_block
+      :closed if bytes.is_empty() => return :end_of_input
+      :ok(0) | :closed => break
+      :ok(_) => {}
+      :broken => fail Failure.unexpected_result
+    }
+  }
+
+  :got(bytes)
+}
+
+fn write(end: net.Conn, bytes: [u8]) -> Reply {
+  match Net.write_some(end, bytes) {
+    :sent(0) => :would_block
+    :sent(count) => :accepted(count)
+    :closed => :broken
+    :secured => fail Failure.unexpected_result
+  }
+}

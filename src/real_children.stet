@@ -1,0 +1,138 @@
+// Starts copies of this program on real pipes, and passes them their system calls.
+import exec
+import json
+import net
+import tasks
+import ./board { Process, SystemCall }
+import ./lab { Children, Trouble }
+import ./orders { PipeCount, all_ends }
+import ./pipe { Reply }
+
+// After this long the student is told about a slow child. The wait for it goes on regardless.
+const patience = 2s
+
+type Running { child: exec.Child, calls: net.ConnId, replies: net.ConnId }
+
+pub type RealChildren { by_name: Map<Text, Running> }
+
+pub fn RealChildren.new() -> RealChildren { RealChildren { by_name: Map() } }
+
+pub RealChildren is Children {
+  fn start(edit self, names: [Text], pipe_count: PipeCount) -> Children.start {
+    @by_name.clear()  // Dropping a child kills it.
+    capacity = measure_capacity() catch e { return :failed(e) }
+    processes = @start_all(names, pipe_count) catch e { return :failed(e) }
+    :started(processes, capacity)
+  }
+
+  fn ask(edit self, process: Str, call: SystemCall) -> Children.ask {
+    reply = @exchange(process, call) catch e { return :failed(e) }
+
+    // A child that died has closed its ends, so the reply isn't about the pipe in the picture.
+    for name, running in @by_name {
+      if Exec.has_ended(running.child) { return :failed(:died(name)) }
+    }
+
+    :replied(reply)
+  }
+}
+
+fn RealChildren.start_all(edit self, names: [Text], pipe_count: PipeCount) -> List<Process> {
+  // These close on return. If the tutor kept one, it would be the spare end that nobody can see.
+  var ends = List<net.Conn>()
+  for _ in 0..pipe_count {
+    (reading, writing) = open_pipe()
+    ends.push(reading)
+    ends.push(writing)
+  }
+
+  descriptors = all_ends(pipe_count).map(end => "{end.descriptor()}")
+  var processes = List<Process>()
+  for name in names {
+    running = spawn(ends, descriptors)
+    _ = running.receive(name)  // Its first line says that it has taken up its ends.
+    processes.push(Process { name, pid: Exec.pid(running.child) })
+    @by_name[name] = running
+  }
+
+  processes
+}
+
+fn spawn(ends: [net.Conn], descriptors: [Text]) -> Running {
+  options = exec.Start {
+    input: :pipe,
+    output: :pipe,
+    extra_fds: ends.map(end => end.id()),
+    input_permit: exec.any_input(),
+  }
+
+  child = match exec.start("/proc/self/exe child {exec.any_argument(descriptors)}", options) {
+    :started(started) => started
+    :not_runnable => fail Trouble.cannot_start("this program's file can't be run")
+    :failed(reason) => fail Trouble.cannot_start("{reason}")
+  }
+
+  calls = Exec.stream(child, :input) else panic("the child's input is a pipe")
+  replies = Exec.stream(child, :output) else panic("the child's output is a pipe")
+  Running { child, calls, replies }
+}
+
+fn open_pipe() -> (net.Conn, net.Conn) {
+  match Exec.pipe() {
+    :ok(reading, writing) => (reading, writing)
+    :failed(reason) => fail Trouble.cannot_start("{reason}")
+  }
+}
+
+// A pipe's capacity depends on the page size and the user's limits, so fill one to find out.
+fn measure_capacity() -> Int {
+  (reading, writing) = open_pipe()
+  page = List.filled(4096, u8(0))
+  var capacity = 0
+  while Net.write_some(writing, page) is :sent(count) and count > 0 { capacity += count }
+  Net.close(reading)
+  capacity
+}
+
+fn RealChildren.exchange(edit self, name: Str, call: SystemCall) -> Reply {
+  running = @by_name.get(name) else panic("the board refuses orders to a process that's gone")
+  match Net.write(running.calls, "{json.encode(call)}\n") {
+    :sent => {}
+    :closed | :malformed => fail Trouble.died(name)
+    :timed_out | :canceled => fail Trouble.no_answer
+  }
+
+  if call is not :exit { return running.receive(name) }
+
+  // Its ends are only sure to be closed once it has been reaped.
+  var ending = tasks.limit_waits(patience, () => exec.wait_for_end(running.child))
+  if ending is :timed_out {
+    report_slow(name)
+    ending = exec.wait_for_end(running.child)
+  }
+
+  if ending is not :exited(0) { fail Trouble.died(name) }
+  _ = @by_name.swap_remove(name)
+  :done
+}
+
+fn Running.receive(self, name: Str) -> Reply {
+  var line = List<u8>(), limit = patience
+  while not line.ends_with("\n") {
+    match tasks.limit_waits(limit, () => Net.read(@replies, edit line, 65_536)) {
+      :ok(_) => {}
+      :timed_out if limit == patience => {
+        report_slow(name)
+        limit = forever
+      }
+      :closed | :malformed => fail Trouble.died(name)
+      :timed_out | :canceled => fail Trouble.no_answer
+    }
+  }
+
+  json.decode<Reply>(line) catch json.Error(_) { fail Trouble.no_answer }
+}
+
+fn report_slow(name: Str) {
+  Log.line("Still waiting for {name} to answer. That won't count against you.")
+}

@@ -1,0 +1,50 @@
+"""Plays the student's side of the built program, for the scripts in this folder."""
+import os
+import re
+import select
+import subprocess
+
+
+class Tutor:
+    def __init__(self, *arguments):
+        self.process = subprocess.Popen(
+            [os.environ["PROGRAM"], *arguments],
+            stdin=subprocess.PIPE, stdout=subprocess.PIPE, stderr=subprocess.STDOUT, bufsize=0,
+            env={**os.environ, "XDG_STATE_HOME": os.path.abspath("state")})
+        self.pids = {}
+        self.opening = self.read()
+
+    def read(self, until=r"(\A|\n)(order|predict|next)> \Z"):
+        """Returns the output up to the next prompt."""
+        output = b""
+        while not re.search(until.encode(), output):
+            assert select.select([self.process.stdout], [], [], 60)[0], f"stuck after {output}"
+            chunk = self.process.stdout.read(65536)
+            assert chunk, f"the tutor ended after {output.decode()}"
+            output += chunk
+        text = output.decode()
+        self.pids.update((name, int(pid)) for name, pid in re.findall(r"(\w+) +pid (\d+)", text))
+        return text
+
+    def send(self, line):
+        self.process.stdin.write(line.encode() + b"\n")
+
+    def type(self, line):
+        self.send(line)
+        return self.read()
+
+    def order(self, line):
+        return self.type(line)
+
+    def quit(self):
+        self.send("quit")
+        assert self.process.wait(60) == 0
+
+
+def is_running(pid):
+    try:
+        with open(f"/proc/{pid}/status") as status:
+            text = status.read()
+        return not ("State:\tZ" in text and "Threads:\t1\n" in text)
+    except (FileNotFoundError, ProcessLookupError):
+        return False
