@@ -1,0 +1,162 @@
+// Asks for predictions before an order, and marks them against the board after it.
+import ./board { Board, Pending }
+import ./orders { End, Order, pipe_name }
+import ./picture { byte_count }
+import ./pipe { Pipe }
+import ./topics { Topic }
+
+// What is asked about a pipe: how a process's read or write ends, or what state it is left in.
+pub type Subject = read(process: Text) | write(process: Text) | is_at_end | is_broken
+pub data Question { pipe: Size, subject: Subject }
+
+pub type Answer = bytes(Int) | end_of_input | blocks | finishes | broken | yes | no
+
+pub fn questions(order: Order, board: Board) -> List<Question> {
+  match order.call {
+    :transfer(pipe, transfer) =>
+      [about(Pending { process: order.process, pipe, transfer })] + about_blocked(pipe, board)
+    :close(end) => about_closing([end], board)
+    :exit => about_closing(board.ends_of(order.process), board)
+    :interrupt => []
+  }
+}
+
+fn about(call: Pending) -> Question {
+  subject: Subject = match call.transfer {
+    :read(_) => :read(call.process)
+    :write(_) => :write(call.process)
+  }
+
+  Question { pipe: call.pipe, subject }
+}
+
+fn about_blocked(pipe: Size, board: Board) -> List<Question> {
+  board.pending.filter(call => call.pipe == pipe).map(about)
+}
+
+fn about_closing(ends: [End], board: Board) -> List<Question> {
+  var asked = List<Question>()
+  for end in ends {
+    blocked = about_blocked(end.pipe, board)
+    for question in blocked { asked.push_unique(question) }
+    if blocked.is_empty() {
+      subject: Subject = if end.side is :writing { :is_at_end } else { :is_broken }
+      asked.push(Question { pipe: end.pipe, subject })
+    }
+  }
+
+  asked
+}
+
+// Words the question for the board as it is before the order.
+pub fn Question.wording(self, board: Board) -> Text {
+  match @subject {
+    :read(name) | :write(name) if board.blocked_call(name) is some(call) =>
+      "{name} is {picture.blocked(call)}. What happens to it?"
+    :read(name) => "What will {name}'s read do?"
+    :write(name) => "What will {name}'s write do?"
+    :is_at_end => "After this, will {pipe_name(@pipe)} be at end of input?"
+    :is_broken => "After this, will {pipe_name(@pipe)} be broken, so that a write would fail?"
+  }
+}
+
+pub table Subject.choices(self) -> Str {
+  :read(_)                 => "blocks, eof, or the number of bytes that it gets"
+  :write(_)                => "ok, blocks or epipe"
+  :is_at_end or :is_broken => "yes or no"
+}
+
+pub fn Subject.parse_answer(self, line: Str) -> Answer? {
+  word = line.lower_ascii()
+  match self {
+    :read(_) | :write(_) if word is "b" | "block" | "blocks" => :blocks
+    :read(_) if word is "e" | "eof" => :end_of_input
+    :read(_) => {
+      count = try word.replace(",", "").to_int()
+      if count > 0 { :bytes(count) } else if count == 0 { :end_of_input } else { none }
+    }
+    :write(_) if word is "o" | "ok" => :finishes
+    :write(_) if word is "e" | "epipe" => :broken
+    :is_at_end | :is_broken if word is "y" | "yes" => :yes
+    :is_at_end | :is_broken if word is "n" | "no" => :no
+    else => none
+  }
+}
+
+// Returns the right answer. It depends only on the board after the order, which has no clock.
+pub fn Question.answer(self, board: Board) -> Answer uses nothing {
+  claim if result is :end_of_input or (@subject is :is_at_end and result is :yes) {
+    @pipe < board.pipes.size
+      and board.pipes[@pipe].queued.size == 0
+      and board.pipes[@pipe].writers.size == 0
+  }
+
+  name = match @subject {
+    :read(process) | :write(process) => process
+    :is_at_end => return if board.pipes[@pipe].is_at_end() { :yes } else { :no }
+    :is_broken => return if board.pipes[@pipe].is_broken() { :yes } else { :no }
+  }
+
+  if board.blocked_call(name) is not none { return :blocks }
+  event = board.history.last_where(each => each.process == name and each.pipe == @pipe)
+    else panic("a call that isn't blocked has returned")
+  match event.outcome {
+    :got(bytes) => :bytes(bytes.size)
+    :end_of_input => :end_of_input
+    :wrote(_) => :finishes
+    :broken(_) => :broken
+  }
+}
+
+pub data Mark { topic: Topic, is_right: Bool }
+
+// Works out which topic a guess shows the student to know, or to have wrong. Returns none if they
+// rightly expected an ordinary write to finish, which shows neither.
+pub fn Question.mark(self, guess: Answer, order: Order, board: Board) -> Mark? uses nothing {
+  claim (result is some(mark) and not mark.is_right) == (guess != @answer(board))
+
+  answer = @answer(board)
+  pipe = board.pipes[@pipe]
+  topic: Topic = match (@subject, answer, guess) {
+    (:write(name), :finishes, :finishes) if name == order.process => return none
+    (_, :broken, _) | (:is_broken, :yes, _) => :broken_pipe
+    (_, _, :broken) | (:is_broken, _, _) => :spare_reader
+    (:write(_), _, :blocks) if order.call is :close(_) | :exit => :spare_reader
+    (:write(_), _, _) => :full_pipe
+    (_, :end_of_input | :yes, _) => :end_of_input
+    (_, _, :bytes(_)) => :byte_stream
+    (_, _, _) if pipe.writers.is_empty() => :leftovers
+    (_, :bytes(_), _) => :byte_stream
+    else => if @waits_for_itself(pipe) { :own_writer } else { :spare_writer }
+  }
+
+  Mark { topic, is_right: guess == answer }
+}
+
+fn Question.waits_for_itself(self, pipe: Pipe) -> Bool {
+  if @subject is :read(name) { return pipe.writers.has(name) }
+  pipe.readers is [only] and pipe.writers.has(only)
+}
+
+// Says why the right answer is right, by the board after the order.
+pub fn Question.reason(self, board: Board) -> Text {
+  pipe = board.pipes[@pipe]
+  match (@subject, @answer(board)) {
+    (_, :bytes(count)) if pipe.queued.is_empty() =>
+      "The read found {byte_count(count)}, and didn't wait for more."
+    (_, :bytes(count)) => "Bytes were queued, so the read took {count.with_commas()} of them."
+    (_, :finishes) => "A reading end is open, and every byte found room."
+    (_, :broken) | (:is_broken, :yes) =>
+      "No reading end is left. Most programs would be killed by SIGPIPE for writing."
+    (_, :end_of_input | :yes) => "The pipe is empty, and its last writing end is closed."
+    (:is_broken, _) => "A reading end is still open in {pipe.readers.join(" and ")}."
+    (:write(_), _) => {
+      reason = "There's no room, and a reading end is still open in {pipe.readers.join(" and ")}."
+      if pipe.queued.size == board.capacity { return reason }
+      reason + "\nLinux stores a pipe in pages, and frees one only when all of it has been read."
+    }
+    (_, _) if pipe.writers.is_empty() =>
+      "The pipe still has {byte_count(pipe.queued.size)} to be read."
+    else => "A writing end is still open in {pipe.writers.join(" and ")}, so more bytes could come."
+  }
+}

@@ -1,0 +1,73 @@
+import ./fake_children { FakeChildren }
+import ./lab { Children, perform }
+import ./moves { Move }
+import ./syntax { parse_order }
+
+with Children = FakeChildren {}
+
+// Gives the orders, and returns the answer, topic and reason for the last one's last question.
+fn outcome(lines: Str, guess: Answer) -> (Answer, Topic?, Text) {
+  var board = lab.start(["cat", "wc", "sh"], 1), found: (Answer, Topic?, Text)? = none
+  for line in lines.split(';') {
+    order = parse_order(line, board)
+    asked = questions(order, board)
+    _ = perform(edit board, order)
+    last = asked.last() else continue
+    found = (last.answer(board), last.mark(guess, order, board)?.topic, last.reason(board))
+  }
+
+  found else panic("nothing was asked")
+}
+
+table Mistake  | lines: Str                                      | guess: Answer | answer: Answer | reason: Str {
+  spare_writer | "wc close 4; wc read 3 5; cat exit"             | :end_of_input | :blocks        | "open in sh,"
+  own_writer   | "sh exit; cat exit; wc read 3 5"                | :end_of_input | :blocks        | "open in wc,"
+  end_of_input | "sh exit; wc close 4; wc read 3 5; cat exit"    | :blocks       | :end_of_input  | "is empty"
+  leftovers    | "sh exit; cat write 4 hi; cat exit; wc close 4" | :yes          | :no            | "2 bytes"
+  byte_stream  | "cat write 4 a; cat write 4 bc; wc read 3 9"    | :bytes(1)     | :bytes(3)      | "3 bytes"
+  full_pipe    | "cat fill 4 65"                                 | :finishes     | :blocks        | "no room"
+  broken_pipe  | "sh exit; cat close 3; cat fill 4 65; wc exit"  | :blocks       | :broken        | "SIGPIPE"
+  spare_reader | "cat close 3; cat fill 4 65; wc exit"           | :broken       | :blocks        | "open in sh."
+}
+
+test "each mistake is put down to its own topic, and explained" {
+  mistake = each(Mistake.all)
+  (answer, topic, reason) = outcome(mistake.lines, mistake.guess)
+  expect answer == mistake.answer and topic == Topic.from_name(mistake.name)
+  expect reason.contains(mistake.reason)
+
+  // The right answer earns credit in the same topic, so a student can work a mistake off.
+  expect outcome(mistake.lines, mistake.answer).1 == topic
+}
+
+test "an ordinary write earns no credit for full pipes" {
+  expect outcome("cat write 4 hi", :finishes).1 is none
+}
+
+test "an answer has to suit its question" {
+  expect Subject.read("wc").parse_answer("65,536") == :bytes(65_536)
+  expect Subject.read("wc").parse_answer(each("0", "EOF", "e")) == :end_of_input
+  expect Subject.read("wc").parse_answer(each("", "-1", "yes", "ok")) is none
+  expect Subject.write("cat").parse_answer("e") == :broken
+  expect Subject.write("cat").parse_answer(each("5", "eof")) is none
+  expect Subject.is_at_end.parse_answer("blocks") is none
+}
+
+fn right_answers(moves: [Move]) -> List<Answer> {
+  var board = lab.start(["ann", "bob", "eve"], 2), answers = List<Answer>()
+  for move in moves {
+    order = move.order(board) else break
+    asked = questions(order, board)
+    _ = perform(edit board, order)
+    answers += asked.map(question => question.answer(board))
+  }
+
+  answers
+}
+
+test "slow children change no answer" (moves: List<Move>, seconds: List<u16>) {
+  quick = right_answers(moves)
+  with Children = FakeChildren { delays: seconds.map(count => Duration.from_seconds(count)) } {
+    expect right_answers(moves) == quick
+  }
+}
