@@ -1,0 +1,56 @@
+import sim
+import system { FakeDisk }
+import tasks
+
+with Fs, Disk, FileInfo, FileControl = FakeDisk.new()
+
+fn marks(topic: Topic, is_right: Bool, count: Int) -> List<Mark> {
+  List.filled(count, Mark { topic, is_right })
+}
+
+fn times_chosen_in_1000(topic: Topic) -> Int {
+  progress = load("progress")
+  var rng = random.new(1), count = 0
+  for _ in 0..1000 {
+    if progress.choose_topic(edit rng) == topic { count += 1 }
+  }
+
+  count
+}
+
+test "a repeated mistake takes over the puzzles, until it's worked off" {
+  topic = each(Topic.all)
+  expect 85 < times_chosen_in_1000(topic) < 165
+  save("progress", marks(topic, false, 4))
+  expect 700 < times_chosen_in_1000(topic) < 800
+  save("progress", marks(topic, true, 8))
+  expect 20 < times_chosen_in_1000(topic) < 70
+}
+
+test "the report begins with the weakest topic" {
+  save("progress", marks(:full_pipe, true, 1) + marks(:full_pipe, false, 2))
+  expect load("progress").report().lines()[1]
+    == "full-pipe     Full pipes                   ✓✗✗       44.7%"
+}
+
+test "a damaged file is reported, and left as it is" {
+  io.save("progress", "oops")
+  expect load("progress") fails Damaged { .. }
+  expect save("progress", marks(:leftovers, true, 1)) fails Damaged { .. }
+  expect io.read_text("progress") == "oops"
+}
+
+test "lessons that save at the same time lose no mark" {
+  _ = tasks.map(Topic.all, topic => save("progress", marks(topic, false, 1)))
+  expect Topic.all.all(topic => load("progress").misses(topic) == 1)
+}
+
+test "a failing disk leaves the old marks or the new ones" {
+  save("progress", marks(:leftovers, false, 1))
+  simulate(() => {
+    save("progress", marks(:leftovers, false, 2)) catch io.Error(_) {}
+  })
+
+  Disk.restart(Sim.below(9))
+  expect load("progress").misses(:leftovers) is 1 | 3
+}
