@@ -4,8 +4,9 @@ import ./orders { PipeCount }
 import ./picture
 import ./student { say }
 import ./syntax
+import ./turn
 
-pub fn run_sandbox(pipe_count: PipeCount) {
+pub fn run_sandbox(pipe_count: PipeCount, progress_file: Path) {
   var board = lab.start(["ann", "bob", "eve"], pipe_count)
   say("\n{picture.draw(board)}\n")
   loop {
@@ -14,7 +15,6 @@ pub fn run_sandbox(pipe_count: PipeCount) {
       continue
     }
 
-    for event in lab.perform(edit board, order) { say(picture.narrate(event)) }
-    say("\n{picture.draw(board)}\n")
+    if turn.take_turn(edit board, order, progress_file) { say("\n{picture.draw(board)}\n") }
   }
 }

@@ -34,7 +34,12 @@ class Tutor:
         return self.read()
 
     def order(self, line):
-        return self.type(line)
+        """Gives an order, with arbitrary predictions."""
+        output = reply = self.type(line)
+        while reply.endswith("predict> "):
+            reply = self.type("no" if "yes or no" in reply else "blocks")
+            output += reply
+        return output
 
     def quit(self):
         self.send("quit")

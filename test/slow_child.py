@@ -1,0 +1,50 @@
+#!/usr/bin/env python3
+"""Stops and kills real children in the middle of a turn."""
+import os
+import signal
+
+from driver import Tutor
+
+
+def with_bob_blocked():
+    tutor = Tutor("sandbox")
+    for line in "bob close 4", "no", "bob read 3 9", "blocks":
+        tutor.type(line)
+    return tutor
+
+
+def answer_while_stopped(tutor, name, answer):
+    os.kill(tutor.pids[name], signal.SIGSTOP)
+    tutor.send(answer)
+    waiting = tutor.read(until=f"Still waiting for {name}.*\n")
+    assert "about" not in waiting, waiting
+    os.kill(tutor.pids[name], signal.SIGCONT)
+    output = tutor.read()
+    assert "✓ Right about bob" in output and "✗" not in output, output
+
+
+# A stopped reader isn't taken for a blocked one.
+tutor = with_bob_blocked()
+for line in "ann write 4 hello", "ok":
+    tutor.type(line)
+answer_while_stopped(tutor, "bob", "5")
+tutor.quit()
+
+# A writer that's slow to exit isn't taken for a spare writing end.
+tutor = with_bob_blocked()
+for line in "eve exit", "blocks", "ann exit":
+    tutor.type(line)
+answer_while_stopped(tutor, "ann", "eof")
+tutor.quit()
+
+# When a bystander is killed, bob really gets end of input, but "blocks" isn't marked wrong.
+tutor = with_bob_blocked()
+tutor.type("ann close 4")
+os.kill(tutor.pids["eve"], signal.SIGKILL)
+tutor.send("blocks")
+output = tutor.read(until="order> |ended without being told to|Something outside")
+assert "✗" not in output, output
+
+with open("state/pipes-in-slow-motion/progress.json") as saved:
+    marks = saved.read()
+assert "true" in marks and "false" not in marks, marks
