@@ -1,0 +1,43 @@
+import ./fake_children { FakeChildren }
+import ./lab { Children }
+import ./syntax { parse_order }
+
+with Children = FakeChildren {}
+
+fn standing_after(process: Str, aim: Aim, lines: Str) -> Standing {
+  var board = lab.start(["cat", "wc"], 1)
+  for line in lines.split(';') { _ = lab.perform(edit board, parse_order(line, board)) }
+  standing([Goal { process, pipe: 0, aim }], board)
+}
+
+fn reading_five(lines: Str) -> Standing { standing_after("wc", :read_to_end(5), lines) }
+
+test "reading to the end takes all of the bytes, and a read that returns 0" {
+  drained = "cat write 4 hello; cat exit; wc close 4; wc read 3 2; wc read 3 9"
+  expect reading_five(drained) == :open(orders.read("wc", 0, 1))
+  expect reading_five("{drained}; wc read 3 9") == :solved
+}
+
+test "closing everything doesn't solve a puzzle" {
+  expect reading_five("wc exit") == :lost("wc still needed its reading end of pipe a.")
+  expect reading_five("cat write 4 hi; cat exit; wc close 4")
+    == :lost("wc is 3 bytes short, and pipe a has no writing end left.")
+}
+
+test "bytes that another process reads are gone" {
+  closed = "cat write 4 hello; cat close 4; wc close 4"
+  expect reading_five(closed) is :open(_)
+  expect reading_five("{closed}; cat read 3 1") is :lost(_)
+}
+
+test "a reader that waits for itself has to be interrupted" {
+  expect reading_five("cat write 4 hello; cat exit; wc read 3 5; wc read 3 5")
+    == :open(orders.interrupt("wc"))
+}
+
+test "a broken pipe counts once a write has met it" {
+  broken = "wc exit; cat close 3"
+  expect standing_after("cat", :meet_broken_pipe, broken) is :open(_)
+  expect standing_after("cat", :meet_broken_pipe, "{broken}; cat write 4 x") == :solved
+  expect standing_after("cat", :meet_broken_pipe, "{broken}; cat close 4") is :lost(_)
+}
