@@ -124,7 +124,7 @@ pub fn Question.mark(self, guess: Answer, order: Order, board: Board) -> Mark? u
     (:write(_), _, :blocks) if order.call is :close(_) | :exit => :spare_reader
     (:write(_), _, _) => :full_pipe
     (_, :end_of_input | :yes, _) => :end_of_input
-    (_, _, :bytes(_)) => :byte_stream
+    (_, _, :bytes(_)) if guess != answer => :byte_stream
     (_, _, _) if pipe.writers.is_empty() => :leftovers
     (_, :bytes(_), _) => :byte_stream
     else => if @waits_for_itself(pipe) { :own_writer } else { :spare_writer }

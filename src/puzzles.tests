@@ -1,0 +1,63 @@
+import ./fake_children { FakeChildren, fake_capacity }
+import ./goals { standing }
+import ./lab { Children, perform }
+import ./moves { Move }
+import ./quiz
+
+with Children = FakeChildren {}
+
+fn puzzle_for(topic: Topic, seed: Int) -> Puzzle {
+  var rng = random.new(seed)
+  generate(topic, fake_capacity, edit rng)
+}
+
+// Follows the hints to the end, and returns the topics in which right answers would earn credit.
+fn solve(puzzle: Puzzle, edit board: Board) -> List<Topic> {
+  var practiced = List<Topic>()
+  for _ in 0..200 {
+    :open(order) = standing(puzzle.goals, board) else break
+    asked = quiz.questions(order, board)
+    _ = perform(edit board, order)
+    practiced += asked.filter_map(
+      question => question.mark(question.answer(board), order, board)?.topic
+    )
+  }
+
+  expect standing(puzzle.goals, board) == :solved
+  practiced
+}
+
+test "a puzzle starts unsolved, can be solved, and asks about its own topic" {
+  topic = each(Topic.all)
+  puzzle = puzzle_for(topic, each(0..60))
+  var board = puzzle.set_up()
+  expect standing(puzzle.goals, board) is :open(_)
+  expect solve(puzzle, edit board).has(topic)
+  expect puzzle.story.lines().all(line => line.size <= 80)
+}
+
+test "after any orders, a puzzle is declared lost or the hints solve it" (
+  topic: Topic,
+  seed: u16,
+  moves: List<Move>,
+) {
+  puzzle = puzzle_for(topic, seed)
+  var board = puzzle.set_up(), was_lost = false
+  for move in moves {
+    _ = perform(edit board, move.order(board) else break)
+
+    // A puzzle is only declared lost when nothing can save it.
+    is_lost = standing(puzzle.goals, board) is :lost(_)
+    expect is_lost or not was_lost
+    was_lost = is_lost
+  }
+
+  if not was_lost { _ = solve(puzzle, edit board) }
+}
+
+test "a topic's puzzles vary, and a seed repeats one" {
+  topic = each(Topic.all)
+  var different = List<Puzzle>()
+  for seed in 0..60 { different.push_unique(puzzle_for(topic, seed)) }
+  expect different.size >= 8 and different[0] == puzzle_for(topic, 0)
+}
