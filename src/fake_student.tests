@@ -1,7 +1,7 @@
 // A student who types prepared lines, and then leaves.
 import ./student { Student, Tone }
 
-pub type FakeStudent { pub lines: List<Text> = [], pub screen: Text = "" }
+pub shared type FakeStudent { pub lines: List<Text> = [], pub screen: Text = "" }
 
 pub FakeStudent is Student {
   fn show(edit self, text: Str, _tone: Tone) { @screen.add("{text}\n") }

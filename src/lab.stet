@@ -32,6 +32,9 @@ pub fn start(names: [Text], pipe_count: PipeCount) -> Board {
   }
 }
 
+// How many bytes fill a pipe on this machine. This ends any children that are running.
+pub fn pipe_capacity() -> Int { start([], 1).capacity }
+
 // Carries out an order that the board doesn't refuse. Returns the reads and writes that it let
 // finish. The others are still pending, and the kernel has just said that each would block.
 pub fn perform(edit board: Board, order: Order) -> List<Event> {

@@ -7,9 +7,17 @@ import ./orders { PipeCount }
 import ./progress
 import ./real_children { RealChildren }
 import ./student { Keyboard, Student }
+import ./topics { Topic }
 import ./tutor
 
 // Pipes in Slow Motion: move bytes between real processes by hand, and predict what happens.
+// With no command, it sets puzzles about the mistakes that you keep making.
+data Options {
+  topic: Topic?,  // set puzzles about this alone
+  seed: u32?,     // repeat a puzzle
+  mode: Mode?,
+} where mode is none or (topic is none and seed is none), "--topic and --seed are for puzzles"
+
 type Mode =
   | sandbox(Sandbox)                       // experiment freely
   | progress                               // show which mistakes you keep making
@@ -19,12 +27,12 @@ data Sandbox {
   pipes: PipeCount = 1,  // how many pipes to make
 }
 
-Mode is cli.Cli
+Options is cli.Cli { topic as "--topic", mode as "COMMAND" }
 Sandbox is cli.Cli
 
 fn main() -> u8 {
-  mode = cli.read<Mode>("pipes") catch e { return cli.report(e) }
-  run(mode) catch e {
+  options = cli.read<Options>("pipes") catch e { return cli.report(e) }
+  run(options) catch e {
     message = match e {
       student.Left(_) => return 0
       student.Unreadable(problem) => "can't read your input: {problem.reason}"
@@ -39,10 +47,15 @@ fn main() -> u8 {
   0
 }
 
-fn run(mode: Mode) {
+fn run(options: Options) {
   with Children = RealChildren.new(), Student = Keyboard.new() {
+    mode = options.mode else {
+      seed = options.seed else u32(Random.below(tutor.short_seeds))
+      return tutor.run_puzzles(options.topic, seed, progress.file())
+    }
+
     match mode {
-      :sandbox(options) => tutor.run_sandbox(options.pipes, progress.file())
+      :sandbox(sandbox) => tutor.run_sandbox(sandbox.pipes, progress.file())
       :progress => Console.print(progress.load(progress.file()).report())
       :child(descriptors) => child.serve(descriptors.map(number => number.setting()))
     }

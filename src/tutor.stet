@@ -1,20 +1,157 @@
-// The lesson: takes orders, and shows what happened.
+// The lesson: sets puzzles, and takes the student's orders until each is solved.
+import random
+import ./board { Board }
+import ./goals { Standing, standing }
 import ./lab
-import ./orders { PipeCount }
+import ./orders { Order, PipeCount, all_ends }
 import ./picture
+import ./progress
+import ./puzzles { Puzzle }
+import ./quiz { Mark }
 import ./student { say }
 import ./syntax
+import ./topics { Topic }
 import ./turn
 
-pub fn run_sandbox(pipe_count: PipeCount, progress_file: Path) {
-  var board = lab.start(["ann", "bob", "eve"], pipe_count)
-  say("\n{picture.draw(board)}\n")
+const help = """
+  An order names a process, a call and an end. In the picture, wc:3 is wc's end 3.
+    NAME read END COUNT   read up to COUNT bytes         wc read 3 10
+    NAME write END TEXT   write the rest of the line     cat write 4 hello
+    NAME fill END COUNT   write COUNT bytes in one call  cat fill 4 70000
+    NAME close END        close one end                  cat close 4
+    NAME exit             exit, which closes every end   cat exit
+    NAME interrupt        give up a blocked call         wc interrupt
+  When several processes are blocked on one pipe, the first to block goes first.
+  You can also type hint, show, restart, skip, progress, help or quit.
+  """
+
+// Sets puzzles until the student leaves. Without `only_topic`, their mistakes choose the topics.
+pub fn run_puzzles(only_topic: Topic?, first_seed: u32, progress_file: Path) {
+  var number = 1, seed = first_seed, lottery = random.stream(first_seed, 1)
   loop {
-    order = syntax.parse_order(student.ask("order> "), board) catch syntax.BadOrder(bad) {
-      say(bad.message)
-      continue
+    record = progress.load(progress_file)
+    topic = only_topic else record.choose_topic(edit lottery)
+    var rng = random.new(seed)
+    puzzle = puzzles.generate(topic, lab.pipe_capacity(), edit rng)
+    if number == 1 and record.recent.is_empty() { say(help) }
+    say("\nPuzzle {number}", :heading)
+    while play(puzzle, topic, progress_file) is :again {
+      say("\nPuzzle {number}, afresh", :heading)
     }
 
-    if turn.take_turn(edit board, order, progress_file) { say("\n{picture.draw(board)}\n") }
+    say("To repeat that puzzle: --topic {topic.word()} --seed {seed}")
+    pause("another puzzle")
+    number += 1
+    seed = u32(lottery.below(short_seeds))
   }
+}
+
+// The seeds that the tutor picks are below this, so that they're easy to type.
+pub const short_seeds = 100_000
+
+pub fn run_sandbox(pipe_count: PipeCount, progress_file: Path) {
+  names: List<Text> = ["ann", "bob", "eve"]
+  sandbox = Puzzle {
+    story: "Three processes have just been forked, so each holds every end.",
+    names,
+    pipe_count,
+    kept: names.flat_map(name => all_ends(pipe_count).map(end => (copy name, end))),
+  }
+
+  if progress.load(progress_file).recent.is_empty() { say(help) }
+  loop {
+    say("\nSandbox", :heading)
+    _ = play(sandbox, none, progress_file)
+  }
+}
+
+type Ending = again | move_on
+
+// Plays one attempt, with new children. The sandbox is a puzzle with no topic and no goals.
+fn play(puzzle: Puzzle, topic: Topic?, progress_file: Path) -> Ending {
+  var board = puzzle.set_up(), has_had_hint = false
+  say(puzzle.story)
+  show(puzzle, board)
+  say("Type an order, or else help, hint or quit.")
+  loop {
+    line = student.ask("order> ")
+    match line {
+      "" => {}
+      "help" | "?" => say(help)
+      "show" => show(puzzle, board)
+      "progress" => say(progress.load(progress_file).report())
+      "restart" => return :again
+      "skip" => return :move_on
+      "hint" => {
+        say(hint(topic, standing(puzzle.goals, board), has_had_hint))
+        has_had_hint = true
+      }
+      else => {
+        order = understand(line, board) else continue
+        was_given = turn.take_turn(edit board, order, progress_file) catch lab.Trouble(trouble) {
+          say("{trouble.message()} Your prediction wasn't marked.")
+          pause("a fresh start")
+          return :again
+        }
+
+        if not was_given { continue }
+        show(puzzle, board)
+        about = topic else continue
+        if judge(standing(puzzle.goals, board), about, progress_file) is some(ending) {
+          return ending
+        }
+      }
+    }
+  }
+}
+
+fn understand(line: Str, board: Board) -> Order? {
+  syntax.parse_order(line, board) catch syntax.BadOrder(bad) {
+    say(bad.message)
+    return none
+  }
+}
+
+fn show(puzzle: Puzzle, board: Board) {
+  say("\n{picture.draw(board)}\n")
+  for goal in puzzle.goals {
+    box = if goal.is_met(board) { "[x]" } else { "[ ]" }
+    to_go = goal.bytes_to_go(board)
+    note = if to_go > 0 { " ({to_go.with_commas()} to go)" } else { "" }
+    say("  Goal {box} {goal.wording()}{note}")
+  }
+
+  if not puzzle.goals.is_empty() { say("") }
+}
+
+// The first hint gives the idea, and only later ones give an order.
+fn hint(topic: Topic?, state: Standing, has_had_hint: Bool) -> Text {
+  (some(about), :open(next)) = (topic, state)
+    else return "There's no goal here. Can you get bob's read to return end of input?"
+  if has_had_hint { return "Try: {syntax.spell(next)}" }
+  "{about.rule}\nType hint again for an order to try."
+}
+
+// Ends the attempt if the puzzle is solved or lost. Losing counts as a mistake in its topic.
+fn judge(state: Standing, topic: Topic, progress_file: Path) -> Ending? {
+  match state {
+    :open(_) => none
+    :solved => {
+      say("Solved!", :good)
+      say(topic.rule)
+      :move_on
+    }
+    :lost(why) => {
+      say("This can't be finished now.", :bad)
+      say(why)
+      progress.save(progress_file, [Mark { topic, is_right: false }])
+      pause("another try")
+      :again
+    }
+  }
+}
+
+fn pause(coming: Str) {
+  say("Press Enter for {coming}, or type quit.")
+  _ = student.ask("next> ")
 }

@@ -3,6 +3,7 @@ import os
 import re
 import select
 import subprocess
+import time
 
 
 class Tutor:
@@ -53,3 +54,10 @@ def is_running(pid):
         return not ("State:\tZ" in text and "Threads:\t1\n" in text)
     except (FileNotFoundError, ProcessLookupError):
         return False
+
+
+def wait_until_gone(pids):
+    deadline = time.monotonic() + 30
+    while any(map(is_running, pids)):
+        assert time.monotonic() < deadline, "a child is still running"
+        time.sleep(0.01)

@@ -6,9 +6,8 @@ import os
 import random
 import re
 import termios
-import time
 
-from driver import Tutor, is_running
+from driver import Tutor, wait_until_gone
 
 
 def target(pid, descriptor):
@@ -73,10 +72,7 @@ for seed in range(30):
         tutor.quit()
     else:
         tutor.process.kill()
-    deadline = time.monotonic() + 30
-    while any(map(is_running, tutor.pids.values())):
-        assert time.monotonic() < deadline, "a child outlived the tutor"
-        time.sleep(0.01)
+    wait_until_gone(tutor.pids.values())
 
 for seen in ("returned 0", "(EPIPE) after", "blocked reading", "blocked writing", "write finished"):
     assert seen in transcript, seen

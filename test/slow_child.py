@@ -3,7 +3,7 @@
 import os
 import signal
 
-from driver import Tutor
+from driver import Tutor, wait_until_gone
 
 
 def with_bob_blocked():
@@ -41,9 +41,12 @@ tutor.quit()
 tutor = with_bob_blocked()
 tutor.type("ann close 4")
 os.kill(tutor.pids["eve"], signal.SIGKILL)
-tutor.send("blocks")
-output = tutor.read(until="order> |ended without being told to|Something outside")
+wait_until_gone([tutor.pids["eve"]])
+output = tutor.type("blocks")
+assert "eve ended without being told to. Your prediction wasn't marked." in output, output
 assert "✗" not in output, output
+assert "ann:4  bob:4  eve:4" in tutor.type("")
+tutor.quit()
 
 with open("state/pipes-in-slow-motion/progress.json") as saved:
     marks = saved.read()

@@ -1,0 +1,52 @@
+import system { FakeDisk }
+import ./fake_children { FakeChildren }
+import ./fake_student { FakeStudent }
+import ./lab { Children }
+import ./student { Student }
+
+with Children = FakeChildren {},
+  Student = FakeStudent {},
+  Fs, Disk, FileInfo, FileControl = FakeDisk.new()
+
+fn lesson(topic: Topic?, lines: Str) -> Text {
+  Student.lines = lines.split(';').map(line => copy line)
+  expect run_puzzles(topic, 1, "progress") fails student.Left {}
+  Student.screen
+}
+
+test "a solved puzzle is followed by another" {
+  screen = lesson(:broken_pipe, "head read 3 20; 20; blocks; head exit; epipe;; quit")
+  expect screen.contains("Goal [x] seq learns") and screen.contains("Solved!")
+  expect screen.contains("--topic broken-pipe --seed 1") and screen.contains("Puzzle 2")
+  expect not screen.contains("✗")
+}
+
+test "a lost puzzle counts as a mistake, and starts again" {
+  screen = lesson(:broken_pipe, "head exit; epipe;; quit")
+  expect screen.contains("can't be finished now.\nhead still needed its reading end of pipe a.")
+  expect screen.contains("afresh") and not screen.contains("Puzzle 2")
+  expect progress.load("progress").misses(:broken_pipe) == 1
+}
+
+test "a child's death marks nothing, and starts the puzzle again" {
+  Student.lines = ["ann write 4 hi", "epipe", "", "quit"]
+  Children.ask.answer_next(:failed(:died("eve")))
+  expect run_sandbox(1, "progress") fails student.Left {}
+  expect Student.screen.contains("eve ended without being told to. Your prediction wasn't marked.")
+  expect Children.start.calls.size == 2 and progress.load("progress").recent.is_empty()
+}
+
+test "the first hint is the idea, and the second is an order" {
+  screen = lesson(:broken_pipe, "hint; hint")
+  expect screen.contains("order> hint\nOnce every reading end is closed")
+  expect screen.count("Try: ") == 1 and screen.contains("Try: head read 3 64")
+}
+
+test "puzzles concentrate on the mistake that was made in the sandbox" {
+  Student.lines = [
+    "bob close 4", "yes", "bob read 3 1", "eof", "ann close 4", "eof", "ann exit", "eof",
+  ]
+  expect run_sandbox(1, "progress") fails student.Left {}
+  screen = lesson(none, "skip;;".repeat(40))
+  expect screen.count("To repeat") == 40 and screen.count("--topic spare-writer") > 20
+}

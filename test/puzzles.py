@@ -1,0 +1,46 @@
+#!/usr/bin/env python3
+"""Solves each topic's puzzles on real pipes by following the hints, in several lessons at once."""
+import os
+import re
+import subprocess
+from concurrent.futures import ThreadPoolExecutor
+
+from driver import Tutor
+
+
+def run(*arguments):
+    return subprocess.run(
+        [os.environ["PROGRAM"], *arguments], stdin=subprocess.DEVNULL, capture_output=True,
+        text=True, env={**os.environ, "XDG_STATE_HOME": os.path.abspath("state")})
+
+
+def solve_puzzles(topic):
+    tutor = Tutor("--topic", topic, "--seed", "1")
+    for _ in range(10):
+        tutor.type("hint")
+        for _ in range(40):
+            output = tutor.order(re.search("Try: (.*)", tutor.type("hint"))[1])
+            if output.endswith("next> "):
+                break
+        assert "Solved!" in output, output
+        tutor.type("")
+    tutor.quit()
+
+
+topics = [line.split()[0] for line in run("progress").stdout.splitlines()[1:]]
+assert len(topics) == 8
+with ThreadPoolExecutor(4) as pool:
+    list(pool.map(solve_puzzles, topics))
+
+# The lessons shared one progress file, and each left its marks there.
+report = run("progress").stdout
+assert len(re.findall("[✓✗]{8}", report)) == 8, report
+
+assert run().returncode == 0
+for arguments in ["--topic", "plumbing"], ["sandbox", "--pipes", "27"], ["--seed", "1", "sandbox"]:
+    assert run(*arguments).returncode == 2, arguments
+
+with open("state/pipes-in-slow-motion/progress.json", "w") as saved:
+    saved.write("oops")
+damaged = run()
+assert damaged.returncode == 1 and "progress.json is damaged" in damaged.stderr, damaged
