@@ -38,6 +38,7 @@ fn main() -> u8 {
       student.Unreadable(problem) => "can't read your input: {problem.reason}"
       lab.Trouble(trouble) => trouble.message()
       progress.Damaged(damaged) => "{damaged.file} is damaged. Remove it to start afresh."
+      child.Failure(:not_started_by_the_tutor) => "only the tutor can start a child"
       else => "{e}"
     }
 

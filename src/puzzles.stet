@@ -19,15 +19,15 @@ pub data Puzzle {
 // Starts the children, and really plays the opening.
 pub fn Puzzle.set_up(self) -> Board {
   var board = lab.start(@names, @pipe_count)
+  var closes = List<Order>()
   for name in @names {
     for end in all_ends(@pipe_count) {
-      if not @kept.has((name, end)) {
-        _ = lab.perform(edit board, Order { process: name, call: :close(end) })
-      }
+      if not @kept.has((name, end)) { closes.push(Order { process: name, call: :close(end) }) }
     }
   }
 
-  for order in @opening { _ = lab.perform(edit board, order) }
+  // allow(slow-guard): a board has only a few processes
+  for order in closes + @opening { _ = lab.perform(edit board, order) }
   board
 }
 

@@ -153,7 +153,7 @@ pub fn Question.reason(self, board: Board) -> Text {
     (:write(_), _) => {
       reason = "There's no room, and a reading end is still open in {pipe.readers.join(" and ")}."
       if pipe.queued.size == board.capacity { return reason }
-      reason + "\nLinux stores a pipe in pages, and frees one only when all of it has been read."
+      reason + " Linux stores a pipe in pages, and frees one only when all of it has been read."
     }
     (_, _) if pipe.writers.is_empty() =>
       "The pipe still has {byte_count(pipe.queued.size)} to be read."

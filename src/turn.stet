@@ -1,24 +1,29 @@
 // One turn of a lesson: predict, carry out the order, and then see how the prediction did.
+import unicode/wrapping
 import ./board { Board }
 import ./lab
 import ./orders { Order }
 import ./picture
 import ./progress
 import ./quiz { Answer, Mark, Question }
-import ./student { say }
+import ./student { Tone, say }
 
-// Returns false if the student took the order back.
-pub fn take_turn(edit board: Board, order: Order, progress_file: Path) -> Bool {
+// Does nothing if the student takes the order back.
+pub fn take_turn(edit board: Board, order: Order, progress_file: Path, redraw: fn(Board)) {
   // Nothing is marked or saved unless every child that was asked has answered.
   claim before give_feedback(_, _, _, _) { lab.perform returned _ }
   claim before progress.save(_, _) { lab.perform returned _ }
 
   var predictions = List<(Question, Answer)>()
   for question in quiz.questions(order, board) {
-    predictions.push((question, ask_prediction(question, board) else return false))
+    predictions.push((question, ask_prediction(question, board) else return))
   }
 
-  for event in lab.perform(edit board, order) { say(picture.narrate(event)) }
+  events = lab.perform(edit board, order)  // allow(slow-guard): a board has only a few processes
+
+  // The picture comes first, or it would push the verdict off a small screen.
+  redraw(board)
+  for event in events { say(picture.narrate(event)) }
   for question in predictions.map(prediction => prediction.0) {
     if question.subject is :read(name) | :write(name) and board.blocked_call(name) is some(call) {
       say("{name} is {picture.blocked(call)}.")
@@ -28,11 +33,10 @@ pub fn take_turn(edit board: Board, order: Order, progress_file: Path) -> Bool {
   marks =
     predictions.filter_map(((question, guess)) => give_feedback(question, guess, order, board))
   progress.save(progress_file, marks)
-  true
 }
 
 fn ask_prediction(question: Question, board: Board) -> Answer? {
-  say(question.wording(board), :heading)
+  say_wrapped(question.wording(board), :heading)
   say("Answer {question.subject.choices()}.")
   loop {
     line = student.ask("predict> ")
@@ -50,11 +54,15 @@ fn give_feedback(question: Question, guess: Answer, order: Order, board: Board) 
 
   mark = question.mark(guess, order, board)
   if mark is some(miss) and not miss.is_right {
-    say("✗ Wrong about {about}. {question.reason(board)}", :bad)
+    say_wrapped("✗ Wrong about {about}. {question.reason(board)}", :bad)
     say("  {miss.topic.rule}")
   } else {
-    say("✓ Right about {about}. {question.reason(board)}", :good)
+    say_wrapped("✓ Right about {about}. {question.reason(board)}", :good)
   }
 
   mark
+}
+
+fn say_wrapped(text: Str, tone: Tone) {
+  say(wrapping.at_spaces(text, 78.0, word => F64(word.char_count())).join("\n  "), tone)
 }

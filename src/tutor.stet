@@ -22,6 +22,7 @@ const help = """
     NAME exit             exit, which closes every end   cat exit
     NAME interrupt        give up a blocked call         wc interrupt
   When several processes are blocked on one pipe, the first to block goes first.
+  A full pipe gets its room back a page at a time, which is usually 4,096 bytes.
   You can also type hint, show, restart, skip, progress, help or quit.
   """
 
@@ -88,14 +89,17 @@ fn play(puzzle: Puzzle, topic: Topic?, progress_file: Path) -> Ending {
       }
       else => {
         order = understand(line, board) else continue
-        was_given = turn.take_turn(edit board, order, progress_file) catch lab.Trouble(trouble) {
+        turn.take_turn(
+          edit board,
+          order,
+          progress_file,
+          now => show(puzzle, now),
+        ) catch lab.Trouble(trouble) {
           say("{trouble.message()} Your prediction wasn't marked.")
           pause("a fresh start")
           return :again
         }
 
-        if not was_given { continue }
-        show(puzzle, board)
         about = topic else continue
         if judge(standing(puzzle.goals, board), about, progress_file) is some(ending) {
           return ending
