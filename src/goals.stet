@@ -11,7 +11,7 @@ pub fn Goal.wording(self) -> Text {
   pipe = pipe_name(@pipe)
   match @aim {
     :read(count) => "{@process} reads {byte_count(count)} from {pipe}"
-    :read_to_end(count) => "{@process} reads {byte_count(count)} from {pipe}, and then end of input"
+    :read_to_end(count) => "{@process} reads {pipe} to end of input: {byte_count(count)}"
     :meet_broken_pipe => "{@process} learns from a write that {pipe} is broken"
   }
 }

@@ -52,7 +52,7 @@ fn about_closing(ends: [End], board: Board) -> List<Question> {
 pub fn Question.wording(self, board: Board) -> Text {
   match @subject {
     :read(name) | :write(name) if board.blocked_call(name) is some(call) =>
-      "{name} is {picture.blocked(call)}. What happens to it?"
+      "{name} is {picture.blocked(call)}. What next?"
     :read(name) => "What will {name}'s read do?"
     :write(name) => "What will {name}'s write do?"
     :is_at_end => "After this, will {pipe_name(@pipe)} be at end of input?"

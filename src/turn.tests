@@ -20,7 +20,7 @@ test "a wrong prediction is explained and remembered, and a typo is asked again"
   Student.lines = ["oef", "eof"]
   take_turn(edit board, orders.exit("cat"), "progress", _ => {})
   expect Student.screen.lines() == [
-    "wc is blocked reading up to 9 bytes from pipe a. What happens to it?",
+    "wc is blocked reading up to 9 bytes from pipe a. What next?",
     "Answer blocks, eof, or the number of bytes that it gets.",
     "predict> oef",
     "Answer blocks, eof, or the number of bytes that it gets, or type back.",
