@@ -71,7 +71,9 @@ pub fn Board.refusal(self, order: Order) -> Refusal? {
 
 // Records an order that wasn't refused. A read or write is pending until `record_attempt` ends it.
 pub fn Board.record_order(edit self, order: Order) {
-  claim @history == old @history
+  // An order moves no bytes by itself. Only the kernel's replies do.
+  claim @history == old @history and @pipes.size == (old @pipes).size
+  claim every i in 0..@pipes.size { @pipes[i].queued == (old @pipes)[i].queued }
 
   match order.call {
     :transfer(pipe, transfer) => @pending.push(Pending { process: order.process, pipe, transfer })
@@ -110,6 +112,18 @@ pub fn Pending.attempt(self) -> SystemCall {
 
 // Records the kernel's reply to `@pending[at].attempt()`.
 pub fn Board.record_attempt(edit self, at: Size, reply: Reply) {
+  require at < @pending.size
+
+  // The totals of the call's own pipe grow by just what the kernel reported, and no others change.
+  claim @pipes.size == (old @pipes).size
+  claim every i in 0..@pipes.size {
+    is_moved = succeeds and i == (old @pending)[at].pipe
+    put_in = if is_moved and reply is :accepted(count) { count } else { 0 }
+    taken_out = if is_moved and reply is :got(bytes) { bytes.size } else { 0 }
+    @pipes[i].written == (old @pipes)[i].written + put_in
+      and @pipes[i].consumed == (old @pipes)[i].consumed + taken_out
+  }
+
   call = @pending[at]
   match call.transfer {
     :read(count) => @pipes[call.pipe].record_read(count, reply)

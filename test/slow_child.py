@@ -48,6 +48,15 @@ assert "✗" not in output, output
 assert "ann:4  bob:4  eve:4" in tutor.type("")
 tutor.quit()
 
+# Nor is it when an outsider slips bytes into the pipe.
+tutor = with_bob_blocked()
+tutor.type("ann close 4")
+with open(f"/proc/{tutor.pids['eve']}/fd/4", "w") as end:
+    end.write("boo")
+output = tutor.type("blocks")
+assert "Something outside the tutor" in output and "✗" not in output, output
+tutor.quit()
+
 with open("state/pipes-in-slow-motion/progress.json") as saved:
     marks = saved.read()
 assert "true" in marks and "false" not in marks, marks
