@@ -17,3 +17,17 @@
 4. What I'm shown really happened, to real processes on real pipes.
 5. Every puzzle can be solved, and I'm told as soon as I've made mine impossible.
 6. The more often I've made a mistake lately, the more puzzles I get about it.
+
+## Other rules
+- A blocked process takes no order but `interrupt`. What an interrupted write had put in stays in.
+- An order on a closed end, or on the wrong kind of end, is explained and isn't marked.
+- The student predicts the ordered read or write, and each blocked call on the same pipe. For a
+  close with nobody blocked, they predict whether the pipe will be at end of input, or broken.
+- `write` adds no newline. A space is drawn as `·`, and any other unprintable or non-ASCII byte as `▒`.
+- A goal counts bytes. It doesn't look at what they are or who wrote them, and extra ones are fine.
+- Losing a puzzle counts as one mistake in its topic. Hints, restarts and skips cost nothing.
+- Each topic's last 8 answers count, including those in the sandbox. A topic has 1 + 4 × misses²
+  tickets in the draw, or 3 while it's untried. Rightly expecting a write to finish at once isn't
+  recorded.
+- After 2 seconds the tutor says that it's still waiting for a child, and goes on waiting.
+- A progress file that's damaged or can't be saved ends the tutor with code 1, and is left as it is.
