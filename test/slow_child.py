@@ -2,6 +2,8 @@
 """Stops and kills real children in the middle of a turn."""
 import os
 import signal
+import time
+from pathlib import Path
 
 from driver import Tutor, wait_until_gone
 
@@ -15,6 +17,8 @@ def with_bob_blocked():
 
 def answer_while_stopped(tutor, name, answer):
     os.kill(tutor.pids[name], signal.SIGSTOP)
+    while "State:\tT" not in Path(f"/proc/{tutor.pids[name]}/status").read_text():
+        time.sleep(0.01)
     tutor.send(answer)
     waiting = tutor.read(until=f"Still waiting for {name}.*\n")
     assert "about" not in waiting, waiting
