@@ -50,8 +50,8 @@ Proved:
   Those totals grow by just what the children report, and bytes leave in the order that they came.
 - End of input goes into the picture, is recorded for a read or is the right answer only when the
   tutor's record has the pipe empty with every writing end closed.
-- A child's silence is never taken for a reply, and a prediction is marked and saved only after its
-  order has been carried out. A read has just one acceptable reply, however long it takes.
+- A prediction is marked and saved only after its order has been carried out, and a read has just
+  one acceptable reply, however long it takes. Waiting for a real child's reply is only tested.
 - A topic with more recent mistakes has more tickets in the draw for the next puzzle, and every
   topic has at least one.
 
