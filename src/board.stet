@@ -2,10 +2,7 @@
 // only because the kernel said that it would block, and never because a child has been quiet.
 import json { Json }
 import ./orders { End, Order, Transfer, all_ends }
-import ./pipe { Contradiction, Pipe, Reply }
-
-// A longer write is offered to the kernel in pieces, until it takes no more.
-const piece_bytes = 65_536
+import ./pipe { Contradiction, Count, Pipe, Reply }
 
 pub data Process { name: Text, pid: Int, has_exited: Bool = false }
 
@@ -19,7 +16,7 @@ pub data Event { process: Text, pipe: Size, outcome: Outcome }
 pub type Refusal = no_such_process | has_exited | is_blocked | is_not_blocked | closed(End)
 
 pub type Board {
-  pub readonly capacity: Int,  // how many bytes an empty pipe takes
+  pub readonly capacity: Count,  // how many bytes an empty pipe takes
   pub readonly processes: List<Process>,
   pub readonly pipes: List<Pipe>,
   pub readonly pending: List<Pending> = [],  // the oldest comes first
@@ -35,7 +32,7 @@ pub type Board {
     }
   }
 
-pub fn Board.new(processes: [Process], pipe_count: Size, capacity: Int) -> Board {
+pub fn Board.new(processes: [Process], pipe_count: Size, capacity: Count) -> Board {
   names = processes.map(process => process.name)
   Board { capacity, processes, pipes: List.filled(pipe_count, Pipe.new(names)) }
 }
@@ -102,15 +99,15 @@ pub type SystemCall =
 SystemCall is Json
 
 // Returns the system call that tries to take this read or write further.
-pub fn Pending.attempt(self) -> SystemCall {
+pub fn Pending.attempt(self, capacity: Count) -> SystemCall {
   descriptor = End { pipe: @pipe, side: @transfer.side() }.descriptor()
   match @transfer {
     :read(count) => :read(descriptor, count)
-    :write(payload) => :write(descriptor, payload.piece(@sent, piece_bytes))
+    :write(payload) => :write(descriptor, payload.piece(@sent, capacity))
   }
 }
 
-// Records the kernel's reply to `@pending[at].attempt()`.
+// Records the kernel's reply to `@pending[at].attempt(@capacity)`.
 pub fn Board.record_attempt(edit self, at: Size, reply: Reply) {
   require at < @pending.size
 
@@ -127,7 +124,7 @@ pub fn Board.record_attempt(edit self, at: Size, reply: Reply) {
   call = @pending[at]
   match call.transfer {
     :read(count) => @pipes[call.pipe].record_read(count, reply)
-    :write(payload) => @pipes[call.pipe].record_write(payload.piece(call.sent, piece_bytes), reply)
+    :write(payload) => @pipes[call.pipe].record_write(payload.piece(call.sent, @capacity), reply)
   }
 
   outcome: Outcome = match reply {

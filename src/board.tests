@@ -30,7 +30,7 @@ test "a write stays pending until its last byte is in" {
   board.record_order(write("cat", 1, filler(5)))
   board.record_attempt(0, :accepted(3))
   board.record_attempt(0, :would_block)
-  expect board.pending[0].attempt() == :write(6, "34".bytes) and board.history.is_empty()
+  expect board.pending[0].attempt(16) == :write(6, "34".bytes) and board.history.is_empty()
   board.record_attempt(0, :accepted(2))
   expect board.history == [Event { process: "cat", pipe: 1, outcome: :wrote(5) }]
   expect board.pending.is_empty() and board.pipes[1].queued == "01234".bytes

@@ -1,7 +1,7 @@
 // Carries out orders in slow motion: one system call at a time, each answered before the next.
 import ./board { Board, Event, Process, SystemCall }
 import ./orders { Order, PipeCount }
-import ./pipe { Contradiction, Reply }
+import ./pipe { Contradiction, Count, Reply }
 
 // Something outside the lesson went wrong, and the board no longer describes the real pipes.
 pub type Trouble = cannot_start(Text) | died(process: Text) | contradiction | no_answer
@@ -19,7 +19,7 @@ pub fn Trouble.message(self) -> Text {
 pub port Children {
   // Replaces any earlier children with new ones, each of which holds both ends of every pipe.
   start(names: [Text], pipe_count: PipeCount) within forever
-    -> started(List<Process>, capacity: Int) | failed(Trouble)
+    -> started(List<Process>, capacity: Count) | failed(Trouble)
 
   ask(process: Str, call: SystemCall) within forever -> replied(Reply) | failed(Trouble)
 }
@@ -57,7 +57,7 @@ pub fn perform(edit board: Board, order: Order) -> List<Event> {
 fn settle(edit board: Board) {
   var at = 0
   while at < board.pending.size {
-    reply = ask(board.pending[at].process, board.pending[at].attempt())
+    reply = ask(board.pending[at].process, board.pending[at].attempt(board.capacity))
     board.record_attempt(at, reply) catch Contradiction(_) { fail Trouble.contradiction }
     at = if reply is :would_block { at + 1 } else { 0 }
   }

@@ -49,6 +49,8 @@ test "the board matches the model's pipes after every order" (moves: List<Move>)
       expect pipe.writers == Children.holders(4 + 2 * index)
     }
 
-    for call in board.pending { expect ask(call.process, call.attempt()) == :would_block }
+    for call in board.pending {
+      expect ask(call.process, call.attempt(board.capacity)) == :would_block
+    }
   }
 }

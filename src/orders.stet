@@ -30,9 +30,14 @@ pub fn text_payload(text: Str) -> Payload { Payload { pattern: text, size: text.
 
 pub fn filler(size: Count) -> Payload { Payload { pattern: "0123456789", size } }
 
-// Returns up to `limit` bytes, beginning at `from`.
-pub fn Payload.piece(self, from: Int, limit: Size) -> List<u8> {
-  List.filled_by(min(@size - from, limit), i => @pattern[(from + i) % @pattern.size])
+// Returns the bytes to offer a pipe next, beginning at `from`. Linux lays a write out in pages by
+// its total size, so only whole pipefuls are left off, and never any byte that could have fitted.
+pub fn Payload.piece(self, from: Int, capacity: Count) -> List<u8> {
+  claim min(@size - from, capacity) <= result.size <= @size - from
+  claim result.size % capacity == (@size - from) % capacity and result.size < 2 * capacity
+
+  left = @size - from
+  List.filled_by(min(left, capacity + left % capacity), i => @pattern[(from + i) % @pattern.size])
 }
 
 // These are the calls that can block.
@@ -70,3 +75,4 @@ pub fn interrupt(process: Str) -> Order { Order { process, call: :interrupt } }
 expect all_ends(2).map(end => end.descriptor()) == [3, 4, 5, 6]
 expect filler(13).piece(8, 100) == "89012".bytes
 expect filler(Int.max_value()).piece(1, 2) == "12".bytes
+expect filler(100).piece(1, 4) == "1234567".bytes

@@ -1,0 +1,75 @@
+#!/usr/bin/env python3
+"""Gives the same orders to the tutor and to processes that really block, and compares them."""
+import random
+import re
+
+from driver import Tutor
+from reference import Reference
+
+
+def narration(name, answer, data):
+    count = "1 byte" if len(data) == 1 else f"{len(data):,} bytes"
+    if answer == "eof":
+        return f"{name}'s read returned 0: end of input."
+    if answer == "ok":
+        return f"{name}'s write finished, with {count} written."
+    if answer == "epipe":
+        return f"{name}'s write met a broken pipe (EPIPE)" + (f" after {count}." if data else ".")
+    return f"{name}'s read returned {count}: {data[:32].decode()}" + "…" * (len(data) > 32)
+
+
+def compare(tutor, reference, line):
+    """Predicts what the blocking calls did. Returns the tutor's output, or "" if it refuses."""
+    output = tutor.type(line)
+    if not output.endswith("predict> ") and "writing ends:" not in output:
+        return ""
+    finished = reference.order(line)
+    while output.endswith("predict> "):
+        asked = re.search(r"What will (\w+)'s|(\w+) is blocked", output)
+        name = asked and (asked[1] or asked[2])
+        output = tutor.type(finished[name][0] if name in finished else "blocks" if name else "no")
+    expected = sorted(narration(name, *outcome) for name, outcome in finished.items())
+    assert sorted(re.findall(r"(?m)^\w+'s .*", output)) == expected, (line, expected, output)
+    assert not re.search("Wrong about (ann|bob|eve)", output), (line, output)
+    return output
+
+
+def play(lines):
+    tutor = Tutor("sandbox")
+    with Reference() as reference:
+        for line in lines.split("; "):
+            output = compare(tutor, reference, line)
+            assert output, line
+    tutor.quit()
+    return output
+
+
+def random_order(rng):
+    size = rng.choice([1, 5, 4095, 4096, 4097, 8192, 65535, 65536, 65537, 70000, 131073,
+                       rng.randint(1, 5000), rng.randint(1, 200000)])
+    calls = [f"read 3 {size}", f"fill 4 {size}", "write 4 hello", f"close {rng.randint(3, 4)}",
+             "interrupt", "exit"]
+    return rng.choice(["ann ", "bob ", "eve "]) + rng.choices(calls, [30, 20, 8, 5, 4, 1])[0]
+
+
+def play_at_random(seed):
+    rng, tutor, transcript = random.Random(seed), Tutor("sandbox"), ""
+    with Reference() as reference:
+        for _ in range(80):
+            line = random_order(rng)
+            output = compare(tutor, reference, line)
+            transcript += output
+
+            # Linux doesn't promise which of two blocked calls goes first, so give up the newer.
+            if len(re.findall(r"pid \d+ +blocked", output)) > 1:
+                assert compare(tutor, reference, f"{line.split()[0]} interrupt")
+    tutor.quit()
+    return transcript
+
+
+# The odd 368 bytes of the long write share a page with "hello".
+assert "write finished" in play("ann write 4 hello; ann fill 4 70000; bob read 3 8192")
+
+transcript = "".join(map(play_at_random, range(60)))
+for seen in "returned 0", "(EPIPE).", "(EPIPE) after", "blocked reading", "blocked writing":
+    assert seen in transcript, seen
