@@ -6,7 +6,11 @@
   normally have killed it.
 - **Who goes first when two processes are blocked on one pipe?** Linux leaves that to the
   scheduler, so a slow child could change the right answer. Here the one that has been blocked
-  longest goes first.
+  longest goes first until its call is done, where real writers tend to take turns.
+- **May two blocked writes share a page?** Say that a write of less than a page waits behind
+  another write, which then ends partway through a page. A sleeping write() would wait for a page of
+  its own. Here it shares that one if it fits, as a write() that was stopped and continued would, so
+  it or a later write can finish one page sooner. No non-blocking write() can decline that room.
 - **Who is "that student"?** Here it is the Linux account. Students who share one each need their
   own XDG_STATE_HOME.
 

@@ -6,8 +6,14 @@ import ./pipe { Contradiction, Count, Pipe, Reply }
 
 pub data Process { name: Text, pid: Int, has_exited: Bool = false }
 
-// A read or write that hasn't returned. `sent` counts the bytes that a write has put in so far.
-pub data Pending { process: Text, pipe: Size, transfer: Transfer, sent: Int = 0 }
+// A read or write that hasn't returned.
+pub data Pending {
+  process: Text,
+  pipe: Size,
+  transfer: Transfer,
+  sent: Int = 0,            // how many bytes a write has put in so far
+  has_begun: Bool = false,  // whether the kernel has seen it yet
+}
 
 // How a read or write returned.
 pub type Outcome = got(List<u8>) | end_of_input | wrote(Int) | broken(sent: Int)
@@ -93,6 +99,7 @@ fn Board.record_close(edit self, process: Str, end: End) {
 pub type SystemCall =
   | read(descriptor: Int, count: Int)
   | write(descriptor: Int, List<u8>)
+  | resume_write(descriptor: Int, List<u8>)  // goes on with a write that had to wait
   | close(descriptor: Int)
   | exit
 
@@ -103,6 +110,7 @@ pub fn Pending.attempt(self, capacity: Count) -> SystemCall {
   descriptor = End { pipe: @pipe, side: @transfer.side() }.descriptor()
   match @transfer {
     :read(count) => :read(descriptor, count)
+    :write(payload) if @has_begun => :resume_write(descriptor, payload.piece(@sent, capacity))
     :write(payload) => :write(descriptor, payload.piece(@sent, capacity))
   }
 }
@@ -127,6 +135,7 @@ pub fn Board.record_attempt(edit self, at: Size, reply: Reply) {
     :write(payload) => @pipes[call.pipe].record_write(payload.piece(call.sent, @capacity), reply)
   }
 
+  @pending[at].has_begun = true
   outcome: Outcome = match reply {
     :got(bytes) => :got(bytes)
     :end_of_input => :end_of_input

@@ -5,6 +5,7 @@ import exec
 import io
 import json
 import net
+import unix
 import ./board { SystemCall }
 import ./pipe { Reply }
 
@@ -26,6 +27,8 @@ pub fn serve(descriptors: [Setting]) {
         send(read(ends.get(number) else fail Failure.closed_descriptor, count))
       :write(number, bytes) =>
         send(write(ends.get(number) else fail Failure.closed_descriptor, bytes))
+      :resume_write(number, bytes) =>
+        send(resume_write(ends.get(number) else fail Failure.closed_descriptor, bytes))
       :close(number) => {
         Net.close(ends.swap_remove(number) else fail Failure.closed_descriptor)
         send(:done)
@@ -61,4 +64,19 @@ fn write(end: net.Conn, bytes: [u8]) -> Reply {
     :closed => :broken
     :secured => fail Failure.unexpected_result
   }
+}
+
+// A new write() puts its odd bytes in the pipe's last page if they fit, but one that has slept
+// takes only fresh pages. So send the whole pages first, which leaves no such page to share. That
+// can't be done for less than a page (NOTES.md, Open questions).
+fn resume_write(end: net.Conn, bytes: [u8]) -> Reply {
+  :ok(memory) = unix.Machine.memory() else fail Failure.unexpected_result
+  whole = bytes.size - bytes.size % memory.page
+  if whole == 0 or whole == bytes.size { return write(end, bytes) }
+  first = write(end, bytes[..whole])
+  if first == :accepted(whole) and write(end, bytes[whole..]) is :accepted(odd) {
+    return :accepted(whole + odd)
+  }
+
+  first
 }

@@ -31,7 +31,7 @@ pub FakeChildren is Children {
         expect @open.has((process, descriptor)) and descriptor % 2 == 1
         return :replied(@read(descriptor, count))
       }
-      :write(descriptor, bytes) => {
+      :write(descriptor, bytes) | :resume_write(descriptor, bytes) => {
         expect @open.has((process, descriptor)) and descriptor % 2 == 0
         return :replied(@write(descriptor, bytes))
       }

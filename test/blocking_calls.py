@@ -70,6 +70,31 @@ def play_at_random(seed):
 # The odd 368 bytes of the long write share a page with "hello".
 assert "write finished" in play("ann write 4 hello; ann fill 4 70000; bob read 3 8192")
 
+# A write that was already waiting doesn't share the page on which the one before it ended.
+for first in 2, 3192, 4096, 4100:
+    for second in 4096, 4097, 5000, 70000:
+        for room in 8192, 12288:
+            play(f"ann fill 4 65536; ann fill 4 {first}; bob fill 4 {second}; eve read 3 {room}; "
+                 "eve read 3 99999; eve read 3 99999")
+
+# Nobody reads between the two halves of a resumed write.
+play("bob read 3 99999; eve read 3 99999; ann fill 4 70000")
+
+# One write or close wakes all who wait for it.
+play("eve read 3 3; bob read 3 3; ann write 4 hello")
+play("bob close 4; eve close 4; bob read 3 1; eve read 3 1; ann exit")
+play("ann close 3; bob close 3; ann fill 4 70000; bob write 4 hi; eve close 3")
+
+# These are the two cases of NOTES.md in which blocking calls can differ from the tutor's rule.
+for lines, finishing in [
+    ("ann fill 4 65536; ann write 4 hi; bob write 4 ho; eve read 3 4096", ["ann", "bob"]),
+    ("ann fill 4 99999; bob write 4 ho; eve read 3 4096; eve read 3 4096", []),
+]:
+    tutor = Tutor("sandbox")
+    output = "".join(map(tutor.order, lines.split("; ")))
+    assert re.findall(r"(\w+)'s write finished, with 2 bytes", output) == finishing, output
+    tutor.quit()
+
 transcript = "".join(map(play_at_random, range(60)))
 for seen in "returned 0", "(EPIPE).", "(EPIPE) after", "blocked reading", "blocked writing":
     assert seen in transcript, seen
