@@ -27,6 +27,8 @@
 - An order on a closed end, or on the wrong kind of end, is explained and isn't marked.
 - The student predicts the ordered read or write, and each blocked call on the same pipe. For a
   close with nobody blocked, they predict whether the pipe will be at end of input, or broken.
+- A write whose last reader leaves partway counts as `epipe`. The tutor says that a blocking write()
+  would return its short count first.
 - `write` adds no newline. A space is drawn as `·`, and any other unprintable or non-ASCII byte as `▒`.
 - A goal counts bytes. It doesn't look at what they are or who wrote them, and extra ones are fine.
 - Losing a puzzle counts as one mistake in its topic. Hints, restarts and skips cost nothing.

@@ -39,15 +39,29 @@ pub type Board {
   }
 
 pub fn Board.new(processes: [Process], pipe_count: Size, capacity: Count) -> Board {
+  // Each process begins with every end, and nobody else has one.
+  claim every name: Text, end: End {
+    result.holds(name, end)
+      == (end.pipe < pipe_count and processes.any(process => process.name == name))
+  }
+
   names = processes.map(process => process.name)
   Board { capacity, processes, pipes: List.filled(pipe_count, Pipe.new(names)) }
 }
 
 pub fn Board.holds(self, process: Str, end: End) -> Bool {
+  claim result
+    == (end.pipe < @pipes.size and match end.side {
+      :reading => @pipes[end.pipe].readers.has(process)
+      :writing => @pipes[end.pipe].writers.has(process)
+    })
+
   @pipes.get(end.pipe) is some(pipe) and pipe.holders(end.side).has(process)
 }
 
 pub fn Board.ends_of(self, process: Str) -> List<End> {
+  claim every end: End { result.has(end) == @holds(process, end) }
+
   all_ends(@pipes.size).filter(end => @holds(process, end))
 }
 
@@ -78,11 +92,26 @@ pub fn Board.record_order(edit self, order: Order) {
   claim @history == old @history and @pipes.size == (old @pipes).size
   claim every i in 0..@pipes.size { @pipes[i].queued == (old @pipes)[i].queued }
 
+  // The ends that the order closes are gone, and no other is lost or gained.
+  claim every name: Text, end: End {
+    @holds(name, end) == ((old self).holds(name, end) and not order.closes(name, end))
+  }
+
   match order.call {
     :transfer(pipe, transfer) => @pending.push(Pending { process: order.process, pipe, transfer })
     :close(end) => @record_close(order.process, end)
     :exit => {
-      for end in @ends_of(order.process) { @record_close(order.process, end) }
+      ends = @ends_of(order.process)
+      for at, end in ends {
+        invariant every name: Text, other: End {
+          @holds(name, other)
+            == ((old self).holds(name, other)
+              and not (name == order.process and ends[..at].has(other)))
+        }
+
+        @record_close(order.process, end)
+      }
+
       for edit process in @processes {
         if process.name == order.process { process.has_exited = true }
       }
@@ -92,6 +121,11 @@ pub fn Board.record_order(edit self, order: Order) {
 }
 
 fn Board.record_close(edit self, process: Str, end: End) {
+  claim every name: Text, other: End {
+    @holds(name, other)
+      == ((old self).holds(name, other) and not (name == process and other == end))
+  }
+
   @pipes[end.pipe].record_close(process, end.side)
 }
 
@@ -128,6 +162,9 @@ pub fn Board.record_attempt(edit self, at: Size, reply: Reply) {
     @pipes[i].written == (old @pipes)[i].written + put_in
       and @pipes[i].consumed == (old @pipes)[i].consumed + taken_out
   }
+
+  // A read or write opens and closes nothing.
+  claim every name: Text, end: End { @holds(name, end) == (old self).holds(name, end) }
 
   call = @pending[at]
   match call.transfer {

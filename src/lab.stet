@@ -1,6 +1,6 @@
 // Carries out orders in slow motion: one system call at a time, each answered before the next.
 import ./board { Board, Event, Process, SystemCall }
-import ./orders { Order, PipeCount }
+import ./orders { End, Order, PipeCount }
 import ./pipe { Contradiction, Count, Reply }
 
 // Something outside the lesson went wrong, and the board no longer describes the real pipes.
@@ -39,6 +39,21 @@ pub fn pipe_capacity() -> Int { start([], 1).capacity }
 // finish. The others are still pending, and the kernel has just said that each would block.
 pub fn perform(edit board: Board, order: Order) -> List<Event> {
   require board.refusal(order) is none
+
+  // Just the ends that the order closes leave the record, and only once the child has closed them.
+  claim if succeeds {
+    every name: Text, end: End {
+      board.holds(name, end) == ((old board).holds(name, end) and not order.closes(name, end))
+    }
+  }
+
+  claim before Board.record_order(_, _) {
+    if order.call is :close(_) | :exit {
+      last Children.ask(process, call) returned :replied(:done)
+        and process == order.process
+        and if order.call is :close(end) { call == :close(end.descriptor()) } else { call is :exit }
+    }
+  }
 
   earlier = board.history.size
   match order.call {

@@ -15,6 +15,8 @@ pub fn End.descriptor(self) -> Int { first_descriptor + 2 * @pipe + Int(@side) }
 
 // Returns the ends in the order of their descriptors.
 pub fn all_ends(pipe_count: Int) -> List<End> {
+  claim every end: End { result.has(end) == (end.pipe < pipe_count) }
+
   var ends = List<End>()
   for pipe in 0..pipe_count {
     for side in Side.all { ends.push(End { pipe, side }) }
@@ -55,6 +57,11 @@ pub type Call =
   | interrupt  // gives up a blocked call, as a signal would make it
 
 pub data Order { process: Text, call: Call }
+
+// A close gives up one end, and an exit gives up all of them, but only that process's own.
+pub spec fn Order.closes(self, holder: Str, end: End) -> Bool {
+  holder == @process and (@call is :exit or (@call is :close(closed) and closed == end))
+}
 
 pub fn read(process: Str, pipe: Size, count: Count) -> Order {
   Order { process, call: :transfer(pipe, :read(count)) }

@@ -103,6 +103,7 @@ pub fn narrate(event: Event) -> Text {
     :end_of_input => "{name}'s read returned 0: end of input."
     :wrote(count) => "{name}'s write finished, with {byte_count(count)} written."
     :broken(0) => "{name}'s write met a broken pipe (EPIPE)."
-    :broken(sent) => "{name}'s write met a broken pipe (EPIPE) after {byte_count(sent)}."
+    :broken(sent) => "{name}'s write met a broken pipe (EPIPE) after {byte_count(sent)}.\n"
+      + "A blocking write() would return that count, and the next one would fail."
   }
 }

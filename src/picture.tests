@@ -42,6 +42,15 @@ test "written bytes can't control the terminal or pass for end of input" {
   expect picture.contains("│ ▒▒▒(end·of·input) ")
 }
 
+test "a write that's broken partway is told apart from one that put nothing in" {
+  expect narrate(Event { process: "cat", pipe: 0, outcome: :broken(0) })
+    == "cat's write met a broken pipe (EPIPE)."
+  expect narrate(Event { process: "cat", pipe: 0, outcome: :broken(64) }).lines() == [
+    "cat's write met a broken pipe (EPIPE) after 64 bytes.",
+    "A blocking write() would return that count, and the next one would fail.",
+  ]
+}
+
 test "the picture agrees with the model's pipe" (moves: List<Move>) {
   var board = lab.start(["ann", "bob"], 1)
   for move in moves {

@@ -26,6 +26,7 @@ pub type Pipe {
 // Returns an empty pipe, both of whose ends each process holds, as after a fork.
 pub fn Pipe.new(holders: [Text]) -> Pipe {
   claim result.written == 0 and result.consumed == 0
+  claim result.readers == holders and result.writers == holders
 
   Pipe { readers: holders, writers: holders }
 }
@@ -48,6 +49,15 @@ pub fn Pipe.is_broken(self) -> Bool { @readers.is_empty() }
 pub fn Pipe.record_close(edit self, process: Str, side: Side) {
   claim @queued == old @queued and @written == old @written
   claim if (old self).is_at_end() { @is_at_end() }
+
+  // That process loses that end, and every other end stays as it was.
+  claim every name: Text {
+    @readers.has(name) == ((old @readers).has(name) and not (name == process and side is :reading))
+  }
+
+  claim every name: Text {
+    @writers.has(name) == ((old @writers).has(name) and not (name == process and side is :writing))
+  }
 
   match side {
     :reading => @readers.retain(holder => holder != process)
