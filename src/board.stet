@@ -69,6 +69,19 @@ pub fn Board.blocked_call(self, process: Str) -> Pending? {
   @pending.first_where(call => call.process == process)
 }
 
+// Whether the call's pipe gives it a reason to wait. Only the kernel knows when one is full.
+pub spec fn Board.can_block(self, call: Pending) -> Bool {
+  pipe = @pipes.get(call.pipe) else return false
+  match call.transfer {
+    :read(_) => pipe.queued.size == 0 and pipe.writers.size > 0
+    :write(_) => pipe.queued.size > 0 and pipe.readers.size > 0
+  }
+}
+
+pub spec fn Board.is_settled(self) -> Bool {
+  every call in @pending { @can_block(call) }
+}
+
 pub fn Board.refusal(self, order: Order) -> Refusal? {
   process = @processes.first_where(each => each.name == order.process) else return :no_such_process
   if process.has_exited { return :has_exited }
@@ -139,8 +152,22 @@ pub type SystemCall =
 
 SystemCall is Json
 
+// Whether this system call is on the right end, and asks for all that's left or all that could fit.
+pub spec fn SystemCall.tries(self, call: Pending, capacity: Int) -> Bool {
+  match self {
+    :read(descriptor, asked) =>
+      descriptor == 3 + 2 * call.pipe and call.transfer is :read(count) and asked == count
+    :write(descriptor, bytes) | :resume_write(descriptor, bytes) => descriptor == 4 + 2 * call.pipe
+      and call.transfer is :write(payload)
+      and min(payload.size - call.sent, capacity) <= bytes.size <= payload.size - call.sent
+    :close(_) | :exit => false
+  }
+}
+
 // Returns the system call that tries to take this read or write further.
 pub fn Pending.attempt(self, capacity: Count) -> SystemCall {
+  claim result.tries(self, capacity)
+
   descriptor = End { pipe: @pipe, side: @transfer.side() }.descriptor()
   match @transfer {
     :read(count) => :read(descriptor, count)
@@ -165,6 +192,15 @@ pub fn Board.record_attempt(edit self, at: Size, reply: Reply) {
 
   // A read or write opens and closes nothing.
   claim every name: Text, end: End { @holds(name, end) == (old self).holds(name, end) }
+
+  // "Would block" is believed only if the record has a reason for it, and it ends no call.
+  claim if succeeds and reply is :would_block {
+    @pipes == old @pipes
+      and @pending.size == (old @pending).size
+      and @can_block(@pending[at])
+      and @pending[at] == Pending { ..(old @pending)[at], has_begun: true }
+      and every i in 0..@pending.size { i == at or @pending[i] == (old @pending)[i] }
+  }
 
   call = @pending[at]
   match call.transfer {

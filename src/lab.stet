@@ -1,5 +1,5 @@
 // Carries out orders in slow motion: one system call at a time, each answered before the next.
-import ./board { Board, Event, Process, SystemCall }
+import ./board { Board, Event, Pending, Process, SystemCall }
 import ./orders { End, Order, PipeCount }
 import ./pipe { Contradiction, Count, Reply }
 
@@ -35,6 +35,18 @@ pub fn start(names: [Text], pipe_count: PipeCount) -> Board {
 // How many bytes fill a pipe on this machine. This ends any children that are running.
 pub fn pipe_capacity() -> Int { start([], 1).capacity }
 
+// Whether the latest system calls were a try at each of these, in order, and the kernel answered
+// that each would block. Any other call or reply among them could have changed a pipe.
+spec fn were_just_refused(pending: [Pending], capacity: Int) -> Bool {
+  asked = Children.ask.calls
+  asked.size >= pending.size and every i in 0..pending.size {
+    latest = asked[asked.size - pending.size + i]
+    latest.args.process == pending[i].process
+      and latest.args.call.tries(pending[i], capacity)
+      and latest.result is some(:replied(:would_block))
+  }
+}
+
 // Carries out an order that the board doesn't refuse. Returns the reads and writes that it let
 // finish. The others are still pending, and the kernel has just said that each would block.
 pub fn perform(edit board: Board, order: Order) -> List<Event> {
@@ -55,6 +67,12 @@ pub fn perform(edit board: Board, order: Order) -> List<Event> {
     }
   }
 
+  // A call is left blocked only on the kernel's word, given since any pipe last changed.
+  claim if succeeds { were_just_refused(board.pending, board.capacity) }
+
+  // Nobody is left waiting for bytes that are there, or for a writer or reader that's gone.
+  claim if succeeds { board.is_settled() }
+
   earlier = board.history.size
   match order.call {
     :close(end) => tell(order.process, :close(end.descriptor()))
@@ -70,8 +88,15 @@ pub fn perform(edit board: Board, order: Order) -> List<Event> {
 // Tries the pending calls until all of them block. After any progress it begins again with the
 // oldest, so that two blocked processes never race for the same bytes or room.
 fn settle(edit board: Board) {
+  claim if succeeds { were_just_refused(board.pending, board.capacity) }
+  claim if succeeds { board.is_settled() }
+
   var at = 0
   while at < board.pending.size {
+    invariant 0 <= at <= board.pending.size
+    invariant were_just_refused(board.pending[..at], board.capacity)
+    invariant every i in 0..at { board.can_block(board.pending[i]) }
+
     reply = ask(board.pending[at].process, board.pending[at].attempt(board.capacity))
     board.record_attempt(at, reply) catch Contradiction(_) { fail Trouble.contradiction }
     at = if reply is :would_block { at + 1 } else { 0 }

@@ -103,9 +103,13 @@ pub fn Pipe.record_write(edit self, offered: [u8], reply: Reply) {
     self == old self
   }
 
-  claim if reply is :accepted(count) {
-    succeeds == (0 < count <= offered.size and @readers.size > 0 and @writers.size > 0)
-  }
+  claim succeeds
+    == (@writers.size > 0 and match reply {
+      :accepted(count) => 0 < count <= offered.size and @readers.size > 0
+      :broken => @readers.size == 0
+      :would_block => @readers.size > 0 and @queued.size > 0
+      else => false
+    })
 
   claim @readers == old @readers and @writers == old @writers
 
