@@ -38,6 +38,15 @@ pub type Board {
     }
   }
 
+  // A pipe that has failed a write has no reading end, and a read's bytes did leave its pipe.
+  claim every event in @history {
+    event.pipe < @pipes.size and match event.outcome {
+      :broken(_) => @pipes[event.pipe].readers.size == 0
+      :got(bytes) => 0 < bytes.size <= @pipes[event.pipe].consumed
+      :end_of_input | :wrote(_) => true
+    }
+  }
+
 pub fn Board.new(processes: [Process], pipe_count: Size, capacity: Count) -> Board {
   // Each process begins with every end, and nobody else has one.
   claim every name: Text, end: End {
@@ -176,6 +185,23 @@ pub fn Pending.attempt(self, capacity: Count) -> SystemCall {
   }
 }
 
+// Whether this is how the call returns, once the kernel has given it this reply.
+spec fn Pending.ends_with(self, reply: Reply, outcome: Outcome) -> Bool {
+  match (@transfer, outcome) {
+    (:read(_), :got(bytes)) => reply is :got(taken) and taken == bytes
+    (:read(_), :end_of_input) => reply is :end_of_input
+    (:write(payload), :wrote(size)) =>
+      size == payload.size and reply is :accepted(count) and @sent + count == size
+    (:write(_), :broken(sent)) => reply is :broken and sent == @sent
+    else => false
+  }
+}
+
+spec fn Pending.goes_on_after(self, reply: Reply) -> Bool {
+  reply is :would_block
+    or (reply is :accepted(count) and @transfer is :write(payload) and @sent + count < payload.size)
+}
+
 // Records the kernel's reply to `@pending[at].attempt(@capacity)`.
 pub fn Board.record_attempt(edit self, at: Size, reply: Reply) {
   require at < @pending.size
@@ -200,6 +226,23 @@ pub fn Board.record_attempt(edit self, at: Size, reply: Reply) {
       and @can_block(@pending[at])
       and @pending[at] == Pending { ..(old @pending)[at], has_begun: true }
       and every i in 0..@pending.size { i == at or @pending[i] == (old @pending)[i] }
+  }
+
+  // A call goes from pending to the history just when the reply ends it, and with that outcome.
+  claim if succeeds {
+    tried = (old @pending)[at]
+    if tried.goes_on_after(reply) {
+      @history == old @history
+        and @pending.size == (old @pending).size
+        and @pending[at].sent == tried.sent + if reply is :accepted(count) { count } else { 0 }
+    } else {
+      @pending == (old @pending)[..at] + (old @pending)[at + 1..]
+        and @history.last() is some(event)
+        and @history == old @history + [event]
+        and event.process == tried.process
+        and event.pipe == tried.pipe
+        and tried.ends_with(reply, event.outcome)
+    }
   }
 
   call = @pending[at]

@@ -22,6 +22,7 @@ pub type Pipe {
   pub readonly writers: List<Text>,
 }
   claim @queued.size == @written - @consumed
+  claim @consumed >= 0
 
 // Returns an empty pipe, both of whose ends each process holds, as after a fork.
 pub fn Pipe.new(holders: [Text]) -> Pipe {

@@ -83,6 +83,20 @@ pub fn Subject.parse_answer(self, line: Str) -> Answer? {
   }
 }
 
+// Whether this is the answer for how the process's latest read or write on the pipe stands.
+spec fn Answer.describes(self, process: Str, pipe: Size, board: Board) -> Bool {
+  if board.pending.any(call => call.process == process) { return self is :blocks }
+  latest = board.history.last_where(event => event.process == process and event.pipe == pipe)
+    else return false
+  match self {
+    :bytes(count) => latest.outcome is :got(bytes) and bytes.size == count
+    :end_of_input => latest.outcome is :end_of_input
+    :finishes => latest.outcome is :wrote(_)
+    :broken => latest.outcome is :broken(_)
+    :blocks | :yes | :no => false
+  }
+}
+
 // Returns the right answer. It depends only on the board after the order, which has no clock.
 pub fn Question.answer(self, board: Board) -> Answer uses nothing {
   claim if result is :end_of_input or (@subject is :is_at_end and result is :yes) {
@@ -90,6 +104,19 @@ pub fn Question.answer(self, board: Board) -> Answer uses nothing {
       and board.pipes[@pipe].queued.size == 0
       and board.pipes[@pipe].writers.size == 0
   }
+
+  claim match @subject {
+    :read(process) | :write(process) => result.describes(process, @pipe, board)
+    :is_at_end => {
+      pipe = board.pipes[@pipe]
+      result == if pipe.queued.size == 0 and pipe.writers.size == 0 { :yes } else { :no }
+    }
+    :is_broken => result == if board.pipes[@pipe].readers.size == 0 { :yes } else { :no }
+  }
+
+  // A student is never told that a pipe broke while it has a reader, or that a read got no bytes.
+  claim if result is :broken { board.pipes[@pipe].readers.size == 0 }
+  claim if result is :bytes(count) { 0 < count <= board.pipes[@pipe].consumed }
 
   name = match @subject {
     :read(process) | :write(process) => process
