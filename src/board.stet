@@ -91,6 +91,15 @@ pub spec fn Board.is_settled(self) -> Bool {
   every call in @pending { @can_block(call) }
 }
 
+// Whether the process has a call on the pipe that's pending, or that has returned since the history
+// had this size.
+pub spec fn Board.has_call_since(self, earlier: Int, process: Str, pipe: Int) -> Bool {
+  (any call in @pending { call.process == process and call.pipe == pipe })
+    or any i in max(earlier, 0)..@history.size {
+      @history[i].process == process and @history[i].pipe == pipe
+    }
+}
+
 pub fn Board.refusal(self, order: Order) -> Refusal? {
   process = @processes.first_where(each => each.name == order.process) else return :no_such_process
   if process.has_exited { return :has_exited }
@@ -117,6 +126,14 @@ pub fn Board.record_order(edit self, order: Order) {
   // The ends that the order closes are gone, and no other is lost or gained.
   claim every name: Text, end: End {
     @holds(name, end) == ((old self).holds(name, end) and not order.closes(name, end))
+  }
+
+  // A new call goes last, and only an interrupt takes one away.
+  claim match order.call {
+    :transfer(pipe, transfer) =>
+      @pending == old @pending + [Pending { process: order.process, pipe, transfer }]
+    :interrupt => @pending == (old @pending).filter(call => call.process != order.process)
+    :close(_) | :exit => @pending == old @pending
   }
 
   match order.call {

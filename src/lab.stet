@@ -73,6 +73,20 @@ pub fn perform(edit board: Board, order: Order) -> List<Event> {
   // Nobody is left waiting for bytes that are there, or for a writer or reader that's gone.
   claim if succeeds { board.is_settled() }
 
+  // No call is lost, which would leave its prediction to be marked by some earlier call's outcome.
+  claim if succeeds and order.call is :transfer(pipe, _) {
+    board.has_call_since((old board).history.size, order.process, pipe)
+  }
+
+  claim if succeeds {
+    every call in (old board).pending {
+      (order.call is :interrupt and call.process == order.process)
+        or board.has_call_since((old board).history.size, call.process, call.pipe)
+    }
+  }
+
+  claim if succeeds { board.history == (old board).history + result }
+
   earlier = board.history.size
   match order.call {
     :close(end) => tell(order.process, :close(end.descriptor()))
@@ -90,12 +104,22 @@ pub fn perform(edit board: Board, order: Order) -> List<Event> {
 fn settle(edit board: Board) {
   claim if succeeds { were_just_refused(board.pending, board.capacity) }
   claim if succeeds { board.is_settled() }
+  claim if succeeds { board.history.starts_with((old board).history) }
+  claim if succeeds {
+    every call in (old board).pending {
+      board.has_call_since((old board).history.size, call.process, call.pipe)
+    }
+  }
 
   var at = 0
   while at < board.pending.size {
     invariant 0 <= at <= board.pending.size
     invariant were_just_refused(board.pending[..at], board.capacity)
     invariant every i in 0..at { board.can_block(board.pending[i]) }
+    invariant board.history.starts_with((old board).history)
+    invariant every call in (old board).pending {
+      board.has_call_since((old board).history.size, call.process, call.pipe)
+    }
 
     reply = ask(board.pending[at].process, board.pending[at].attempt(board.capacity))
     board.record_attempt(at, reply) catch Contradiction(_) { fail Trouble.contradiction }

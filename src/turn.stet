@@ -14,6 +14,11 @@ pub fn take_turn(edit board: Board, order: Order, progress_file: Path, redraw: f
   claim before give_feedback(_, _, _, _) { lab.perform returned _ }
   claim before progress.save(_, _) { lab.perform returned _ }
 
+  // Marks come from the board as the order left it.
+  claim before give_feedback(_, _, _, marked) {
+    every lab.perform(left, _) returned _ { marked == left }
+  }
+
   var predictions = List<(Question, Answer)>()
   for question in quiz.questions(order, board) {
     predictions.push((question, ask_prediction(question, board) else return))
@@ -47,6 +52,11 @@ fn ask_prediction(question: Question, board: Board) -> Answer? {
 }
 
 fn give_feedback(question: Question, guess: Answer, order: Order, board: Board) -> Mark? {
+  // The student is told and recorded as wrong just when their guess isn't the right answer.
+  claim before say_wrapped(text, _) { text.starts_with("✗") == (guess != question.answer(board)) }
+  claim say_wrapped.calls.size == 1
+  claim (result is some(given) and not given.is_right) == (guess != question.answer(board))
+
   about = match question.subject {
     :read(name) | :write(name) => copy name
     :is_at_end | :is_broken => orders.pipe_name(question.pipe)
