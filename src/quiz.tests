@@ -1,4 +1,6 @@
-import ./fake_children { FakeChildren }
+import random
+import ./blocking_model { ModelPipe }
+import ./fake_children { FakeChildren, fake_capacity }
 import ./lab { Children, perform }
 import ./moves { Move }
 import ./syntax { parse_order }
@@ -69,5 +71,49 @@ test "slow children change no answer" (moves: List<Move>, seconds: List<u16>) {
   quick = right_answers(moves)
   with Children = FakeChildren { delays: seconds.map(count => Duration.from_seconds(count)) } {
     expect right_answers(moves) == quick
+  }
+}
+
+// Returns the right answers, having checked each order's questions and answers against the model's.
+fn checked_answers(moves: [Move]) -> List<Answer> {
+  names: List<Text> = ["ann", "bob", "eve"]
+  var board = lab.start(names, 2), answers = List<Answer>()
+  var model = List.filled_by(2, number => ModelPipe.new(number, fake_capacity, names))
+  for move in moves {
+    order = move.order(board) else break
+    var expected = List<(Question, Answer)>()
+    for edit pipe in model { expected += pipe.quiz(order) }
+    asked = questions(order, board)
+    _ = perform(edit board, order)
+    found = asked.map(question => (question, question.answer(board)))
+    expect found.size == expected.size and expected.all(pair => found.has(pair))
+    answers += found.map(pair => pair.1)
+  }
+
+  answers
+}
+
+test "the questions and answers are those of a model of blocking calls" (moves: List<Move>) {
+  _ = checked_answers(moves)
+}
+
+// Generated moves exit so often that they seldom leave a call blocked on a pipe's last ends.
+test "long lessons agree with the model, and reach every kind of answer" {
+  var rng = random.new(1), seen = List<Answer>()
+  for _ in 0..100 {
+    seen += checked_answers(List.filled_by(60, _ => {
+      action: moves.Action = match rng.below(40) {
+        0 => :exit
+        1..=10 => :close
+        11..=20 => :transfer_a_little
+        else => :transfer(rng.between(1, 200))
+      }
+
+      Move { process: u8(rng.below(256)), end: u8(rng.below(256)), action }
+    }))
+  }
+
+  for answer in [Answer.bytes(3), :end_of_input, :blocks, :finishes, :broken, :yes, :no] {
+    expect seen.has(answer)
   }
 }
