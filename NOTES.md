@@ -30,6 +30,8 @@
 - A write whose last reader leaves partway counts as `epipe`. The tutor says that a blocking write()
   would return its short count first.
 - `write` adds no newline. A space is drawn as `·`, and any other unprintable or non-ASCII byte as `▒`.
+- At a terminal, Ctrl-C and Ctrl-D leave without marking the turn, and a paste is one entry, even
+  if it has line breaks.
 - A goal counts bytes. It doesn't look at what they are or who wrote them, and extra ones are fine.
 - Losing a puzzle counts as one mistake in its topic. Hints, restarts and skips cost nothing.
 - Each topic's last 8 answers count, including those in the sandbox. A topic has 1 + 4 × misses²

@@ -2,8 +2,10 @@
 import os
 import re
 import select
+import signal
 import subprocess
 import time
+from pathlib import Path
 
 
 class Tutor:
@@ -45,6 +47,12 @@ class Tutor:
     def quit(self):
         self.send("quit")
         assert self.process.wait(60) == 0
+
+
+def stop(pid):
+    os.kill(pid, signal.SIGSTOP)
+    while "State:\tT" not in Path(f"/proc/{pid}/status").read_text():
+        time.sleep(0.01)
 
 
 def is_running(pid):

@@ -2,10 +2,8 @@
 """Stops and kills real children in the middle of a turn."""
 import os
 import signal
-import time
-from pathlib import Path
 
-from driver import Tutor, wait_until_gone
+from driver import Tutor, stop, wait_until_gone
 
 
 def with_bob_blocked():
@@ -16,9 +14,7 @@ def with_bob_blocked():
 
 
 def answer_while_stopped(tutor, name, answer):
-    os.kill(tutor.pids[name], signal.SIGSTOP)
-    while "State:\tT" not in Path(f"/proc/{tutor.pids[name]}/status").read_text():
-        time.sleep(0.01)
+    stop(tutor.pids[name])
     tutor.send(answer)
     waiting = tutor.read(until=f"Still waiting for {name}.*\n")
     assert "about" not in waiting, waiting
