@@ -1,5 +1,6 @@
 #!/usr/bin/env python3
 """Gives the same orders to the tutor and to processes that really block, and compares them."""
+import mmap
 import random
 import re
 
@@ -31,6 +32,8 @@ def compare(tutor, reference, line):
     expected = sorted(narration(name, *outcome) for name, outcome in finished.items())
     assert sorted(re.findall(r"(?m)^\w+'s .*", output)) == expected, (line, expected, output)
     assert not re.search("Wrong about (ann|bob|eve)", output), (line, output)
+    queued = reference.queued()
+    assert queued is None or f"= {queued:,} queued" in output, (line, queued, output)
     return output
 
 
@@ -86,9 +89,10 @@ play("bob close 4; eve close 4; bob read 3 1; eve read 3 1; ann exit")
 play("ann close 3; bob close 3; ann fill 4 70000; bob write 4 hi; eve close 3")
 
 # These are the two cases of NOTES.md in which blocking calls can differ from the tutor's rule.
+page = mmap.PAGESIZE
 for lines, finishing in [
-    ("ann fill 4 65536; ann write 4 hi; bob write 4 ho; eve read 3 4096", ["ann", "bob"]),
-    ("ann fill 4 99999; bob write 4 ho; eve read 3 4096; eve read 3 4096", []),
+    (f"ann fill 4 {16 * page}; ann write 4 hi; bob write 4 ho; eve read 3 {page}", ["ann", "bob"]),
+    (f"ann fill 4 {20 * page}; bob write 4 ho; eve read 3 {page}; eve read 3 {page}", []),
 ]:
     tutor = Tutor("sandbox")
     output = "".join(map(tutor.order, lines.split("; ")))

@@ -1,9 +1,12 @@
 """Plays the student's side of the built program, for the scripts in this folder."""
+import array
+import fcntl
 import os
 import re
 import select
 import signal
 import subprocess
+import termios
 import time
 from pathlib import Path
 
@@ -47,6 +50,14 @@ class Tutor:
     def quit(self):
         self.send("quit")
         assert self.process.wait(60) == 0
+
+
+def queued_bytes(pid, descriptor):
+    end = os.open(f"/proc/{pid}/fd/{descriptor}", os.O_RDONLY | os.O_NONBLOCK)
+    count = array.array("i", [0])
+    fcntl.ioctl(end, termios.FIONREAD, count)
+    os.close(end)
+    return count[0]
 
 
 def stop(pid):

@@ -1,13 +1,10 @@
 #!/usr/bin/env python3
 """Gives random orders, and checks each picture against what Linux itself says of the pipes."""
-import array
-import fcntl
 import os
 import random
 import re
-import termios
 
-from driver import Tutor, wait_until_gone
+from driver import Tutor, queued_bytes, wait_until_gone
 
 
 def target(pid, descriptor):
@@ -15,14 +12,6 @@ def target(pid, descriptor):
         return os.readlink(f"/proc/{pid}/fd/{descriptor}")
     except FileNotFoundError:
         return None
-
-
-def queued_bytes(pid, descriptor):
-    end = os.open(f"/proc/{pid}/fd/{descriptor}", os.O_RDONLY | os.O_NONBLOCK)
-    count = array.array("i", [0])
-    fcntl.ioctl(end, termios.FIONREAD, count)
-    os.close(end)
-    return count[0]
 
 
 def check(tutor, picture, pipes):

@@ -7,6 +7,8 @@ import signal
 import time
 from pathlib import Path
 
+from driver import queued_bytes
+
 # Python's own read and write would try again after a signal.
 libc = ctypes.CDLL(None)
 
@@ -44,14 +46,14 @@ class Reference:
     """The sandbox's three processes, on one pipe."""
 
     def __enter__(self):
-        ends = os.pipe()
+        self.ends = os.pipe()
         self.processes, self.connections = {}, {}
         for name in "ann", "bob", "eve":
             self.connections[name], theirs = multiprocessing.Pipe()
             self.processes[name] = multiprocessing.get_context("fork").Process(
-                target=serve, args=(theirs, ends))
+                target=serve, args=(theirs, self.ends))
             self.processes[name].start()
-        for end in ends:
+        for end in self.ends:
             os.close(end)
         return self
 
@@ -77,6 +79,14 @@ class Reference:
             self.connections[name].send(call)
         self.wait_until_all_sleep()
         return {name: each.recv() for name, each in self.connections.items() if each.poll()}
+
+    def queued(self):
+        """Returns None once every end is closed."""
+        for process in self.processes.values():
+            for end in self.ends:
+                if os.path.exists(f"/proc/{process.pid}/fd/{end}"):
+                    return queued_bytes(process.pid, end)
+        return None
 
     def wait_until_all_sleep(self):
         """One may wake another as we look, so look twice, and see that none has run in between."""
