@@ -14,6 +14,19 @@ pub data Progress { recent: Map<Topic, List<Bool>> = Map() }
 Progress is Json { is_saved = true }
 
 fn Progress.record(edit self, mark: Mark) {
+  // The mark joins its own topic's latest eight answers, and no other topic's change.
+  claim @answers(mark.topic) == (old self).answers(mark.topic).last_items(7) + [mark.is_right]
+  claim every other: Topic {
+    other == mark.topic or @answers(other) == (old self).answers(other)
+  }
+
+  // A mistake always counts, and a right answer never counts against the student.
+  claim if mark.is_right {
+    @misses(mark.topic) <= (old self).misses(mark.topic)
+  } else {
+    @misses(mark.topic) >= 1
+  }
+
   answers = @answers(mark.topic) + [mark.is_right]
   @recent[mark.topic] = answers.last_items(remembered)
 }
