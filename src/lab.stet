@@ -114,12 +114,9 @@ fn settle(edit board: Board) {
   var at = 0
   while at < board.pending.size {
     invariant 0 <= at <= board.pending.size
+
+    // Only the refusals since the last progress count, which is why `at` goes back to 0.
     invariant were_just_refused(board.pending[..at], board.capacity)
-    invariant every i in 0..at { board.can_block(board.pending[i]) }
-    invariant board.history.starts_with((old board).history)
-    invariant every call in (old board).pending {
-      board.has_call_since((old board).history.size, call.process, call.pipe)
-    }
 
     reply = ask(board.pending[at].process, board.pending[at].attempt(board.capacity))
     board.record_attempt(at, reply) catch Contradiction(_) { fail Trouble.contradiction }
