@@ -101,6 +101,19 @@ pub spec fn Board.has_call_since(self, earlier: Int, process: Str, pipe: Int) ->
 }
 
 pub fn Board.refusal(self, order: Order) -> Refusal? {
+  // A live process takes just `interrupt` while it's blocked, and otherwise any call on its own
+  // ends.
+  claim (result is none)
+    == (@processes.first_where(each => each.name == order.process) is some(named)
+      and not named.has_exited
+      and @pending.any(call => call.process == order.process) == (order.call is :interrupt)
+      and match order.call {
+        :transfer(pipe, :read(_)) => @holds(order.process, End { pipe, side: :reading })
+        :transfer(pipe, :write(_)) => @holds(order.process, End { pipe, side: :writing })
+        :close(closing) => @holds(order.process, closing)
+        :exit | :interrupt => true
+      })
+
   process = @processes.first_where(each => each.name == order.process) else return :no_such_process
   if process.has_exited { return :has_exited }
   if @blocked_call(order.process) is not none {
@@ -202,6 +215,22 @@ pub fn Pending.attempt(self, capacity: Count) -> SystemCall {
   }
 }
 
+// Whether a kernel could give this reply to the call, if its pipe is as the record says.
+spec fn Board.explains(self, call: Pending, reply: Reply) -> Bool {
+  pipe = @pipes.get(call.pipe) else return false
+  match (call.transfer, reply) {
+    (:write(_), _) if pipe.writers.size == 0 => false
+    (_, :would_block) => @can_block(call)
+    (:read(count), :got(bytes)) =>
+      bytes.size > 0 and bytes == pipe.queued[..min(count, pipe.queued.size)]
+    (:read(_), :end_of_input) => pipe.queued.size == 0 and pipe.writers.size == 0
+    (:write(payload), :accepted(count)) =>
+      pipe.readers.size > 0 and 0 < count <= min(payload.size - call.sent, @capacity)
+    (:write(_), :broken) => pipe.readers.size == 0
+    else => false
+  }
+}
+
 // Whether this is how the call returns, once the kernel has given it this reply.
 spec fn Pending.ends_with(self, reply: Reply, outcome: Outcome) -> Bool {
   match (@transfer, outcome) {
@@ -222,6 +251,9 @@ spec fn Pending.goes_on_after(self, reply: Reply) -> Bool {
 // Records the kernel's reply to `@pending[at].attempt(@capacity)`.
 pub fn Board.record_attempt(edit self, at: Size, reply: Reply) {
   require at < @pending.size
+
+  // No true reply is refused.
+  claim if (old self).explains((old @pending)[at], reply) { succeeds }
 
   // The totals of the call's own pipe grow by just what the kernel reported, and no others change.
   claim @pipes.size == (old @pipes).size

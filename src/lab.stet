@@ -87,6 +87,11 @@ pub fn perform(edit board: Board, order: Order) -> List<Event> {
 
   claim if succeeds { board.history == (old board).history + result }
 
+  // It gives up only on a child that fails, or on a reply that can't be true.
+  claim if fails {
+    ask failed _ or tell failed _ or Board.record_attempt failed _
+  }
+
   earlier = board.history.size
   match order.call {
     :close(end) => tell(order.process, :close(end.descriptor()))
