@@ -41,25 +41,50 @@ that a timer ran out. After each order, every blocked call is tried again, oldes
 waits as long as a child takes, and checks each reply against its own record of the pipe. The
 picture and the yes-or-no answers come from that record.
 
+A retried write fills the pipe's pages as one blocking write() would. When two writes are blocked on
+one pipe, the tutor can differ from blocking calls in two ways, which NOTES.md's open questions give.
+
 You can check the picture with `ls -l /proc/PID/fd`. There each open end also has a non-blocking
 twin with a higher number, which closes with it, and a closed end points at /dev/null.
 
 ## What's proved, and what's tested
+The proofs are about the tutor's record of the pipes, and its dealings with the children. They stop
+at a child's reply on one side, and at the text that's typed or printed on the other.
+
 Proved:
 - The bytes that go into a pipe's picture, drawn or counted, number those written minus those read.
   Those totals grow by just what the children report, and bytes leave in the order that they came.
 - End of input goes into the picture, is recorded for a read or is the right answer only when the
   tutor's record has the pipe empty with every writing end closed.
-- A prediction is marked and saved only after its order has been carried out, and a read has just
-  one acceptable reply, however long it takes. Waiting for a real child's reply is only tested.
-- A topic with more recent mistakes has more tickets in the draw for the next puzzle, and every
-  topic has at least one.
+- The record begins with every end open. A close takes off just that process's one end, and an exit
+  just that process's ends, once the child is reported to have done it. No other order changes them.
+- An order ends with the children answering EAGAIN for each call that's left blocked, and nothing is
+  asked of them after that. In the record, a blocked read then has an empty pipe and an open writing
+  end, and a blocked write has some bytes ahead of it and an open reading end. That the pipe has no
+  room is the kernel's word alone.
+- The right answer is `blocks` just when the process's call is still blocked. Otherwise it's the
+  byte count, `eof`, `ok` or `epipe` of the reply that ended its latest call on that pipe. `ok` needs
+  every byte in, and `epipe` every reading end closed. Only `interrupt` ends a call with no outcome.
+  A yes or a no is what the record says.
+- A prediction is marked and saved only after its order has been carried out, and by the record as
+  the order left it. It gets a ✗ just when it isn't the right answer. A read has just one acceptable
+  reply, however long it takes.
+- A live process may use or close any end that it holds, unless it's blocked. A reply that agrees
+  with the record is never refused.
+- A mark joins its own topic's last eight. A topic with more recent mistakes has more tickets in the
+  draw for the next puzzle, and every topic has at least one.
 
 Checked on every read and write: that the kernel's reply agrees with the record. If it doesn't, or
 a child has died, the turn goes unmarked and the puzzle starts again.
 
 Only tested:
 - That the printed picture matches the real pipes, by /proc and FIONREAD after random orders.
+- That the retried calls end as real blocking ones do, and leave as many bytes queued. The orders
+  are random with one call blocked at a time, and chosen by hand with two.
+- Which questions an order raises, against a plain model of blocking calls.
 - That the wait for a real child outlasts its being stopped, and that a killed one costs no mark.
+- The tutor on a pseudo-terminal: editing, history, pasting, colors, Ctrl-C, Ctrl-D, Ctrl-Z and a
+  closed window. How a half-typed line looks isn't tested.
 - That every puzzle can be solved by its hints, after any detour that hasn't lost it.
-- Which topic a mistake is put down to, reading orders, and saving progress.
+- Which topic a mistake is put down to, reading orders and predictions, the wording of the feedback,
+  drawing a ticket, and saving progress.
