@@ -37,6 +37,13 @@ for line in "eve exit", "blocks", "ann exit":
 answer_while_stopped(tutor, "ann", "eof")
 tutor.quit()
 
+# The student hears of the wait even if the order is too long to hand to a stopped child.
+tutor = with_bob_blocked()
+for line in "ann fill 4 9000000", "blocks":
+    tutor.type(line)
+answer_while_stopped(tutor, "ann", "9")
+tutor.quit()
+
 # When a bystander is killed, bob really gets end of input, but "blocks" isn't marked wrong.
 tutor = with_bob_blocked()
 tutor.type("ann close 4")
