@@ -26,7 +26,9 @@ pub RealChildren is Children {
   }
 
   fn ask(edit self, process: Str, call: SystemCall) -> Children.ask {
-    reply = @exchange(process, call) catch e { return :failed(e) }
+    reply = with_notice_if_slow(process, () => @exchange(process, call)) catch e {
+      return :failed(e)
+    }
 
     // A child that died has closed its ends, so the reply isn't about the pipe in the picture.
     for name, running in @by_name {
@@ -50,7 +52,9 @@ fn RealChildren.start_all(edit self, names: [Text], pipe_count: PipeCount) -> Li
   var processes = List<Process>()
   for name in names {
     running = spawn(ends, descriptors)
-    _ = running.receive(name)  // Its first line says that it has taken up its ends.
+
+    // Its first line says that it has taken up its ends.
+    _ = with_notice_if_slow(name, () => running.receive(name))
     processes.push(Process { name, pid: Exec.pid(running.child) })
     @by_name[name] = running
   }
@@ -105,26 +109,16 @@ fn RealChildren.exchange(edit self, name: Str, call: SystemCall) -> Reply {
   if call is not :exit { return running.receive(name) }
 
   // Its ends are only sure to be closed once it has been reaped.
-  var ending = tasks.limit_waits(patience, () => exec.wait_for_end(running.child))
-  if ending is :timed_out {
-    report_slow(name)
-    ending = exec.wait_for_end(running.child)
-  }
-
-  if ending is not :exited(0) { fail Trouble.died(name) }
+  if exec.wait_for_end(running.child) is not :exited(0) { fail Trouble.died(name) }
   _ = @by_name.swap_remove(name)
   :done
 }
 
 fn Running.receive(self, name: Str) -> Reply {
-  var line = List<u8>(), limit = patience
+  var line = List<u8>()
   while not line.ends_with("\n") {
-    match tasks.limit_waits(limit, () => Net.read(@replies, edit line, 65_536)) {
+    match Net.read(@replies, edit line, 65_536) {
       :ok(_) => {}
-      :timed_out if limit == patience => {
-        report_slow(name)
-        limit = forever
-      }
       :closed | :malformed => fail Trouble.died(name)
       :timed_out | :canceled => fail Trouble.no_answer
     }
@@ -133,6 +127,12 @@ fn Running.receive(self, name: Str) -> Reply {
   json.decode<Reply>(line) catch json.Error(_) { fail Trouble.no_answer }
 }
 
-fn report_slow(name: Str) {
-  Log.line("Still waiting for {name} to answer. That won't count against you.")
+fn with_notice_if_slow(name: Str, wait: fn() -> Reply fails Trouble) -> Reply {
+  tasks.cancel_when(wait, () => {
+    if tasks.sleep(patience) is :woke {
+      Log.line("Still waiting for {name} to answer. That won't count against you.")
+    }
+
+    _ = tasks.sleep(forever)  // Returning would cancel the wait.
+  })
 }
