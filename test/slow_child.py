@@ -64,6 +64,14 @@ output = tutor.type("blocks")
 assert "Something outside the tutor" in output and "✗" not in output, output
 tutor.quit()
 
+# A child that has been killed isn't drawn as if it still held its ends.
+tutor = with_bob_blocked()
+os.kill(tutor.pids["eve"], signal.SIGKILL)
+wait_until_gone([tutor.pids["eve"]])
+output = tutor.type("show")
+assert "eve ended without being told to." in output and "eve:4" not in output, output
+tutor.quit()
+
 with open("state/pipes-in-slow-motion/progress.json") as saved:
     marks = saved.read()
 assert "true" in marks and "false" not in marks, marks
