@@ -65,12 +65,15 @@ assert "Something outside the tutor" in output and "✗" not in output, output
 tutor.quit()
 
 # A child that has been killed isn't drawn as if it still held its ends.
-tutor = with_bob_blocked()
-os.kill(tutor.pids["eve"], signal.SIGKILL)
-wait_until_gone([tutor.pids["eve"]])
-output = tutor.type("show")
-assert "eve ended without being told to." in output and "eve:4" not in output, output
-tutor.quit()
+for name in "ann", "bob", "eve":
+    for line in "show", "bob interrupt", "ann read 3 1", "ann fill 4 1", "ann close 3", "ann exit":
+        tutor = with_bob_blocked()
+        os.kill(tutor.pids[name], signal.SIGKILL)
+        wait_until_gone([tutor.pids[name]])
+        output = tutor.order(line)
+        assert f"{name} ended without being told to." in output, (name, output)
+        assert f"{name}:4" not in output and "ann:4  bob:4  eve:4" in tutor.type(""), output
+        tutor.quit()
 
 with open("state/pipes-in-slow-motion/progress.json") as saved:
     marks = saved.read()
