@@ -41,6 +41,8 @@ pub FakeChildren is Children {
 
     :replied(:done)
   }
+
+  fn find_dead(self) -> Text? { none }
 }
 
 pub fn FakeChildren.holders(self, descriptor: Int) -> List<Text> {

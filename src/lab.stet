@@ -15,13 +15,16 @@ pub fn Trouble.message(self) -> Text {
   }
 }
 
-// Neither operation has a time limit, so a slow child delays its answer but can't change it.
+// No operation has a time limit, so a slow child delays its answer but can't change it.
 pub port Children {
   // Replaces any earlier children with new ones, each of which holds both ends of every pipe.
   start(names: [Text], pipe_count: PipeCount) within forever
     -> started(List<Process>, capacity: Count) | failed(Trouble)
 
   ask(process: Str, call: SystemCall) within forever -> replied(Reply) | failed(Trouble)
+
+  // Returns the name of a child that has ended without being told to.
+  find_dead() -> Text?
 }
 
 pub fn start(names: [Text], pipe_count: PipeCount) -> Board {
@@ -34,6 +37,11 @@ pub fn start(names: [Text], pipe_count: PipeCount) -> Board {
 
 // How many bytes fill a pipe on this machine. This ends any children that are running.
 pub fn pipe_capacity() -> Int { start([], 1).capacity }
+
+// A child that died has closed its ends, so the board no longer describes the real pipes.
+pub fn check_alive() {
+  if Children.find_dead() is some(name) { fail Trouble.died(name) }
+}
 
 // Whether the latest system calls were a try at each of these, in order, and the kernel answered
 // that each would block. Any other call or reply among them could have changed a pipe.
@@ -135,11 +143,14 @@ fn ask(process: Str, call: SystemCall) -> Reply {
     last Children.ask returned :replied(reply) and reply == result
   }
 
-  match Children.ask(process, call) {
+  answer = match Children.ask(process, call) {
     :replied(reply) => reply
     :failed(trouble) => fail trouble
     :timed_out | :canceled | :malformed => fail Trouble.no_answer
   }
+
+  check_alive()
+  answer
 }
 
 fn tell(process: Str, call: SystemCall) {

@@ -4,6 +4,7 @@ import system
 import ./child
 import ./lab { Children }
 import ./orders { PipeCount }
+import ./picture
 import ./progress
 import ./real_children { RealChildren }
 import ./student { Keyboard, Student }
@@ -29,6 +30,9 @@ data Sandbox {
 
 Options is cli.Cli { topic as "--topic", mode as "COMMAND" }
 Sandbox is cli.Cli
+
+// No picture is drawn without first looking for a child that has died.
+claim before picture.draw(_) inside tutor.show { lab.check_alive returned _ }
 
 fn main() -> u8 {
   options = cli.read<Options>("pipes") catch e { return cli.report(e) }

@@ -30,12 +30,15 @@ pub RealChildren is Children {
       return :failed(e)
     }
 
-    // A child that died has closed its ends, so the reply isn't about the pipe in the picture.
+    :replied(reply)
+  }
+
+  fn find_dead(self) -> Text? {
     for name, running in @by_name {
-      if Exec.has_ended(running.child) { return :failed(:died(name)) }
+      if Exec.has_ended(running.child) { return name }
     }
 
-    :replied(reply)
+    none
   }
 }
 

@@ -9,7 +9,12 @@ import ./quiz { Answer, Mark, Question }
 import ./student { Tone, say }
 
 // Does nothing if the student takes the order back.
-pub fn take_turn(edit board: Board, order: Order, progress_file: Path, redraw: fn(Board)) {
+pub fn take_turn(
+  edit board: Board,
+  order: Order,
+  progress_file: Path,
+  redraw: fn(Board) fails lab.Trouble,
+) {
   // Nothing is marked or saved unless every child that was asked has answered.
   claim before give_feedback(_, _, _, _) { lab.perform returned _ }
   claim before progress.save(_, _) { lab.perform returned _ }

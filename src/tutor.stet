@@ -79,7 +79,7 @@ fn play(puzzle: Puzzle, topic: Topic?, progress_file: Path) -> Ending {
     match line {
       "" => {}
       "help" | "?" => say(help)
-      "show" => show(puzzle, board)
+      "show" => show(puzzle, board) catch lab.Trouble(trouble) { return give_up(trouble.message()) }
       "progress" => say(progress.load(progress_file).report())
       "restart" => return :again
       "skip" => return :move_on
@@ -95,9 +95,7 @@ fn play(puzzle: Puzzle, topic: Topic?, progress_file: Path) -> Ending {
           progress_file,
           now => show(puzzle, now),
         ) catch lab.Trouble(trouble) {
-          say("{trouble.message()} Your prediction wasn't marked.")
-          pause("a fresh start")
-          return :again
+          return give_up("{trouble.message()} Your prediction wasn't marked.")
         }
 
         about = topic else continue
@@ -109,6 +107,12 @@ fn play(puzzle: Puzzle, topic: Topic?, progress_file: Path) -> Ending {
   }
 }
 
+fn give_up(why: Str) -> Ending {
+  say(why)
+  pause("a fresh start")
+  :again
+}
+
 fn understand(line: Str, board: Board) -> Order? {
   syntax.parse_order(line, board) catch syntax.BadOrder(bad) {
     say(bad.message)
@@ -117,6 +121,7 @@ fn understand(line: Str, board: Board) -> Order? {
 }
 
 fn show(puzzle: Puzzle, board: Board) {
+  lab.check_alive()
   say("\n{picture.draw(board)}\n")
   for goal in puzzle.goals {
     box = if goal.is_met(board) { "[x]" } else { "[ ]" }
