@@ -64,6 +64,22 @@ output = tutor.type("blocks")
 assert "Something outside the tutor" in output and "✗" not in output, output
 tutor.quit()
 
+# Nor when a write finds room that an outsider made, or lacks room that one took.
+tutor = Tutor("sandbox")
+for line in "ann fill 4 65536", "ok", "ann fill 4 65536":
+    tutor.type(line)
+with open(f"/proc/{tutor.pids['eve']}/fd/3", "rb") as end:
+    end.read(65536)
+output = tutor.type("blocks")
+assert "Something outside the tutor" in output and "queued" not in output, output
+for line in "", "ann fill 4 65536":
+    tutor.type(line)
+with open(f"/proc/{tutor.pids['eve']}/fd/4", "w") as end:
+    end.write("boo")
+output = tutor.type("ok")
+assert "Something outside the tutor" in output and "queued" not in output, output
+tutor.quit()
+
 # A child that has been killed isn't drawn as if it still held its ends.
 for name in "ann", "bob", "eve":
     for line in "show", "bob interrupt", "ann read 3 1", "ann fill 4 1", "ann close 3", "ann exit":
