@@ -28,6 +28,9 @@ pub type Board {
   pub readonly pending: List<Pending> = [],  // the oldest comes first
   pub readonly history: List<Event> = [],
 }
+  // No pipe holds more than its picture says that it can.
+  claim every pipe in @pipes { pipe.queued.size <= @capacity }
+
   // A pipe that has given anyone end of input is empty, and has no writing end, then and ever
   // after.
   claim every event in @history {
@@ -254,6 +257,16 @@ pub fn Board.record_attempt(edit self, at: Size, reply: Reply) {
 
   // No true reply is refused.
   claim if (old self).explains((old @pending)[at], reply) { succeeds }
+
+  // A write that fits in an empty pipe is never left waiting.
+  claim if succeeds {
+    tried = (old @pending)[at]
+    if tried.transfer is :write(payload)
+        and payload.size - tried.sent <= @capacity
+        and (old @pipes)[tried.pipe].queued.size == 0 {
+      not tried.goes_on_after(reply)
+    }
+  }
 
   // The totals of the call's own pipe grow by just what the kernel reported, and no others change.
   claim @pipes.size == (old @pipes).size
