@@ -227,8 +227,9 @@ spec fn Board.explains(self, call: Pending, reply: Reply) -> Bool {
     (:read(count), :got(bytes)) =>
       bytes.size > 0 and bytes == pipe.queued[..min(count, pipe.queued.size)]
     (:read(_), :end_of_input) => pipe.queued.size == 0 and pipe.writers.size == 0
-    (:write(payload), :accepted(count)) =>
-      pipe.readers.size > 0 and 0 < count <= min(payload.size - call.sent, @capacity)
+    (:write(payload), :accepted(count)) => pipe.readers.size > 0
+      and 0 < count <= min(payload.size - call.sent, @capacity - pipe.queued.size)
+      and (pipe.queued.size > 0 or count == min(payload.size - call.sent, @capacity))
     (:write(_), :broken) => pipe.readers.size == 0
     else => false
   }
@@ -310,7 +311,8 @@ pub fn Board.record_attempt(edit self, at: Size, reply: Reply) {
   call = @pending[at]
   match call.transfer {
     :read(count) => @pipes[call.pipe].record_read(count, reply)
-    :write(payload) => @pipes[call.pipe].record_write(payload.piece(call.sent, @capacity), reply)
+    :write(payload) =>
+      @pipes[call.pipe].record_write(payload.piece(call.sent, @capacity), @capacity, reply)
   }
 
   @pending[at].has_begun = true

@@ -27,12 +27,14 @@ test "a closed end, an exited process and a stranger are refused" {
 
 test "a write stays pending until its last byte is in" {
   var board = two_processes()
+  board.record_order(write("wc", 1, filler(1)))
+  board.record_attempt(0, :accepted(1))
   board.record_order(write("cat", 1, filler(5)))
   expect board.pending[0].attempt(16) == :write(6, "01234".bytes)
   board.record_attempt(0, :accepted(3))
   board.record_attempt(0, :would_block)
-  expect board.pending[0].attempt(16) == :resume_write(6, "34".bytes) and board.history.is_empty()
+  expect board.pending[0].attempt(16) == :resume_write(6, "34".bytes) and board.history.size == 1
   board.record_attempt(0, :accepted(2))
-  expect board.history == [Event { process: "cat", pipe: 1, outcome: :wrote(5) }]
-  expect board.pending.is_empty() and board.pipes[1].queued == "01234".bytes
+  expect board.history[1..] == [Event { process: "cat", pipe: 1, outcome: :wrote(5) }]
+  expect board.pending.is_empty() and board.pipes[1].queued == "001234".bytes
 }

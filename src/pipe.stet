@@ -94,8 +94,8 @@ pub fn Pipe.record_read(edit self, count: Count, reply: Reply) {
   }
 }
 
-// Only the kernel knows how much fits, since Linux fills and frees a pipe by pages.
-pub fn Pipe.record_write(edit self, offered: [u8], reply: Reply) {
+// An empty pipe takes all that fits. Any other may take less, since Linux fills and frees by pages.
+pub fn Pipe.record_write(edit self, offered: [u8], capacity: Count, reply: Reply) {
   claim if succeeds and reply is :accepted(count) {
     0 < count <= offered.size
       and @queued == old @queued + offered[..count]
@@ -106,7 +106,9 @@ pub fn Pipe.record_write(edit self, offered: [u8], reply: Reply) {
 
   claim succeeds
     == (@writers.size > 0 and match reply {
-      :accepted(count) => 0 < count <= offered.size and @readers.size > 0
+      :accepted(count) => @readers.size > 0
+        and 0 < count <= min(offered.size, capacity - (old @queued).size)
+        and ((old @queued).size > 0 or count == min(offered.size, capacity))
       :broken => @readers.size == 0
       :would_block => @readers.size > 0 and @queued.size > 0
       else => false
@@ -115,8 +117,10 @@ pub fn Pipe.record_write(edit self, offered: [u8], reply: Reply) {
   claim @readers == old @readers and @writers == old @writers
 
   if @writers.is_empty() { fail Contradiction {} }
+  most = min(offered.size, capacity - @queued.size)
   match reply {
-    :accepted(count) if 0 < count <= offered.size and not @is_broken() => {
+    :accepted(count) if @queued.is_empty() and count < most => fail Contradiction {}
+    :accepted(count) if 0 < count <= most and not @is_broken() => {
       @queued.extend(offered[..count])
       @written += count
     }

@@ -1,12 +1,12 @@
 fn pipe_holding(text: Str) -> Pipe {
   var pipe = Pipe.new(["cat", "wc"])
-  if not text.is_empty() { pipe.record_write(text, :accepted(text.size)) }
+  if not text.is_empty() { pipe.record_write(text, 8, :accepted(text.size)) }
   pipe
 }
 
 test "bytes leave in the order that they came" {
   var pipe = pipe_holding("hello")
-  pipe.record_write("world", :accepted(2))
+  pipe.record_write("world", 8, :accepted(2))
   pipe.record_read(4, :got("hell".bytes))
   expect pipe.queued == "owo".bytes and pipe.written == 7 and pipe.consumed == 4
 }
@@ -32,6 +32,14 @@ test "a spare writing end keeps end of input away" {
 test "replies that can't be true are refused" {
   var pipe = pipe_holding("hi"), empty = pipe_holding("")
   expect pipe.record_read(2, :got(each("", "h", "ho", "hi!").bytes)) fails Contradiction {}
-  expect pipe.record_write("x", each(:accepted(0), :accepted(2), :broken)) fails Contradiction {}
-  expect empty.record_write("x", :would_block) fails Contradiction {}
+  expect pipe.record_write("x", 8, each(:accepted(0), :accepted(2), :broken)) fails Contradiction {}
+  expect empty.record_write("x", 8, :would_block) fails Contradiction {}
+}
+
+test "a write can't overfill a pipe, and can only stop short in one that has bytes" {
+  var pipe = pipe_holding("hello"), empty = pipe_holding("")
+  expect pipe.record_write("world", 8, :accepted(4)) fails Contradiction {}
+  expect empty.record_write("0123456789", 8, :accepted(each(7, 9))) fails Contradiction {}
+  pipe.record_write("world", 8, :accepted(each(1..=3)))
+  empty.record_write("0123456789", 8, :accepted(8))
 }
