@@ -46,6 +46,16 @@ test "an ordinary write earns no credit for full pipes" {
   expect outcome("cat write 4 hi", :finishes).1 is none
 }
 
+test "a read that left bytes for the next reader isn't said to have run out" {
+  var board = lab.start(["cat", "wc", "sh"], 1)
+  for line in ["wc read 3 3", "sh read 3 3", "cat write 4 hello"] {
+    _ = perform(edit board, parse_order(line, board))
+  }
+
+  expect Question { pipe: 0, subject: :read("wc") }.reason(board)
+    == "Bytes were queued, so the read took 3 of them."
+}
+
 test "an answer has to suit its question" {
   expect Subject.read("wc").parse_answer("65,536") == :bytes(65_536)
   expect Subject.read("wc").parse_answer(each("0", "EOF", "e")) == :end_of_input
