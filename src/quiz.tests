@@ -87,7 +87,7 @@ test "slow children change no answer" (moves: List<Move>, seconds: List<u16>) {
 // Returns the right answers, having checked each order's questions and answers against the model's.
 fn checked_answers(moves: [Move]) -> List<Answer> {
   names: List<Text> = ["ann", "bob", "eve"]
-  var board = lab.start(names, 2), answers = List<Answer>()
+  var board = lab.start(names, 2), answers = List<Answer>(), counts = Map<Text, Int>()
   var model = List.filled_by(2, number => ModelPipe.new(number, fake_capacity, names))
   for move in moves {
     order = move.order(board) else break
@@ -98,6 +98,13 @@ fn checked_answers(moves: [Move]) -> List<Answer> {
     found = asked.map(question => (question, question.answer(board)))
     expect found.size == expected.size and expected.all(pair => found.has(pair))
     answers += found.map(pair => pair.1)
+
+    // A read is said to have run out of bytes just when it got fewer than it asked for.
+    if order.call is :transfer(_, :read(count)) { counts[order.process] = count }
+    for (question, answer) in found {
+      (:read(name), :bytes(got)) = (question.subject, answer) else continue
+      expect question.reason(board).contains("didn't wait for more") == (counts.get(name) != got)
+    }
   }
 
   answers
