@@ -16,7 +16,7 @@ pub data Pending {
 }
 
 // How a read or write returned.
-pub type Outcome = got(List<u8>) | end_of_input | wrote(Int) | broken(sent: Int)
+pub type Outcome = got(List<u8>, asked: Count) | end_of_input | wrote(Int) | broken(sent: Int)
 pub data Event { process: Text, pipe: Size, outcome: Outcome }
 
 pub type Refusal = no_such_process | has_exited | is_blocked | is_not_blocked | closed(End)
@@ -45,7 +45,7 @@ pub type Board {
   claim every event in @history {
     event.pipe < @pipes.size and match event.outcome {
       :broken(_) => @pipes[event.pipe].readers.size == 0
-      :got(bytes) => 0 < bytes.size <= @pipes[event.pipe].consumed
+      :got(bytes, _) => 0 < bytes.size <= @pipes[event.pipe].consumed
       :end_of_input | :wrote(_) => true
     }
   }
@@ -238,7 +238,7 @@ spec fn Board.explains(self, call: Pending, reply: Reply) -> Bool {
 // Whether this is how the call returns, once the kernel has given it this reply.
 spec fn Pending.ends_with(self, reply: Reply, outcome: Outcome) -> Bool {
   match (@transfer, outcome) {
-    (:read(_), :got(bytes)) => reply is :got(taken) and taken == bytes
+    (:read(count), :got(bytes, asked)) => reply is :got(taken) and taken == bytes and asked == count
     (:read(_), :end_of_input) => reply is :end_of_input
     (:write(payload), :wrote(size)) =>
       size == payload.size and reply is :accepted(count) and @sent + count == size
@@ -317,7 +317,10 @@ pub fn Board.record_attempt(edit self, at: Size, reply: Reply) {
 
   @pending[at].has_begun = true
   outcome: Outcome = match reply {
-    :got(bytes) => :got(bytes)
+    :got(bytes) => {
+      :read(asked) = call.transfer else panic("a write's pipe refuses this reply")
+      :got(bytes, asked)
+    }
     :end_of_input => :end_of_input
     :broken => :broken(call.sent)
     :accepted(count) => {

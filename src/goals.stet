@@ -24,7 +24,7 @@ fn Goal.outcomes(self, board: Board) -> List<Outcome> {
 
 // How many more bytes the process has to read. Reading more than the goal asks for is fine.
 pub fn Goal.bytes_to_go(self, board: Board) -> Int {
-  received = @outcomes(board).sum(outcome => if outcome is :got(bytes) { bytes.size } else { 0 })
+  received = @outcomes(board).sum(outcome => if outcome is :got(bytes, _) { bytes.size } else { 0 })
   match @aim {
     :read(count) | :read_to_end(count) => max(count - received, 0)
     :meet_broken_pipe => 0

@@ -22,14 +22,14 @@ test "the reader that blocked first gets the bytes" {
   var board = start(["ann", "bob", "eve"], 1)
   for name in ["eve", "bob"] { _ = perform(edit board, orders.read(name, 0, 3)) }
   expect outcomes(edit board, write("ann", 0, text_payload("hello")))
-    == [("ann", :wrote(5)), ("eve", :got("hel".bytes)), ("bob", :got("lo".bytes))]
+    == [("ann", :wrote(5)), ("eve", :got("hel".bytes, 3)), ("bob", :got("lo".bytes, 3))]
 }
 
 test "a blocked write goes on as room appears, and fails when its last reader leaves" {
   var board = start(["yes", "head"], 1)
   _ = perform(edit board, close("yes", 0, :reading))
   expect outcomes(edit board, write("yes", 0, filler(Int.max_value()))) == []
-  expect outcomes(edit board, orders.read("head", 0, 3)) == [("head", :got("012".bytes))]
+  expect outcomes(edit board, orders.read("head", 0, 3)) == [("head", :got("012".bytes, 3))]
   expect outcomes(edit board, exit("head")) == [("yes", :broken(67))]
 }
 

@@ -96,7 +96,7 @@ pub fn byte_count(count: Int) -> Text {
 pub fn narrate(event: Event) -> Text {
   name = event.process
   match event.outcome {
-    :got(bytes) => {
+    :got(bytes, _) => {
       ellipsis = if bytes.size > 32 { "…" } else { "" }
       "{name}'s read returned {byte_count(bytes.size)}: {cells(bytes.first_items(32))}{ellipsis}"
     }

@@ -1,5 +1,5 @@
 // Asks for predictions before an order, and marks them against the board after it.
-import ./board { Board, Pending }
+import ./board { Board, Outcome, Pending }
 import ./orders { End, Order, pipe_name }
 import ./picture { byte_count }
 import ./pipe { Pipe }
@@ -89,7 +89,7 @@ spec fn Answer.describes(self, process: Str, pipe: Size, board: Board) -> Bool {
   latest = board.history.last_where(event => event.process == process and event.pipe == pipe)
     else return false
   match self {
-    :bytes(count) => latest.outcome is :got(bytes) and bytes.size == count
+    :bytes(count) => latest.outcome is :got(bytes, _) and bytes.size == count
     :end_of_input => latest.outcome is :end_of_input
     :finishes => latest.outcome is :wrote(_)
     :broken => latest.outcome is :broken(_)
@@ -125,14 +125,18 @@ pub fn Question.answer(self, board: Board) -> Answer uses nothing {
   }
 
   if board.blocked_call(name) is not none { return :blocks }
-  event = board.history.last_where(each => each.process == name and each.pipe == @pipe)
-    else panic("a call that isn't blocked has returned")
-  match event.outcome {
-    :got(bytes) => :bytes(bytes.size)
+  match latest_outcome(name, @pipe, board) {
+    :got(bytes, _) => :bytes(bytes.size)
     :end_of_input => :end_of_input
     :wrote(_) => :finishes
     :broken(_) => :broken
   }
+}
+
+fn latest_outcome(process: Str, pipe: Size, board: Board) -> Outcome {
+  event = board.history.last_where(each => each.process == process and each.pipe == pipe)
+    else panic("a call that isn't blocked has returned")
+  event.outcome
 }
 
 pub data Mark { topic: Topic, is_right: Bool }
@@ -169,8 +173,9 @@ fn Question.waits_for_itself(self, pipe: Pipe) -> Bool {
 pub fn Question.reason(self, board: Board) -> Text {
   pipe = board.pipes[@pipe]
   match (@subject, @answer(board)) {
-    (_, :bytes(count)) if pipe.queued.is_empty() =>
-      "The read found {byte_count(count)}, and didn't wait for more."
+    (:read(name), :bytes(count))
+      if latest_outcome(name, @pipe, board) is :got(_, asked) and count < asked =>
+        "The read found {byte_count(count)}, and didn't wait for more."
     (_, :bytes(count)) => "Bytes were queued, so the read took {count.with_commas()} of them."
     (_, :finishes) => "A reading end is open, and every byte found room."
     (_, :broken) | (:is_broken, :yes) =>
