@@ -33,6 +33,12 @@ test "the report begins with the weakest topic" {
     == "full-pipe     Full pipes                   ✓✗✗       44.7%"
 }
 
+test "only the last eight answers count, even if the file has more" {
+  answers = "false,false,false,true,true,true,true,true,true,true,true"
+  io.save("progress", `{"recent":[["leftovers",[` + answers + "]]]}")
+  expect load("progress").misses(:leftovers) == 0 and not load("progress").report().contains("✗")
+}
+
 test "a damaged file is reported, and left as it is" {
   io.save("progress", "oops")
   expect load("progress") fails Damaged { .. }
