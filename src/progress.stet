@@ -34,6 +34,8 @@ fn Progress.record(edit self, mark: Mark) {
 fn Progress.answers(self, topic: Topic) -> List<Bool> { @recent.get(topic) else [] }
 
 pub fn Progress.misses(self, topic: Topic) -> Int {
+  claim result <= 8
+
   @answers(topic).count(is_right => not is_right)
 }
 
