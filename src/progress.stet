@@ -31,7 +31,10 @@ fn Progress.record(edit self, mark: Mark) {
   @recent[mark.topic] = answers.last_items(remembered)
 }
 
-fn Progress.answers(self, topic: Topic) -> List<Bool> { @recent.get(topic) else [] }
+fn Progress.answers(self, topic: Topic) -> List<Bool> {
+  saved = @recent.get(topic) else return []
+  saved.last_items(remembered)
+}
 
 pub fn Progress.misses(self, topic: Topic) -> Int {
   claim result <= 8
