@@ -144,6 +144,14 @@ pub fn Board.record_order(edit self, order: Order) {
     @holds(name, end) == ((old self).holds(name, end) and not order.closes(name, end))
   }
 
+  // Only its own exit ends a process.
+  claim @processes.size == (old @processes).size
+  claim every i in 0..@processes.size {
+    was = (old @processes)[i]
+    is_leaving = order.call is :exit and was.name == order.process
+    @processes[i] == Process { ..was, has_exited: was.has_exited or is_leaving }
+  }
+
   // A new call goes last, and only an interrupt takes one away.
   claim match order.call {
     :transfer(pipe, transfer) =>

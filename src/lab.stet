@@ -75,6 +75,14 @@ pub fn perform(edit board: Board, order: Order) -> List<Event> {
     }
   }
 
+  // The record gets each reply just as its own child gave it, for its own call.
+  claim before Board.record_attempt(now, at, reply) {
+    last Children.ask(process, call) returned :replied(given)
+      and given == reply
+      and process == now.pending[at].process
+      and call.tries(now.pending[at], now.capacity)
+  }
+
   // A call is left blocked only on the kernel's word, given since any pipe last changed.
   claim if succeeds { were_just_refused(board.pending, board.capacity) }
 
