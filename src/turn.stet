@@ -24,6 +24,15 @@ pub fn take_turn(
     every lab.perform(left, _) returned _ { marked == left }
   }
 
+  // What's marked is the student's own guess at that question, and just those marks are saved.
+  claim before give_feedback(asked, guess, _, _) { ask_prediction(asked) returned some(guess) }
+  claim before progress.save(_, saved) {
+    (every mark in saved { give_feedback returned some(mark) })
+      and every give_feedback returned given {
+        if given is some(mark) { saved.has(mark) }
+      }
+  }
+
   var predictions = List<(Question, Answer)>()
   for question in quiz.questions(order, board) {
     predictions.push((question, ask_prediction(question, board) else return))
