@@ -1,8 +1,13 @@
 import sim
 import system { FakeDisk }
 import tasks
+import ./fake_children { FakeChildren, fake_capacity }
+import ./goals { standing }
+import ./lab { Children }
+import ./mistaken_student
+import ./puzzles
 
-with Fs, Disk, FileInfo, FileControl = FakeDisk.new()
+with Children = FakeChildren {}, Fs, Disk, FileInfo, FileControl = FakeDisk.new()
 
 fn marks(topic: Topic, is_right: Bool, count: Int) -> List<Mark> {
   List.filled(count, Mark { topic, is_right })
@@ -25,6 +30,27 @@ test "a repeated mistake takes over the puzzles, until it's worked off" {
   expect 700 < times_chosen_in_1000(topic) < 800
   save("progress", marks(topic, true, 8))
   expect 20 < times_chosen_in_1000(topic) < 70
+}
+
+test "a student with one wrong belief gets mostly puzzles about it" {
+  weakness = each(Topic.all)
+  var progress = Progress {}, rng = random.new(1), given = List<Topic>()
+  for _ in 0..200 {
+    topic = progress.choose_topic(edit rng)
+    given.push(topic)
+    puzzle = puzzles.generate(topic, fake_capacity, edit rng)
+    var board = puzzle.set_up()
+    while standing(puzzle.goals, board) is :open(order) {
+      asked = quiz.questions(order, board)
+      _ = lab.perform(edit board, order)
+      for question in asked {
+        guess = mistaken_student.guess(weakness, question, puzzle, board)
+        if question.mark(guess, order, board) is some(mark) { progress.record(mark) }
+      }
+    }
+  }
+
+  expect given.count(topic => topic == weakness) > 100
 }
 
 test "the report begins with the weakest topic" {
