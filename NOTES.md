@@ -11,6 +11,13 @@
   another write, which then ends partway through a page. A sleeping write() would wait for a page of
   its own. Here it shares that one if it fits, as a write() that was stopped and continued would, so
   it or a later write can finish one page sooner. No non-blocking write() can decline that room.
+- **Should a prediction count when it turns on pages?** The picture shows bytes, but Linux can leave
+  pages part empty, so the 17th `fill 4 2049` blocks with half of the pipe free. Here `ok` is marked
+  wrong. The tutor could draw the pages, or leave such a turn unmarked.
+- **Do rules 1 and 2 cover an outsider who opens /proc/PID/fd?** Here the picture counts only the
+  tutor's own processes. It leaves out an outsider's bytes and ends, and a prediction can be marked
+  wrong because of them, until some reply contradicts the record. Asking Linux how many bytes are
+  queued (FIONREAD) would take a helper in another language.
 - **Who is "that student"?** Here it is the Linux account. Students who share one each need their
   own XDG_STATE_HOME.
 
@@ -30,6 +37,7 @@
 - A write whose last reader leaves partway counts as `epipe`. The tutor says that a blocking write()
   would return its short count first.
 - `write` adds no newline. A space is drawn as `·`, and any other unprintable or non-ASCII byte as `▒`.
+- `write` drops the spaces around its text. Input that isn't UTF-8 becomes U+FFFD, which is 3 bytes.
 - At a terminal, Ctrl-C and Ctrl-D leave without marking the turn, and a paste is one entry, even
   if it has line breaks.
 - A goal counts bytes. It doesn't look at what they are or who wrote them, and extra ones are fine.

@@ -54,37 +54,43 @@ at a child's reply on one side, and at the text that's typed or printed on the o
 Proved:
 - The bytes that go into a pipe's picture, drawn or counted, number those written minus those read.
   Those totals grow by just what the children report, and bytes leave in the order that they came.
+  No pipe has more bytes on record than its capacity.
 - End of input goes into the picture, is recorded for a read or is the right answer only when the
   tutor's record has the pipe empty with every writing end closed.
 - The record begins with every end open. A close takes off just that process's one end, and an exit
   just that process's ends, once the child is reported to have done it. No other order changes them.
 - An order ends with the children answering EAGAIN for each call that's left blocked, and nothing is
   asked of them after that. In the record, a blocked read then has an empty pipe and an open writing
-  end, and a blocked write has some bytes ahead of it and an open reading end. That the pipe has no
-  room is the kernel's word alone.
+  end, and a blocked write has some bytes ahead of it and an open reading end. A write that fits in
+  an empty pipe is never left waiting. That any other pipe has no room is the kernel's word alone.
 - The right answer is `blocks` just when the process's call is still blocked. Otherwise it's the
   byte count, `eof`, `ok` or `epipe` of the reply that ended its latest call on that pipe. `ok` needs
   every byte in, and `epipe` every reading end closed. Only `interrupt` ends a call with no outcome.
   A yes or a no is what the record says.
 - A prediction is marked and saved only after its order has been carried out, and by the record as
-  the order left it. It gets a ✗ just when it isn't the right answer. A read has just one acceptable
-  reply, however long it takes.
+  the order left it. It gets a ✗ just when it isn't the right answer, and the marks that are saved
+  are the ones that were given. A read has just one acceptable reply, however long it takes.
 - A live process may use or close any end that it holds, unless it's blocked. A reply that agrees
   with the record is never refused.
 - A mark joins its own topic's last eight. A topic with more recent mistakes has more tickets in the
   draw for the next puzzle, and every topic has at least one.
 
-Checked on every read and write: that the kernel's reply agrees with the record. If it doesn't, or
-a child has died, the turn goes unmarked and the puzzle starts again.
+Checked on every read and write: that the kernel's reply agrees with the record. Checked then and
+before every picture: that no child has died. If either check fails, the turn goes unmarked and the
+puzzle starts again. An outsider who uses a pipe isn't always noticed at once (NOTES.md).
+
+Assumed: that every pipe has the capacity of one that the tutor makes and fills just before them.
 
 Only tested:
 - That the printed picture matches the real pipes, by /proc and FIONREAD after random orders.
 - That the retried calls end as real blocking ones do, and leave as many bytes queued. The orders
   are random with one call blocked at a time, and chosen by hand with two.
 - Which questions an order raises, against a plain model of blocking calls.
-- That the wait for a real child outlasts its being stopped, and that a killed one costs no mark.
+- That the wait for a real child outlasts its being stopped, whatever the call, and that the student
+  is told of it. That a killed child is noticed, and costs no mark.
 - The tutor on a pseudo-terminal: editing, history, pasting, colors, Ctrl-C, Ctrl-D, Ctrl-Z and a
   closed window. How a half-typed line looks isn't tested.
 - That every puzzle can be solved by its hints, after any detour that hasn't lost it.
+- That a simulated student with one wrong belief gets mostly puzzles about it.
 - Which topic a mistake is put down to, reading orders and predictions, the wording of the feedback,
   drawing a ticket, and saving progress.
