@@ -46,4 +46,5 @@
   tickets in the draw, or 3 while it's untried. Rightly expecting a write to finish at once isn't
   recorded.
 - After 2 seconds the tutor says that it's still waiting for a child, and goes on waiting.
+- A child that can't start, or dies before a puzzle's first picture, ends the tutor with code 1.
 - A progress file that's damaged or can't be saved ends the tutor with code 1, and is left as it is.
