@@ -1,35 +1,26 @@
 # Notes
 
 ## Open questions
-- **Should a write with no reader kill the writer?** Here the write fails with EPIPE and the
-  process lives on, so that the student can keep experimenting. The tutor says that SIGPIPE would
-  normally have killed it.
-- **Who goes first when two processes are blocked on one pipe?** Linux leaves that to the
-  scheduler, so a slow child could change the right answer. Here the one that has been blocked
-  longest goes first until its call is done, where real writers tend to take turns.
-- **May two blocked writes share a page?** Say that a write of less than a page waits behind
-  another write, which then ends partway through a page. A sleeping write() would wait for a page of
-  its own. Here it shares that one if it fits, as a write() that was stopped and continued would, so
-  it or a later write can finish one page sooner. No non-blocking write() can decline that room.
 - **Should a prediction count when it turns on pages?** The picture shows bytes, but Linux can leave
   pages part empty, so the 17th `fill 4 2049` blocks with half of the pipe free. Here `ok` is marked
   wrong. The tutor could draw the pages, or leave such a turn unmarked.
-- **Do rules 1 and 2 cover an outsider who opens /proc/PID/fd?** Here the picture counts only the
-  tutor's own processes. It leaves out an outsider's bytes and ends, and a prediction can be marked
-  wrong because of them, until some reply contradicts the record. Asking Linux how many bytes are
-  queued (FIONREAD) would take a helper in another language.
-- **Who is "that student"?** Here it is the Linux account. Students who share one each need their
-  own XDG_STATE_HOME.
 
 ## Rules that must always hold
 1. The bytes that I see in a pipe are the bytes written to it minus the bytes read from it.
 2. I see end of input only when the pipe is empty and every writing end is closed.
-3. My prediction is never marked wrong because a child was slow, or because it died.
+3. My prediction is never marked wrong because a child was slow, however slow, or because it died.
 4. What I'm shown really happened, to real processes on real pipes.
 5. Every puzzle can be solved, and I'm told as soon as I've made mine impossible.
 6. The more often I've made a mistake lately, the more puzzles I get about it.
 
 ## Other rules
+- A write with no reader fails with EPIPE, and its process lives on. The tutor says that SIGPIPE
+  would normally have killed it.
+- The call that has been blocked longest goes first, until it's done.
+- Two blocked writes may share a page. One of less than a page uses the room on the page where the
+  write before it ended, if it fits, so it or a later write can finish one page sooner.
+- The picture and the marks cover the tutor's own processes, and not an outsider's bytes or ends.
+- The student is the Linux account.
 - A blocked process takes no order but `interrupt`. What an interrupted write had put in stays in.
 - An order on a closed end, or on the wrong kind of end, is explained and isn't marked.
 - The student predicts the ordered read or write, and each blocked call on the same pipe. For a

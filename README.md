@@ -32,7 +32,10 @@ To solve the broken-pipe puzzle above, type `head read 3 20` and predict `20` an
 type `head exit` and predict `epipe`.
 
 Your recent answers are kept in pipes-in-slow-motion/progress.json, under `$XDG_STATE_HOME` or
-~/.local/state.
+~/.local/state. They belong to the Linux account, so students who share one should each set
+`XDG_STATE_HOME` to a folder of their own, every time that they run the tutor:
+
+    XDG_STATE_HOME="$HOME/students/maria" tmp/main
 
 ## How it works
 Each child is a copy of this program, which inherits its ends under the numbers in the picture. It
@@ -42,10 +45,16 @@ waits as long as a child takes, and checks each reply against its own record of 
 picture and the yes-or-no answers come from that record.
 
 A retried write fills the pipe's pages as one blocking write() would. When two writes are blocked on
-one pipe, the tutor can differ from blocking calls in two ways, which NOTES.md's open questions give.
+one pipe, the tutor can differ from blocking calls in two ways. The older goes first until it's done,
+where real writers tend to take turns. And they may share a page, where a sleeping write() would
+wait for one of its own.
 
 You can check the picture with `ls -l /proc/PID/fd`. There each open end also has a non-blocking
 twin with a higher number, which closes with it, and a closed end points at /dev/null.
+
+**Look, but don't open an end there,** as `cat /proc/PID/fd/3` would. The picture and the marks
+cover only the tutor's own processes, so that can make them wrong until the tutor notices, which is
+when a reply contradicts its record.
 
 ## What's proved, and what's tested
 The proofs are about the tutor's record of the pipes, and its dealings with the children. They stop
@@ -77,7 +86,7 @@ Proved:
 
 Checked on every read and write: that the kernel's reply agrees with the record. Checked then and
 before every picture: that no child has died. If either check fails, the turn goes unmarked and the
-puzzle starts again. An outsider who uses a pipe isn't always noticed at once (NOTES.md).
+puzzle starts again. An outsider who uses a pipe isn't always noticed at once.
 
 Assumed: that every pipe has the capacity of one that the tutor makes and fills just before them.
 

@@ -68,7 +68,7 @@ fn write(end: net.Conn, bytes: [u8]) -> Reply {
 
 // A new write() puts its odd bytes in the pipe's last page if they fit, but one that has slept
 // takes only fresh pages. So send the whole pages first, which leaves no such page to share. That
-// can't be done for less than a page (NOTES.md, Open questions).
+// can't be done for less than a page, so two blocked writes may share one (NOTES.md).
 fn resume_write(end: net.Conn, bytes: [u8]) -> Reply {
   :ok(memory) = unix.Machine.memory() else fail Failure.unexpected_result
   whole = bytes.size - bytes.size % memory.page
