@@ -139,12 +139,31 @@ fn latest_outcome(process: Str, pipe: Size, board: Board) -> Outcome {
   event.outcome
 }
 
+// Whether the student expected a write to finish, on that write or on a read, and it's left blocked
+// under a picture with room for the rest of it.
+pub spec fn Question.excuses(self, guess: Answer, order: Order, board: Board) -> Bool {
+  :write(name) = @subject else return false
+  call = board.pending.first_where(each => each.process == name) else return false
+  :write(payload) = call.transfer else return false
+  pipe = board.pipes.get(@pipe) else return false
+  guess is :finishes
+    and pipe.written - pipe.consumed + payload.size - call.sent <= board.capacity
+    and match order.call {
+      :transfer(_, :write(_)) => order.process == name
+      :transfer(_, :read(_)) => true
+      :close(_) | :exit | :interrupt => false
+    }
+}
+
 pub data Mark { topic: Topic, is_right: Bool }
 
 // Works out which topic a guess shows the student to know, or to have wrong. Returns none if they
 // rightly expected an ordinary write to finish, which shows neither.
 pub fn Question.mark(self, guess: Answer, order: Order, board: Board) -> Mark? uses nothing {
-  claim (result is some(mark) and not mark.is_right) == (guess != @answer(board))
+  // An excused guess gets no mark, and every other wrong one is a mistake.
+  claim if @excuses(guess, order, board) { result is none }
+  claim (result is some(mark) and not mark.is_right)
+    == (guess != @answer(board) and not @excuses(guess, order, board))
 
   answer = @answer(board)
   pipe = board.pipes[@pipe]

@@ -19,9 +19,9 @@ pub fn take_turn(
   claim before give_feedback(_, _, _, _) { lab.perform returned _ }
   claim before progress.save(_, _) { lab.perform returned _ }
 
-  // Marks come from the board as the order left it.
-  claim before give_feedback(_, _, _, marked) {
-    every lab.perform(left, _) returned _ { marked == left }
+  // Marks come from the order that was carried out, and the board as it left it.
+  claim before give_feedback(_, _, judged, marked) {
+    every lab.perform(left, done) returned _ { judged == done and marked == left }
   }
 
   // What's marked is the student's own guess at that question, and just those marks are saved.
@@ -66,10 +66,17 @@ fn ask_prediction(question: Question, board: Board) -> Answer? {
 }
 
 fn give_feedback(question: Question, guess: Answer, order: Order, board: Board) -> Mark? {
-  // The student is told and recorded as wrong just when their guess isn't the right answer.
-  claim before say_wrapped(text, _) { text.starts_with("✗") == (guess != question.answer(board)) }
+  spec is_right = guess == question.answer(board)
+  spec is_excused = question.excuses(guess, order, board)
+
+  // The student is told and recorded as wrong just when their guess is neither right nor excused.
+  claim before say_wrapped(text, _) { text.starts_with("✗") == not (is_right or is_excused) }
   claim say_wrapped.calls.size == 1
-  claim (result is some(given) and not given.is_right) == (guess != question.answer(board))
+  claim (result is some(given) and not given.is_right) == not (is_right or is_excused)
+
+  // An excused guess gets no credit either.
+  claim before say_wrapped(text, _) { text.starts_with("✓") == is_right }
+  claim if is_excused { result is none }
 
   about = match question.subject {
     :read(name) | :write(name) => copy name

@@ -1,5 +1,6 @@
 #!/usr/bin/env python3
 """Checks which predictions get a ✓, a ✗ or no mark on real pipes, and what's saved for them."""
+import random
 import re
 import shutil
 from pathlib import Path
@@ -94,3 +95,50 @@ for count, mark in (3001, "✗"), (3000, "-"):
     assert "ann is blocked" in output and "eve is blocked" in output, output
     assert saved(tutor) == {"byte-stream": "✓", "full-pipe": "✓✓✓" + mark.strip("-")}
     tutor.quit()
+
+
+def verdict_by_picture(name, line, output):
+    """What `ok` deserves for this process's write, going only by the order and what's printed."""
+    plain = output.replace(",", "")
+    blocked = re.search(rf"{name} +pid \d+ +blocked writing to pipe (.) (\d+) of (\d+) ", plain)
+    if not blocked:
+        return "✓" if f"{name}'s write finished" in output else "✗"
+    pipe, sent, size = blocked.groups()
+    capacity, queued = re.search(
+        rf"pipe {pipe} which holds up to (\d+).*\n.*\n.* = (\d+) queued", plain).groups()
+    process, call, *_ = line.split()
+    has_room = int(size) - int(sent) <= int(capacity) - int(queued)
+    return "-" if has_room and (call == "read" or process == name) else "✗"
+
+
+def random_order(rng):
+    size = rng.choice([1, 2049, 3000, 4096, 4464, 30000, 62000, 65536, 70000, rng.randint(1, 5000)])
+    reading = rng.choice([3, 5])
+    calls = [f"read {reading} {rng.choice([size, size % 4096 + 1])}", f"fill {reading + 1} {size}",
+             f"close {rng.randint(3, 6)}", "interrupt", "exit"]
+    return rng.choice(["ann ", "bob ", "eve "]) + rng.choices(calls, [40, 50, 4, 15, 1])[0]
+
+
+# A student who expects every write to finish is judged by the picture, whatever the orders.
+seen = set()
+for seed in range(30):
+    rng, tutor, marks = random.Random(seed), new_student("sandbox", "--pipes", "2"), ""
+    for _ in range(80):
+        line, writers = random_order(rng), []
+        output = tutor.type(line)
+        while output.endswith("predict> "):
+            asked = re.search(r"What will (\w+)'s write|(\w+) is blocked writing", output)
+            writers.append(asked and (asked[1] or asked[2]))
+            output = tutor.type("ok" if asked else "no" if "yes or no" in output else "blocks")
+        assert len(verdicts(output)) == len(writers), (line, output)
+        for name, verdict in zip(writers, verdicts(output)):
+            if name:
+                assert verdict == verdict_by_picture(name, line, output), (line, name, output)
+                seen.add((line.split()[1], verdict))
+                is_ordinary = verdict == "✓" and line.startswith(name)
+                if not is_ordinary and f"{name}'s write met" not in output:
+                    marks += verdict.strip("-")
+    assert saved(tutor).get("full-pipe", "") == marks[-8:], (seed, marks)
+    tutor.quit()
+
+assert seen >= {(call, verdict) for call in ("read", "fill") for verdict in "✓✗-"}, seen
