@@ -1,9 +1,7 @@
 # Notes
 
 ## Open questions
-- **Should a prediction count when it turns on pages?** The picture shows bytes, but Linux can leave
-  pages part empty, so the 17th `fill 4 2049` blocks with half of the pipe free. Here `ok` is marked
-  wrong. The tutor could draw the pages, or leave such a turn unmarked.
+None.
 
 ## Rules that must always hold
 1. The bytes that I see in a pipe are the bytes written to it minus the bytes read from it.
@@ -12,6 +10,9 @@
 4. What I'm shown really happened, to real processes on real pipes.
 5. Every puzzle can be solved, and I'm told as soon as I've made mine impossible.
 6. The more often I've made a mistake lately, the more puzzles I get about it.
+7. If the picture has room for the rest of my write, expecting it to finish, on that write or on a
+   read, never counts against me.
+8. Any other wrong prediction still gets its ✗, and counts.
 
 ## Other rules
 - A write with no reader fails with EPIPE, and its process lives on. The tutor says that SIGPIPE

@@ -31,6 +31,11 @@ Build it with `stet build`, and run it in a UTF-8 terminal.
 To solve the broken-pipe puzzle above, type `head read 3 20` and predict `20` and `blocks`. Then
 type `head exit` and predict `epipe`.
 
+Linux gives out a pipe's room in whole pages, which the picture doesn't show. So a write can be left
+blocked although the picture after your order has room for the rest of it. If you predicted `ok`,
+and the order was that write or a read, the tutor says why and doesn't mark or save that prediction.
+Each blocked write is judged alone.
+
 Your recent answers are kept in pipes-in-slow-motion/progress.json, under `$XDG_STATE_HOME` or
 ~/.local/state. They belong to the Linux account, so students who share one should each set
 `XDG_STATE_HOME` to a folder of their own, every time that they run the tutor:
@@ -77,8 +82,10 @@ Proved:
   every byte in, and `epipe` every reading end closed. Only `interrupt` ends a call with no outcome.
   A yes or a no is what the record says.
 - A prediction is marked and saved only after its order has been carried out, and by the record as
-  the order left it. It gets a ✗ just when it isn't the right answer, and the marks that are saved
-  are the ones that were given. A read has just one acceptable reply, however long it takes.
+  the order left it. It gets a ✓ just when it's the right answer. An `ok` gets no mark if its write
+  is left blocked, the record has room for the rest of it, and the order was that write or a read.
+  Any other prediction gets a ✗. The marks that are saved are the ones that were given. A read has
+  just one acceptable reply, however long it takes.
 - A live process may use or close any end that it holds, unless it's blocked. A reply that agrees
   with the record is never refused.
 - A mark joins its own topic's last eight. A topic with more recent mistakes has more tickets in the
@@ -94,6 +101,7 @@ Only tested:
 - That the printed picture matches the real pipes, by /proc and FIONREAD after random orders.
 - That the retried calls end as real blocking ones do, and leave as many bytes queued. The orders
   are random with one call blocked at a time, and chosen by hand with two.
+- That on real pipes, `ok` for a write is marked and saved as the printed picture says it should be.
 - Which questions an order raises, against a plain model of blocking calls.
 - That the wait for a real child outlasts its being stopped, whatever the call, and that the student
   is told of it. That a killed child is noticed, and costs no mark.

@@ -158,7 +158,8 @@ pub spec fn Question.excuses(self, guess: Answer, order: Order, board: Board) ->
 pub data Mark { topic: Topic, is_right: Bool }
 
 // Works out which topic a guess shows the student to know, or to have wrong. Returns none if they
-// rightly expected an ordinary write to finish, which shows neither.
+// rightly expected an ordinary write to finish, or if only pages proved them wrong, since those
+// show neither.
 pub fn Question.mark(self, guess: Answer, order: Order, board: Board) -> Mark? uses nothing {
   // An excused guess gets no mark, and every other wrong one is a mistake.
   claim if @excuses(guess, order, board) { result is none }
@@ -169,6 +170,8 @@ pub fn Question.mark(self, guess: Answer, order: Order, board: Board) -> Mark? u
   pipe = board.pipes[@pipe]
   topic: Topic = match (@subject, answer, guess) {
     (:write(name), :finishes, :finishes) if name == order.process => return none
+    (:write(name), :blocks, :finishes)
+      if could_finish(order, name) and seems_to_fit(name, pipe, board) => return none
     (_, :broken, _) | (:is_broken, :yes, _) => :broken_pipe
     (_, _, :broken) | (:is_broken, _, _) => :spare_reader
     (:write(_), _, :blocks) if order.call is :close(_) | :exit => :spare_reader
@@ -181,6 +184,18 @@ pub fn Question.mark(self, guess: Answer, order: Order, board: Board) -> Mark? u
   }
 
   Mark { topic, is_right: guess == answer }
+}
+
+// Only a read makes room for a write that was already blocked.
+fn could_finish(order: Order, writer: Str) -> Bool {
+  order.call is :transfer(_, transfer) and (transfer is :read(_) or order.process == writer)
+}
+
+// Whether the picture has room for the rest of a blocked write.
+fn seems_to_fit(writer: Str, pipe: Pipe, board: Board) -> Bool {
+  board.blocked_call(writer) is some(call)
+    and call.transfer is :write(payload)
+    and payload.size - call.sent <= board.capacity - pipe.queued.size
 }
 
 fn Question.waits_for_itself(self, pipe: Pipe) -> Bool {

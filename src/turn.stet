@@ -8,6 +8,9 @@ import ./progress
 import ./quiz { Answer, Mark, Question }
 import ./student { Tone, say }
 
+const hidden_pages =
+  "The bytes would fit, but Linux gives out room in whole pages, and can leave them part empty."
+
 // Does nothing if the student takes the order back.
 pub fn take_turn(
   edit board: Board,
@@ -84,11 +87,13 @@ fn give_feedback(question: Question, guess: Answer, order: Order, board: Board) 
   }
 
   mark = question.mark(guess, order, board)
-  if mark is some(miss) and not miss.is_right {
+  if guess == question.answer(board) {
+    say_wrapped("✓ Right about {about}. {question.reason(board)}", :good)
+  } else if mark is some(miss) {
     say_wrapped("✗ Wrong about {about}. {question.reason(board)}", :bad)
     say("  {miss.topic.rule}")
   } else {
-    say_wrapped("✓ Right about {about}. {question.reason(board)}", :good)
+    say_wrapped("Your prediction about {about} wasn't marked. {hidden_pages}", :plain)
   }
 
   mark
