@@ -19,6 +19,14 @@ test "each kind of order is understood" {
   expect parse_order("wc exit", board) == orders.exit("wc")
 }
 
+test "a count can have commas, and a write's text keeps them" {
+  board = lab.start(["ann", "bob"], 1)
+  expect parse_order("bob read 3 65,536", board) == orders.read("bob", 0, 65_536)
+  expect parse_order("ann fill 4 65,536", board) == orders.write("ann", 0, filler(65_536))
+  expect parse_order("ann write 4 65,536", board) == orders.write("ann", 0, text_payload("65,536"))
+  expect complaint("bob read 3 {each(",", "0,000")}", board) == complaint("bob read 3 0", board)
+}
+
 test "a bad order says what's wrong with it" {
   board = lab.start(["cat", "wc"], 1)
   expect complaint("wc read 4 1", board)

@@ -96,6 +96,14 @@ for count, mark in (3001, "✗"), (3000, "-"):
     assert saved(tutor) == {"byte-stream": "✓", "full-pipe": "✓✓✓" + mark.strip("-")}
     tutor.quit()
 
+# A count can be typed as the tutor prints it.
+tutor = new_student("sandbox")
+turn(tutor, "ann fill 4 65,536", "ok", "✓")
+turn(tutor, "bob read 3 65,536", "65,536", "✓")
+output = turn(tutor, "ann write 4 65,536", "ok", "✓")
+assert "│ 65,536 " in output and "= 6 queued" in output, output
+tutor.quit()
+
 
 def verdict_by_picture(name, line, output):
     """What `ok` deserves for this process's write, going only by the order and what's printed."""
