@@ -1,6 +1,8 @@
 import ./fake_children { FakeChildren }
 import ./lab { Children }
 import ./moves { Move }
+import ./picture
+import ./quiz { Subject }
 
 with Children = FakeChildren {}
 
@@ -25,6 +27,25 @@ test "a count can have commas, and a write's text keeps them" {
   expect parse_order("ann fill 4 65,536", board) == orders.write("ann", 0, filler(65_536))
   expect parse_order("ann write 4 65,536", board) == orders.write("ann", 0, text_payload("65,536"))
   expect complaint("bob read 3 {each(",", "0,000")}", board) == complaint("bob read 3 0", board)
+}
+
+test "any count that the tutor prints can be typed wherever one is wanted" (count: Count) {
+  board = lab.start(["cat"], 1)
+  printed = picture.byte_count(count).cut(' ').0
+  expect parse_order("cat read 3 {printed}", board) == orders.read("cat", 0, count)
+  expect parse_order("cat fill 4 {printed}", board) == orders.write("cat", 0, filler(count))
+  expect Subject.read("cat").parse_answer(printed) == :bytes(count)
+}
+
+test "an order takes just the counts that a prediction does" {
+  board = lab.start(["cat"], 1)
+  keys: List<Text> = ["0", "7", ",", "-", "+", "."]
+  word = "{each(keys)}{each(keys)}{each(keys)}"
+  if Subject.read("cat").parse_answer(word) is some(:bytes(count)) {
+    expect parse_order("cat read 3 {word}", board) == orders.read("cat", 0, count)
+  } else {
+    expect complaint("cat read 3 {word}", board).starts_with("A count is")
+  }
 }
 
 test "a bad order says what's wrong with it" {
