@@ -28,6 +28,8 @@ Build it with `stet build`, and run it in a UTF-8 terminal.
 | `hint`, `show`, `restart`, `skip`, `progress`, `help`, `quit` | steer the lesson |
 | `back` | take an order back, in place of a prediction |
 
+A count may have commas, as in `wc read 3 65,536`, in an order or a prediction.
+
 To solve the broken-pipe puzzle above, type `head read 3 20` and predict `20` and `blocks`. Then
 type `head exit` and predict `epipe`.
 

@@ -6,6 +6,9 @@ pub type PipeCount = Int where 1 <= it <= 26
 
 pub fn pipe_name(pipe: Size) -> Text { "pipe {Char('a' + u8(pipe))}" }
 
+// A number of bytes may be typed with commas, as the tutor prints it.
+pub fn parse_number(word: Str) -> Int? { word.replace(",", "").to_int() }
+
 pub data End { pipe: Size, side: Side }
 
 const first_descriptor = 3

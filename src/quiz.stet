@@ -72,7 +72,7 @@ pub fn Subject.parse_answer(self, line: Str) -> Answer? {
     :read(_) | :write(_) if word is "b" | "block" | "blocks" => :blocks
     :read(_) if word is "e" | "eof" => :end_of_input
     :read(_) => {
-      count = try word.replace(",", "").to_int()
+      count = try orders.parse_number(word)
       if count > 0 { :bytes(count) } else if count == 0 { :end_of_input } else { none }
     }
     :write(_) if word is "o" | "ok" => :finishes

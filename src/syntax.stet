@@ -48,7 +48,7 @@ fn after_words(line: Str, count: Int) -> Str {
 }
 
 fn parse_count(word: Str) -> Count {
-  if word.to_int() is some(number) and number >= 1 { return number }
+  if orders.parse_number(word) is some(number) and number >= 1 { return number }
   fail BadOrder { message: "A count is a whole number of bytes, from 1 to 2^63 - 1." }
 }
 
