@@ -70,7 +70,7 @@ at a child's reply on one side, and at the text that's typed or printed on the o
 Proved:
 - The bytes that go into a pipe's picture, drawn or counted, number those written minus those read.
   Those totals grow by just what the children report, and bytes leave in the order that they came.
-  No pipe has more bytes on record than its capacity.
+  No pipe has more bytes on record than its capacity. Each pipe is drawn once, from its own record.
 - End of input goes into the picture, is recorded for a read or is the right answer only when the
   tutor's record has the pipe empty with every writing end closed.
 - The record begins with every end open. A close takes off just that process's one end, and an exit
@@ -100,7 +100,8 @@ puzzle starts again. An outsider who uses a pipe isn't always noticed at once.
 Assumed: that every pipe has the capacity of one that the tutor makes and fills just before them.
 
 Only tested:
-- That the printed picture matches the real pipes, by /proc and FIONREAD after random orders.
+- That the printed picture matches the real pipes, by /proc and FIONREAD after random orders. That
+  with 1 to 26 pipes, each one's printed bytes and ends are its own, against a plain model.
 - That the retried calls end as real blocking ones do, and leave as many bytes queued. The orders
   are random with one call blocked at a time, and chosen by hand with two.
 - That on real pipes, `ok` for a write is marked and saved as the printed picture says it should be.

@@ -22,6 +22,13 @@ fn contents(pipe: Pipe) -> Contents {
 }
 
 pub fn draw(board: Board) -> Text {
+  // Each pipe is drawn once, in order, and from its own record.
+  claim before draw_pipe(index, pipe, capacity) {
+    index == draw_pipe.calls.size and pipe == board.pipes[index] and capacity == board.capacity
+  }
+
+  claim draw_pipe.calls.size == board.pipes.size
+
   var lines = List<Text>()
   for index, pipe in board.pipes { lines += draw_pipe(index, pipe, board.capacity) + [""] }
   for process in board.processes {

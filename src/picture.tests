@@ -1,7 +1,7 @@
 import ./fake_children { FakeChildren }
 import ./lab { Children, perform }
 import ./moves { Move }
-import ./orders { close, exit, filler, text_payload, write }
+import ./orders { PipeCount, close, exit, filler, text_payload, write }
 
 with Children = FakeChildren {}
 
@@ -65,5 +65,49 @@ test "the picture agrees with the model's pipe" (moves: List<Move>) {
 
     expect shown == Children.buffers[0].size and picture.contains("= {shown} queued")
     expect picture.contains("end of input") == (shown == 0 and Children.holders(4).is_empty())
+  }
+}
+
+// Returns the words of each line of one pipe's picture, without its frame.
+fn words_of_pipe(picture: Str, index: Size) -> List<Text> {
+  picture.lines()[6 * index..6 * index + 5]
+    .map(line => { line.words().filter(word => word.bytes.is_ascii()).join(" ") })
+}
+
+fn model_ends(descriptor: Int) -> Text {
+  ends = Children.holders(descriptor).map(name => "{name}:{descriptor}")
+  if ends.is_empty() { "all closed" } else { ends.join(" ") }
+}
+
+fn model_contents(index: Size) -> Text {
+  bytes = Children.buffers[index]
+  if bytes.size > 48 {
+    return "{bytes[..48].utf8_lossy()} and {bytes.size - 48} more"
+  }
+
+  if bytes.size > 0 { return bytes.utf8_lossy() }
+  if Children.holders(4 + 2 * index).is_empty() { "(end of input)" } else { "(empty)" }
+}
+
+test "each pipe's picture has its own bytes and ends" (pipe_count: PipeCount, moves: List<Move>) {
+  var board = lab.start(["ann", "bob", "eve"], pipe_count)
+
+  // No two pipes begin alike.
+  for index in 0..pipe_count {
+    _ = perform(edit board, write("ann", index, filler(index + 1)))
+  }
+
+  for move in moves { _ = perform(edit board, move.order(board) else break) }
+
+  picture = draw(board)
+  for index, pipe in board.pipes {
+    expect words_of_pipe(picture, index) == [
+      "writing ends: {model_ends(4 + 2 * index)}",
+      "{pipe_name(index)}, which holds up to 64 bytes",
+      model_contents(index),
+      "{pipe.written.with_commas()} written - {pipe.consumed.with_commas()} read"
+        + " = {Children.buffers[index].size} queued",
+      "reading ends: {model_ends(3 + 2 * index)}",
+    ]
   }
 }

@@ -72,3 +72,13 @@ assert "blocked writing to pipe z" in tutor.order(f"ann fill 54 {2**63 - 1}")
 capacity = re.search(r"holds up to ([\d,]+)", tutor.opening)[1]
 assert f"returned {capacity} bytes" in tutor.order(f"bob read 53 {2**63 - 1}")
 tutor.quit()
+
+# Each of its pipes is drawn with its own bytes and ends.
+tutor = Tutor("sandbox", "--pipes", "26")
+pipes = [target(tutor.pids["ann"], end) for end in range(3, 55, 2)]
+for line in "ann write 8 cat", "bob write 54 zebra", "eve close 53":
+    output = tutor.order(line)
+    check(tutor, output, pipes)
+assert re.findall(r"│ (.*?) +│", output) == ["(empty)"] * 2 + ["cat"] + ["(empty)"] * 22 + ["zebra"]
+assert ["eve" in ends for ends in re.findall("reading ends: .*", output)] == [True] * 25 + [False]
+tutor.quit()
