@@ -88,6 +88,8 @@ Proved:
   is left blocked, the record has room for the rest of it, and the order was that write or a read.
   Any other prediction gets a ✗. The marks that are saved are the ones that were given. A read has
   just one acceptable reply, however long it takes.
+- A wait for a real child that's cut short, by a time limit of any length, is never taken for the
+  child's reply or its exit.
 - A live process may use or close any end that it holds, unless it's blocked. A reply that agrees
   with the record is never refused.
 - A mark joins its own topic's last eight. A topic with more recent mistakes has more tickets in the
@@ -107,7 +109,9 @@ Only tested:
 - That on real pipes, `ok` for a write is marked and saved as the printed picture says it should be.
 - Which questions an order raises, against a plain model of blocking calls.
 - That the wait for a real child outlasts its being stopped, whatever the call, and that the student
-  is told of it. That a killed child is noticed, and costs no mark.
+  is told of it. The longest stop is 12 seconds in real time. In simulated time it's 63 years, which
+  outlasts any limit that Stet can set, or 23 hours during an exit.
+- That a killed child is noticed, and costs no mark.
 - The tutor on a pseudo-terminal: editing, history, pasting, colors, Ctrl-C, Ctrl-D, Ctrl-Z and a
   closed window. How a half-typed line looks isn't tested.
 - That every puzzle can be solved by its hints, after any detour that hasn't lost it.

@@ -26,6 +26,14 @@ pub RealChildren is Children {
   }
 
   fn ask(edit self, process: Str, call: SystemCall) -> Children.ask {
+    // No time limit can stand in for a reply: only a whole exchange with that child gives one.
+    claim if result is :replied(given) {
+      last RealChildren.exchange(_, name, asked) returned heard
+        and name == process
+        and asked == call
+        and heard == given
+    }
+
     reply = with_notice_if_slow(process, () => @exchange(process, call)) catch e {
       return :failed(e)
     }
@@ -102,6 +110,16 @@ fn measure_capacity() -> Int {
 }
 
 fn RealChildren.exchange(edit self, name: Str, call: SystemCall) -> Reply {
+  // The child took the whole call, and then ended or answered.
+  claim if succeeds {
+    last Net.write returned :sent
+      and if call is :exit {
+        last exec.wait_for_end returned :exited(0) and result is :done
+      } else {
+        last Running.receive returned reply and reply == result
+      }
+  }
+
   running = @by_name.get(name) else panic("the board refuses orders to a process that's gone")
   match Net.write(running.calls, "{json.encode(call)}\n") {
     :sent => {}
@@ -118,6 +136,13 @@ fn RealChildren.exchange(edit self, name: Str, call: SystemCall) -> Reply {
 }
 
 fn Running.receive(self, name: Str) -> Reply {
+  // A reply is decoded from the child's line, and no wait for that was cut short.
+  claim if succeeds {
+    (every Net.read returned outcome { outcome is :ok(_) })
+      and last json.decode<Reply> returned reply
+      and reply == result
+  }
+
   var line = List<u8>()
   while not line.ends_with("\n") {
     match Net.read(@replies, edit line, 65_536) {

@@ -2,6 +2,7 @@
 """Stops and kills real children in the middle of a turn."""
 import os
 import signal
+import time
 
 from driver import Tutor, stop, wait_until_gone
 
@@ -42,6 +43,18 @@ tutor = with_bob_blocked()
 for line in "ann fill 4 9000000", "blocks":
     tutor.type(line)
 answer_while_stopped(tutor, "ann", "9")
+tutor.quit()
+
+# A writer that's stopped for long after the notice isn't taken for a blocked one.
+tutor = Tutor("sandbox")
+for line in "ann fill 4 10", "ok", "ann write 4 hello":
+    tutor.type(line)
+stop(tutor.pids["ann"])
+tutor.send("ok")
+time.sleep(12)
+os.kill(tutor.pids["ann"], signal.SIGCONT)
+output = tutor.read()
+assert "✓ Right about ann" in output and "= 15 queued" in output, output
 tutor.quit()
 
 # When a bystander is killed, bob really gets end of input, but "blocks" isn't marked wrong.
