@@ -86,8 +86,8 @@ Proved:
 - A prediction is marked and saved only after its order has been carried out, and by the record as
   the order left it. It gets a ✓ just when it's the right answer. An `ok` gets no mark if its write
   is left blocked, the record has room for the rest of it, and the order was that write or a read.
-  Any other prediction gets a ✗. The marks that are saved are the ones that were given. A read has
-  just one acceptable reply, however long it takes.
+  Any other prediction gets a ✗. The marks that were given are saved, and no others. A read has just
+  one acceptable reply, however long it takes.
 - A wait for a real child that's cut short, by a time limit of any length, is never taken for the
   child's reply or its exit.
 - A live process may use or close any end that it holds, unless it's blocked. A reply that agrees

@@ -36,6 +36,12 @@ pub fn take_turn(
       }
   }
 
+  // Once the order is carried out, no prediction is passed over, and the marks do get saved.
+  claim before progress.save(_, _) { give_feedback.calls.size == ask_prediction.calls.size }
+  claim if succeeds {
+    after lab.perform(_, _) returned _ { progress.save returned _ }
+  }
+
   var predictions = List<(Question, Answer)>()
   for question in quiz.questions(order, board) {
     predictions.push((question, ask_prediction(question, board) else return))
