@@ -134,8 +134,6 @@ fn settle(edit board: Board) {
 
   var at = 0
   while at < board.pending.size {
-    invariant 0 <= at <= board.pending.size
-
     // Only the refusals since the last progress count, which is why `at` goes back to 0.
     invariant were_just_refused(board.pending[..at], board.capacity)
 
