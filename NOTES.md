@@ -5,14 +5,18 @@ None.
 
 ## Rules that must always hold
 1. The bytes that I see in a pipe are the bytes written to it minus the bytes read from it.
-2. I see end of input only when the pipe is empty and every writing end is closed.
+2. I see end of input only when the pipe is empty and every copy of every writing end is closed.
 3. My prediction is never marked wrong because a child was slow, however slow, or because it died.
 4. What I'm shown really happened, to real processes on real pipes.
-5. Every puzzle can be solved, and I'm told as soon as I've made mine impossible.
+5. Every puzzle can be solved by its hints, after any detour. I'm told as soon as I've made mine
+   impossible, and no sooner.
 6. The more often I've made a mistake lately, the more puzzles I get about it.
 7. If the picture has room for the rest of my write, expecting it to finish, on that write or on a
    read, never counts against me.
 8. Any other wrong prediction still gets its ✗, and counts.
+9. A process has an end only if it began with it, made it, copied it or got it at its fork, and
+   hasn't closed it since. The real process holds just the pipe ends that I'm shown.
+10. No process outlives its puzzle or the tutor.
 
 ## Other rules
 - A write with no reader fails with EPIPE, and its process lives on. The tutor says that SIGPIPE
@@ -26,6 +30,9 @@ None.
 - An order on a closed end, or on the wrong kind of end, is explained and isn't marked.
 - The student predicts the ordered read or write, and each blocked call on the same pipe. For a
   close with nobody blocked, they predict whether the pipe will be at end of input, or broken.
+- A dup2 onto another copy of the same end still closes that copy, so its question is asked too.
+- An exit asks about its ends from the lowest number up, and asks no question twice.
+- A forked process has the terminal under the numbers where its parent still had it.
 - A write whose last reader leaves partway counts as `epipe`. The tutor says that a blocking write()
   would return its short count first.
 - `write` adds no newline. A space is drawn as `·`, and any other unprintable or non-ASCII byte as `▒`.
@@ -33,10 +40,14 @@ None.
 - At a terminal, Ctrl-C and Ctrl-D leave without marking the turn, and a paste is one entry, even
   if it has line breaks.
 - A goal counts bytes. It doesn't look at what they are or who wrote them, and extra ones are fine.
+- A wiring goal counts what a blocked, interrupted or broken write has put in. Its writer and reader
+  are whichever processes get those names, whoever forks them.
+- A puzzle's processes end as soon as it's solved, lost or left, before the tutor waits for Enter.
 - Losing a puzzle counts as one mistake in its topic. Hints, restarts and skips cost nothing.
 - Each topic's last 8 answers count, including those in the sandbox. A topic has 1 + 4 × misses²
   tickets in the draw, or 3 while it's untried. Rightly expecting a write to finish at once isn't
   recorded.
 - After 2 seconds the tutor says that it's still waiting for a child, and goes on waiting.
-- A child that can't start, or dies before a puzzle's first picture, ends the tutor with code 1.
+- A child that can't start or dies before a puzzle's first picture ends the tutor with code 1. After
+  that, a fork or a pipe that the system refuses leaves the turn unmarked, and restarts the puzzle.
 - A progress file that's damaged or can't be saved ends the tutor with code 1, and is left as it is.
