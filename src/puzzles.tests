@@ -1,7 +1,10 @@
+import codec
+import sha256
 import ./fake_children { FakeChildren, fake_capacity }
 import ./goals { standing }
 import ./lab { Children, perform }
 import ./moves { Move }
+import ./picture
 import ./quiz
 
 with Children = FakeChildren {}
@@ -60,4 +63,21 @@ test "a topic's puzzles vary, and a seed repeats one" {
   var different = List<Puzzle>()
   for seed in 0..60 { different.push_unique(puzzle_for(topic, seed)) }
   expect different.size >= 8 and different[0] == puzzle_for(topic, 0)
+}
+
+// Teachers hand out seeds, so a later release has to set the same puzzles for them.
+fn fingerprint(topic: Topic) -> Text {
+  var hash = sha256.Sha256.new()
+  for seed in 0..60 {
+    puzzle = puzzle_for(topic, seed)
+    hash.add(puzzle.story + picture.draw(puzzle.set_up()))
+    for goal in puzzle.goals { hash.add(goal.wording()) }
+  }
+
+  codec.hex(hash.digest()[..4])
+}
+
+test "the first eight topics' seeds give the puzzles that they always have" {
+  expect Topic.all[..8].map(fingerprint).join(" ")
+    == "5f87220b 8e312402 da997540 033c7dc1 e9a6f709 b76a23c3 623f152e 51962925"
 }
