@@ -23,17 +23,15 @@ pub fn ModelPipe.quiz(edit self, order: Order) -> List<(Question, Answer)> {
   (reader_count, writer_count) = (@readers.size, @writers.size)
   var is_used = false
   match order.call {
-    :transfer(pipe, transfer) if pipe == @number => {
+    :transfer(descriptor, transfer) if (descriptor - 3) / 2 == @number => {
       is_used = true
       @sleepers.push(match transfer {
         :read(count) => Sleeper { process, is_reading: true, count }
         :write(payload) => Sleeper { process, is_reading: false, count: payload.size }
       })
     }
-    :close(end) if end.pipe == @number => match end.side {
-      :reading => @readers.retain(name => name != process)
-      :writing => @writers.retain(name => name != process)
-    }
+    :close(descriptor) if descriptor == 3 + 2 * @number => @readers.retain(name => name != process)
+    :close(descriptor) if descriptor == 4 + 2 * @number => @writers.retain(name => name != process)
     :exit => {
       @readers.retain(name => name != process)
       @writers.retain(name => name != process)

@@ -1,7 +1,8 @@
 // All that the tutor knows about one set of processes and pipes. It has no clock: a call is blocked
 // only because the kernel said that it would block, and never because a child has been quiet.
 import json { Json }
-import ./orders { End, Order, Transfer, all_ends }
+import ./descriptors { Descriptors }
+import ./orders { End, Number, Order, PipeCount, Transfer, reading_end, writing_end }
 import ./pipe { Contradiction, Count, Pipe, Reply }
 
 pub data Process { name: Text, pid: Int, has_exited: Bool = false }
@@ -9,6 +10,7 @@ pub data Process { name: Text, pid: Int, has_exited: Bool = false }
 // A read or write that hasn't returned.
 pub data Pending {
   process: Text,
+  number: Number,
   pipe: Size,
   transfer: Transfer,
   sent: Int = 0,            // how many bytes a write has put in so far
@@ -17,14 +19,21 @@ pub data Pending {
 
 // How a read or write returned.
 pub type Outcome = got(List<u8>, asked: Count) | end_of_input | wrote(Int) | broken(sent: Int)
-pub data Event { process: Text, pipe: Size, outcome: Outcome }
+pub data Event { process: Text, number: Number, pipe: Size, outcome: Outcome }
 
-pub type Refusal = no_such_process | has_exited | is_blocked | is_not_blocked | closed(End)
+pub type Refusal =
+  | no_such_process
+  | has_exited
+  | is_blocked
+  | is_not_blocked
+  | not_open(Number)
+  | wrong_side(Number, End)
 
 pub type Board {
   pub readonly capacity: Count,  // how many bytes an empty pipe takes
   pub readonly processes: List<Process>,
   pub readonly pipes: List<Pipe>,
+  pub readonly ends: Descriptors,
   pub readonly pending: List<Pending> = [],  // the oldest comes first
   pub readonly history: List<Event> = [],
 }
@@ -37,45 +46,50 @@ pub type Board {
     if event.outcome is :end_of_input {
       event.pipe < @pipes.size
         and @pipes[event.pipe].queued.size == 0
-        and @pipes[event.pipe].writers.size == 0
+        and @ends.is_closed(writing_end(event.pipe))
     }
   }
 
   // A pipe that has failed a write has no reading end, and a read's bytes did leave its pipe.
   claim every event in @history {
     event.pipe < @pipes.size and match event.outcome {
-      :broken(_) => @pipes[event.pipe].readers.size == 0
+      :broken(_) => @ends.is_closed(reading_end(event.pipe))
       :got(bytes, _) => 0 < bytes.size <= @pipes[event.pipe].consumed
       :end_of_input | :wrote(_) => true
     }
   }
 
-pub fn Board.new(processes: [Process], pipe_count: Size, capacity: Count) -> Board {
-  // Each process begins with every end, and nobody else has one.
-  claim every name: Text, end: End {
-    result.holds(name, end)
-      == (end.pipe < pipe_count and processes.any(process => process.name == name))
+  // A call that's waiting keeps the end that it began on.
+  claim every call in @pending {
+    @ends.end_at(call.process, call.number) == End { pipe: call.pipe, side: call.transfer.side() }
   }
 
-  names = processes.map(process => process.name)
-  Board { capacity, processes, pipes: List.filled(pipe_count, Pipe.new(names)) }
+pub fn Board.new(processes: [Process], pipe_count: PipeCount, capacity: Count) -> Board {
+  // Each process begins with one copy of every end, and nobody else has one.
+  claim every name: Text, number: Number, end: End {
+    (result.ends.end_at(name, number) == end)
+      == (processes.any(process => process.name == name)
+        and end.pipe < pipe_count
+        and number == end.first_number())
+  }
+
+  ends = Descriptors.new(processes.map(process => process.name), pipe_count)
+  Board { capacity, processes, pipes: List.filled(pipe_count, Pipe.new()), ends }
 }
 
-pub fn Board.holds(self, process: Str, end: End) -> Bool {
+// Returns the end that an order uses, if the board allows that order.
+pub fn Board.end_used(self, process: Str, number: Number) -> End {
+  @ends.end_at(process, number) else panic("an order on a number that isn't open is refused")
+}
+
+pub fn Board.is_at_end(self, pipe: Size) -> Bool {
   claim result
-    == (end.pipe < @pipes.size and match end.side {
-      :reading => @pipes[end.pipe].readers.has(process)
-      :writing => @pipes[end.pipe].writers.has(process)
-    })
+    == (@pipes[pipe].written == @pipes[pipe].consumed and @ends.is_closed(writing_end(pipe)))
 
-  @pipes.get(end.pipe) is some(pipe) and pipe.holders(end.side).has(process)
+  @pipes[pipe].queued.is_empty() and not @ends.is_open(writing_end(pipe))
 }
 
-pub fn Board.ends_of(self, process: Str) -> List<End> {
-  claim every end: End { result.has(end) == @holds(process, end) }
-
-  all_ends(@pipes.size).filter(end => @holds(process, end))
-}
+pub fn Board.is_broken(self, pipe: Size) -> Bool { not @ends.is_open(reading_end(pipe)) }
 
 pub fn Board.blocked_call(self, process: Str) -> Pending? {
   @pending.first_where(call => call.process == process)
@@ -85,8 +99,8 @@ pub fn Board.blocked_call(self, process: Str) -> Pending? {
 pub spec fn Board.can_block(self, call: Pending) -> Bool {
   pipe = @pipes.get(call.pipe) else return false
   match call.transfer {
-    :read(_) => pipe.queued.size == 0 and pipe.writers.size > 0
-    :write(_) => pipe.queued.size > 0 and pipe.readers.size > 0
+    :read(_) => pipe.queued.size == 0 and not @ends.is_closed(writing_end(call.pipe))
+    :write(_) => pipe.queued.size > 0 and not @ends.is_closed(reading_end(call.pipe))
   }
 }
 
@@ -111,9 +125,9 @@ pub fn Board.refusal(self, order: Order) -> Refusal? {
       and not named.has_exited
       and @pending.any(call => call.process == order.process) == (order.call is :interrupt)
       and match order.call {
-        :transfer(pipe, :read(_)) => @holds(order.process, End { pipe, side: :reading })
-        :transfer(pipe, :write(_)) => @holds(order.process, End { pipe, side: :writing })
-        :close(closing) => @holds(order.process, closing)
+        :transfer(number, transfer) =>
+          @ends.end_at(order.process, number) is some(end) and end.side == transfer.side()
+        :close(number) => @ends.end_at(order.process, number) is not none
         :exit | :interrupt => true
       })
 
@@ -123,25 +137,42 @@ pub fn Board.refusal(self, order: Order) -> Refusal? {
     return if order.call is :interrupt { none } else { :is_blocked }
   }
 
-  end = match order.call {
-    :transfer(pipe, transfer) => End { pipe, side: transfer.side() }
-    :close(closing) => closing
-    :exit => return none
-    :interrupt => return :is_not_blocked
+  match order.call {
+    :transfer(number, transfer) => {
+      end = @ends.end_at(order.process, number) else return :not_open(number)
+      if end.side == transfer.side() { none } else { :wrong_side(number, end) }
+    }
+    :close(number) => if @ends.end_at(order.process, number) is none {
+      :not_open(number)
+    } else {
+      none
+    }
+    :exit => none
+    :interrupt => :is_not_blocked
   }
+}
 
-  if @holds(order.process, end) { none } else { :closed(end) }
+// What a process should have under a number once the order has been carried out.
+pub spec fn Board.end_after(self, order: Order, name: Str, number: Number) -> End? {
+  is_own = name == order.process
+  match order.call {
+    :close(closed) if is_own and number == closed => none
+    :exit if is_own => none
+    else => @ends.end_at(name, number)
+  }
 }
 
 // Records an order that wasn't refused. A read or write is pending until `record_attempt` ends it.
 pub fn Board.record_order(edit self, order: Order) {
+  require @refusal(order) is none
+
   // An order moves no bytes by itself. Only the kernel's replies do.
   claim @history == old @history and @pipes.size == (old @pipes).size
   claim every i in 0..@pipes.size { @pipes[i].queued == (old @pipes)[i].queued }
 
   // The ends that the order closes are gone, and no other is lost or gained.
-  claim every name: Text, end: End {
-    @holds(name, end) == ((old self).holds(name, end) and not order.closes(name, end))
+  claim every name: Text, number: Number {
+    @ends.end_at(name, number) == (old self).end_after(order, name, number)
   }
 
   // Only its own exit ends a process.
@@ -154,42 +185,27 @@ pub fn Board.record_order(edit self, order: Order) {
 
   // A new call goes last, and only an interrupt takes one away.
   claim match order.call {
-    :transfer(pipe, transfer) =>
-      @pending == old @pending + [Pending { process: order.process, pipe, transfer }]
+    :transfer(number, transfer) => @ends.end_at(order.process, number) is some(end)
+      and @pending
+        == old @pending + [Pending { process: order.process, number, pipe: end.pipe, transfer }]
     :interrupt => @pending == (old @pending).filter(call => call.process != order.process)
     :close(_) | :exit => @pending == old @pending
   }
 
   match order.call {
-    :transfer(pipe, transfer) => @pending.push(Pending { process: order.process, pipe, transfer })
-    :close(end) => @record_close(order.process, end)
+    :transfer(number, transfer) => {
+      pipe = @end_used(order.process, number).pipe
+      @pending.push(Pending { process: order.process, number, pipe, transfer })
+    }
+    :close(number) => @ends.close(order.process, number)
     :exit => {
-      ends = @ends_of(order.process)
-      for at, end in ends {
-        invariant every name: Text, other: End {
-          @holds(name, other)
-            == ((old self).holds(name, other)
-              and not (name == order.process and ends[..at].has(other)))
-        }
-
-        @record_close(order.process, end)
-      }
-
+      @ends.close_all(order.process)
       for edit process in @processes {
         if process.name == order.process { process.has_exited = true }
       }
     }
     :interrupt => @pending.retain(call => call.process != order.process)
   }
-}
-
-fn Board.record_close(edit self, process: Str, end: End) {
-  claim every name: Text, other: End {
-    @holds(name, other)
-      == ((old self).holds(name, other) and not (name == process and other == end))
-  }
-
-  @pipes[end.pipe].record_close(process, end.side)
 }
 
 // One system call, for a child to make without waiting.
@@ -206,8 +222,8 @@ SystemCall is Json
 pub spec fn SystemCall.tries(self, call: Pending, capacity: Int) -> Bool {
   match self {
     :read(descriptor, asked) =>
-      descriptor == 3 + 2 * call.pipe and call.transfer is :read(count) and asked == count
-    :write(descriptor, bytes) | :resume_write(descriptor, bytes) => descriptor == 4 + 2 * call.pipe
+      descriptor == call.number and call.transfer is :read(count) and asked == count
+    :write(descriptor, bytes) | :resume_write(descriptor, bytes) => descriptor == call.number
       and call.transfer is :write(payload)
       and min(payload.size - call.sent, capacity) <= bytes.size <= payload.size - call.sent
     :close(_) | :exit => false
@@ -218,11 +234,10 @@ pub spec fn SystemCall.tries(self, call: Pending, capacity: Int) -> Bool {
 pub fn Pending.attempt(self, capacity: Count) -> SystemCall {
   claim result.tries(self, capacity)
 
-  descriptor = End { pipe: @pipe, side: @transfer.side() }.descriptor()
   match @transfer {
-    :read(count) => :read(descriptor, count)
-    :write(payload) if @has_begun => :resume_write(descriptor, payload.piece(@sent, capacity))
-    :write(payload) => :write(descriptor, payload.piece(@sent, capacity))
+    :read(count) => :read(@number, count)
+    :write(payload) if @has_begun => :resume_write(@number, payload.piece(@sent, capacity))
+    :write(payload) => :write(@number, payload.piece(@sent, capacity))
   }
 }
 
@@ -230,15 +245,14 @@ pub fn Pending.attempt(self, capacity: Count) -> SystemCall {
 spec fn Board.explains(self, call: Pending, reply: Reply) -> Bool {
   pipe = @pipes.get(call.pipe) else return false
   match (call.transfer, reply) {
-    (:write(_), _) if pipe.writers.size == 0 => false
     (_, :would_block) => @can_block(call)
     (:read(count), :got(bytes)) =>
       bytes.size > 0 and bytes == pipe.queued[..min(count, pipe.queued.size)]
-    (:read(_), :end_of_input) => pipe.queued.size == 0 and pipe.writers.size == 0
-    (:write(payload), :accepted(count)) => pipe.readers.size > 0
+    (:read(_), :end_of_input) => pipe.queued.size == 0 and @ends.is_closed(writing_end(call.pipe))
+    (:write(payload), :accepted(count)) => not @ends.is_closed(reading_end(call.pipe))
       and 0 < count <= min(payload.size - call.sent, @capacity - pipe.queued.size)
       and (pipe.queued.size > 0 or count == min(payload.size - call.sent, @capacity))
-    (:write(_), :broken) => pipe.readers.size == 0
+    (:write(_), :broken) => @ends.is_closed(reading_end(call.pipe))
     else => false
   }
 }
@@ -288,7 +302,7 @@ pub fn Board.record_attempt(edit self, at: Size, reply: Reply) {
   }
 
   // A read or write opens and closes nothing.
-  claim every name: Text, end: End { @holds(name, end) == (old self).holds(name, end) }
+  claim identical(@ends, old @ends)
 
   // "Would block" is believed only if the record has a reason for it, and it ends no call.
   claim if succeeds and reply is :would_block {
@@ -311,6 +325,7 @@ pub fn Board.record_attempt(edit self, at: Size, reply: Reply) {
         and @history.last() is some(event)
         and @history == old @history + [event]
         and event.process == tried.process
+        and event.number == tried.number
         and event.pipe == tried.pipe
         and tried.ends_with(reply, event.outcome)
     }
@@ -318,9 +333,15 @@ pub fn Board.record_attempt(edit self, at: Size, reply: Reply) {
 
   call = @pending[at]
   match call.transfer {
-    :read(count) => @pipes[call.pipe].record_read(count, reply)
-    :write(payload) =>
-      @pipes[call.pipe].record_write(payload.piece(call.sent, @capacity), @capacity, reply)
+    :read(count) => {
+      has_writer = @ends.is_open(writing_end(call.pipe))
+      @pipes[call.pipe].record_read(count, has_writer, reply)
+    }
+    :write(payload) => {
+      has_reader = @ends.is_open(reading_end(call.pipe))
+      offered = payload.piece(call.sent, @capacity)
+      @pipes[call.pipe].record_write(offered, @capacity, has_reader, reply)
+    }
   }
 
   @pending[at].has_begun = true
@@ -342,5 +363,5 @@ pub fn Board.record_attempt(edit self, at: Size, reply: Reply) {
   }
 
   _ = @pending.remove(at)
-  @history.push(Event { process: call.process, pipe: call.pipe, outcome })
+  @history.push(Event { process: call.process, number: call.number, pipe: call.pipe, outcome })
 }

@@ -2,23 +2,34 @@
 import tasks
 import ./board { Process, SystemCall }
 import ./lab { Children }
-import ./orders { PipeCount }
+import ./orders { End, PipeCount }
 import ./pipe { Reply }
 
 pub const fake_capacity = 64
 
+pub data Open { process: Text, descriptor: Int, end: End }
+
 pub type FakeChildren {
   pub buffers: List<List<u8>> = [],
-  pub open: List<(Text, Int)> = [],  // each open descriptor, with its process
-  pub delays: List<Duration> = [],   // how long the coming replies take, from last to first
+  pub names: List<Text> = [],
+  pub open: List<Open> = [],
+  pub delays: List<Duration> = [],  // how long the coming replies take, from last to first
 }
 
 pub FakeChildren is Children {
   fn start(edit self, names: [Text], pipe_count: PipeCount) -> Children.start {
     @buffers = List.filled(pipe_count, List<u8>())
+    @names = names
     @open = []
     for name in names {
-      for descriptor in 3..3 + 2 * pipe_count { @open.push((name, descriptor)) }
+      for descriptor in 3..3 + 2 * pipe_count {
+        end = End {
+          pipe: (descriptor - 3) / 2,
+          side: if descriptor % 2 == 1 { :reading } else { :writing },
+        }
+
+        @open.push(Open { process: name, descriptor, end })
+      }
     }
 
     :started(names.map(name => Process { name, pid: 100 }), fake_capacity)
@@ -28,15 +39,17 @@ pub FakeChildren is Children {
     if @delays.pop() is some(delay) { _ = tasks.sleep(delay) }
     match call {
       :read(descriptor, count) => {
-        expect @open.has((process, descriptor)) and descriptor % 2 == 1
-        return :replied(@read(descriptor, count))
+        end = @end_at(process, descriptor)
+        expect end.side is :reading
+        return :replied(@read(end.pipe, count))
       }
       :write(descriptor, bytes) | :resume_write(descriptor, bytes) => {
-        expect @open.has((process, descriptor)) and descriptor % 2 == 0
-        return :replied(@write(descriptor, bytes))
+        end = @end_at(process, descriptor)
+        expect end.side is :writing
+        return :replied(@write(end.pipe, bytes))
       }
-      :close(descriptor) => @open.retain(held => held.0 != process or held.1 != descriptor)
-      :exit => @open.retain(held => held.0 != process)
+      :close(descriptor) => @close(process, descriptor)
+      :exit => @open.retain(held => held.process != process)
     }
 
     :replied(:done)
@@ -45,13 +58,26 @@ pub FakeChildren is Children {
   fn find_dead(self) -> Text? { none }
 }
 
-pub fn FakeChildren.holders(self, descriptor: Int) -> List<Text> {
-  @open.filter(held => held.1 == descriptor).map(held => held.0)
+// Returns each copy of the end as it should be drawn, in the order of the processes and numbers.
+pub fn FakeChildren.copies(self, end: End) -> List<Text> {
+  @open
+    .filter(held => held.end == end)
+    .sorted_by(held => (@names.find(held.process) else panic("a stranger"), held.descriptor))
+    .map(held => "{held.process}:{held.descriptor}")
 }
 
-fn FakeChildren.read(edit self, descriptor: Int, count: Int) -> Reply {
-  has_writer = not @holders(descriptor + 1).is_empty()
-  edit buffer = @buffers[(descriptor - 3) / 2]
+fn FakeChildren.end_at(self, process: Str, descriptor: Int) -> End {
+  @open.first_where(held => held.process == process and held.descriptor == descriptor)?.end
+    else panic("EBADF")
+}
+
+fn FakeChildren.close(edit self, process: Str, descriptor: Int) {
+  @open.retain(held => held.process != process or held.descriptor != descriptor)
+}
+
+fn FakeChildren.read(edit self, pipe: Size, count: Int) -> Reply {
+  has_writer = not @copies(End { pipe, side: :writing }).is_empty()
+  edit buffer = @buffers[pipe]
   if buffer.is_empty() {
     return if has_writer { :would_block } else { :end_of_input }
   }
@@ -61,9 +87,9 @@ fn FakeChildren.read(edit self, descriptor: Int, count: Int) -> Reply {
   :got(bytes)
 }
 
-fn FakeChildren.write(edit self, descriptor: Int, bytes: [u8]) -> Reply {
-  if @holders(descriptor - 1).is_empty() { return :broken }
-  edit buffer = @buffers[(descriptor - 4) / 2]
+fn FakeChildren.write(edit self, pipe: Size, bytes: [u8]) -> Reply {
+  if @copies(End { pipe, side: :reading }).is_empty() { return :broken }
+  edit buffer = @buffers[pipe]
   fitting = bytes.first_items(fake_capacity - buffer.size)
   buffer.extend(fitting)
   if fitting.is_empty() { :would_block } else { :accepted(fitting.size) }

@@ -1,6 +1,7 @@
 // What a puzzle asks for, and a way to get there from wherever the student has wandered.
 import ./board { Board, Outcome }
-import ./orders { End, Order, filler, pipe_name }
+import ./descriptors { Holder }
+import ./orders { End, Order, filler, pipe_name, reading_end, writing_end }
 import ./picture { byte_count }
 import ./pipe { Count }
 
@@ -39,16 +40,19 @@ pub fn Goal.is_met(self, board: Board) -> Bool {
   }
 }
 
+fn Goal.needed_end(self) -> End {
+  if @aim is :meet_broken_pipe { writing_end(@pipe) } else { reading_end(@pipe) }
+}
+
 // A closed end can't be opened again, so closing the wrong one can put an unmet goal out of reach.
 fn Goal.obstacle(self, board: Board) -> Text? {
-  needed = End { pipe: @pipe, side: if @aim is :meet_broken_pipe { :writing } else { :reading } }
-  if not board.holds(@process, needed) {
+  needed = @needed_end()
+  if board.ends.number_of(@process, needed) is none {
     return "{@process} still needed its {needed.side.name} end of {pipe_name(@pipe)}."
   }
 
-  pipe = board.pipes[@pipe]
-  missing = @bytes_to_go(board) - pipe.queued.size
-  if missing <= 0 or not pipe.writers.is_empty() { return none }
+  missing = @bytes_to_go(board) - board.pipes[@pipe].queued.size
+  if missing <= 0 or board.ends.is_open(writing_end(@pipe)) { return none }
   "{@process} is {byte_count(missing)} short, and {pipe_name(@pipe)} has no writing end left."
 }
 
@@ -68,25 +72,30 @@ pub fn standing(goals: [Goal], board: Board) -> Standing {
 
 // Returns a step toward a goal that's unmet and has no obstacle.
 fn Goal.next_order(self, board: Board) -> Order {
-  pipe = board.pipes[@pipe]
+  number = board.ends.number_of(@process, @needed_end()) else panic("that would be an obstacle")
   if @aim is :meet_broken_pipe {
-    if pipe.is_broken() { return orders.write(@process, @pipe, filler(1)) }
-    return orders.close(first_ready(pipe.readers, board), @pipe, :reading)
+    if board.is_broken(@pipe) { return orders.write(@process, number, filler(1)) }
+    reader = first_ready(reading_end(@pipe), board)
+    return orders.close(reader.process, reader.number)
   }
 
   to_go = @bytes_to_go(board)
-  if to_go > 0 and pipe.queued.is_empty() {
-    return orders.write(pipe.writers[0], @pipe, filler(to_go))
+  queued = board.pipes[@pipe].queued.size
+  if to_go > 0 and queued == 0 {
+    writer = board.ends.holders(writing_end(@pipe))[0]
+    return orders.write(writer.process, writer.number, filler(to_go))
   }
 
-  if to_go == 0 and not pipe.writers.is_empty() {
-    return orders.close(first_ready(pipe.writers, board), @pipe, :writing)
+  if to_go == 0 and board.ends.is_open(writing_end(@pipe)) {
+    writer = first_ready(writing_end(@pipe), board)
+    return orders.close(writer.process, writer.number)
   }
 
-  orders.read(@process, @pipe, max(pipe.queued.size, 1))
+  orders.read(@process, number, max(queued, 1))
 }
 
-// Prefers a process that can act without being interrupted.
-fn first_ready(names: [Text], board: Board) -> Text {
-  names.first_where(name => board.blocked_call(name) is none) else names[0]
+// Returns a copy of an open end. Prefers one whose process can act without being interrupted.
+fn first_ready(end: End, board: Board) -> Holder {
+  holders = board.ends.holders(end)
+  holders.first_where(holder => board.blocked_call(holder.process) is none) else holders[0]
 }

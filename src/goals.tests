@@ -14,7 +14,7 @@ fn reading_five(lines: Str) -> Standing { standing_after("wc", :read_to_end(5), 
 
 test "reading to the end takes all of the bytes, and a read that returns 0" {
   drained = "cat write 4 hello; cat exit; wc close 4; wc read 3 2; wc read 3 9"
-  expect reading_five(drained) == :open(orders.read("wc", 0, 1))
+  expect reading_five(drained) == :open(orders.read("wc", 3, 1))
   expect reading_five("{drained}; wc read 3 9") == :solved
 }
 

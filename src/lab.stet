@@ -1,6 +1,6 @@
 // Carries out orders in slow motion: one system call at a time, each answered before the next.
 import ./board { Board, Event, Pending, Process, SystemCall }
-import ./orders { End, Order, PipeCount }
+import ./orders { Number, Order, PipeCount }
 import ./pipe { Contradiction, Count, Reply }
 
 // Something outside the lesson went wrong, and the board no longer describes the real pipes.
@@ -62,8 +62,8 @@ pub fn perform(edit board: Board, order: Order) -> List<Event> {
 
   // Just the ends that the order closes leave the record, and only once the child has closed them.
   claim if succeeds {
-    every name: Text, end: End {
-      board.holds(name, end) == ((old board).holds(name, end) and not order.closes(name, end))
+    every name: Text, number: Number {
+      board.ends.end_at(name, number) == (old board).end_after(order, name, number)
     }
   }
 
@@ -71,7 +71,7 @@ pub fn perform(edit board: Board, order: Order) -> List<Event> {
     if order.call is :close(_) | :exit {
       last Children.ask(process, call) returned :replied(:done)
         and process == order.process
-        and if order.call is :close(end) { call == :close(end.descriptor()) } else { call is :exit }
+        and if order.call is :close(number) { call == :close(number) } else { call is :exit }
     }
   }
 
@@ -90,8 +90,9 @@ pub fn perform(edit board: Board, order: Order) -> List<Event> {
   claim if succeeds { board.is_settled() }
 
   // No call is lost, which would leave its prediction to be marked by some earlier call's outcome.
-  claim if succeeds and order.call is :transfer(pipe, _) {
-    board.has_call_since((old board).history.size, order.process, pipe)
+  claim if succeeds and order.call is :transfer(number, _) {
+    board.ends.end_at(order.process, number) is some(end)
+      and board.has_call_since((old board).history.size, order.process, end.pipe)
   }
 
   claim if succeeds {
@@ -110,7 +111,7 @@ pub fn perform(edit board: Board, order: Order) -> List<Event> {
 
   earlier = board.history.size
   match order.call {
-    :close(end) => tell(order.process, :close(end.descriptor()))
+    :close(number) => tell(order.process, :close(number))
     :exit => tell(order.process, :exit)
     :transfer(_, _) | :interrupt => {}
   }

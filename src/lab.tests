@@ -2,6 +2,7 @@ import ./board { Outcome }
 import ./fake_children { FakeChildren }
 import ./moves { Move }
 import ./orders { close, exit, filler, text_payload, write }
+import ./pipe { Side }
 
 with Children = FakeChildren {}
 
@@ -11,32 +12,32 @@ fn outcomes(edit board: Board, order: Order) -> List<(Text, Outcome)> {
 
 test "closing the last writing end wakes a blocked reader" {
   var board = start(["cat", "wc", "sh"], 1)
-  for order in [close("wc", 0, :writing), orders.read("wc", 0, 5), exit("cat")] {
+  for order in [close("wc", 4), orders.read("wc", 3, 5), exit("cat")] {
     expect outcomes(edit board, order) == []
   }
 
-  expect outcomes(edit board, close("sh", 0, :writing)) == [("wc", :end_of_input)]
+  expect outcomes(edit board, close("sh", 4)) == [("wc", :end_of_input)]
 }
 
 test "the reader that blocked first gets the bytes" {
   var board = start(["ann", "bob", "eve"], 1)
-  for name in ["eve", "bob"] { _ = perform(edit board, orders.read(name, 0, 3)) }
-  expect outcomes(edit board, write("ann", 0, text_payload("hello")))
+  for name in ["eve", "bob"] { _ = perform(edit board, orders.read(name, 3, 3)) }
+  expect outcomes(edit board, write("ann", 4, text_payload("hello")))
     == [("ann", :wrote(5)), ("eve", :got("hel".bytes, 3)), ("bob", :got("lo".bytes, 3))]
 }
 
 test "a blocked write goes on as room appears, and fails when its last reader leaves" {
   var board = start(["yes", "head"], 1)
-  _ = perform(edit board, close("yes", 0, :reading))
-  expect outcomes(edit board, write("yes", 0, filler(Int.max_value()))) == []
-  expect outcomes(edit board, orders.read("head", 0, 3)) == [("head", :got("012".bytes, 3))]
+  _ = perform(edit board, close("yes", 3))
+  expect outcomes(edit board, write("yes", 4, filler(Int.max_value()))) == []
+  expect outcomes(edit board, orders.read("head", 3, 3)) == [("head", :got("012".bytes, 3))]
   expect outcomes(edit board, exit("head")) == [("yes", :broken(67))]
 }
 
 test "a child that doesn't answer is trouble, and not a blocked call" {
   var board = start(["cat", "wc"], 1)
   Children.ask.answer_next(each(:timed_out, :canceled, :malformed))
-  expect perform(edit board, orders.read("wc", 0, 5)) fails :no_answer
+  expect perform(edit board, orders.read("wc", 3, 5)) fails :no_answer
 }
 
 test "the board matches the model's pipes after every order" (moves: List<Move>) {
@@ -45,8 +46,11 @@ test "the board matches the model's pipes after every order" (moves: List<Move>)
     _ = perform(edit board, move.order(board) else return)
     for index, pipe in board.pipes {
       expect pipe.queued == Children.buffers[index]
-      expect pipe.readers == Children.holders(3 + 2 * index)
-      expect pipe.writers == Children.holders(4 + 2 * index)
+      for side in Side.all {
+        end = orders.End { pipe: index, side }
+        expect board.ends.holders(end).map(each => "{each.process}:{each.number}")
+          == Children.copies(end)
+      }
     }
 
     for call in board.pending {

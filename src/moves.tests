@@ -13,18 +13,18 @@ pub fn Move.order(self, board: Board) -> Order? {
   if alive.is_empty() { return none }
   name = alive[Int(@process) % alive.size].name
   if board.blocked_call(name) is not none { return orders.interrupt(name) }
-  ends = board.ends_of(name)
+  ends = board.ends.held_by(name)
   if ends.is_empty() { return orders.exit(name) }
-  end = ends[Int(@end) % ends.size]
+  (number, end) = ends[Int(@end) % ends.size]
   size = match @action {
     :transfer(amount) => amount
     :transfer_a_little => 3
-    :close => return orders.close(name, end.pipe, end.side)
+    :close => return orders.close(name, number)
     :exit => return orders.exit(name)
   }
 
   match end.side {
-    :reading => orders.read(name, end.pipe, size)
-    :writing => orders.write(name, end.pipe, orders.filler(size))
+    :reading => orders.read(name, number, size)
+    :writing => orders.write(name, number, orders.filler(size))
   }
 }

@@ -11,12 +11,18 @@ pub fn parse_number(word: Str) -> Int? { word.replace(",", "").to_int() }
 
 pub data End { pipe: Size, side: Side }
 
-const first_descriptor = 3
+pub fn reading_end(pipe: Size) -> End { End { pipe, side: :reading } }
 
-// An end has the same number in every process: the one that pipe() would have given their parent.
-pub fn End.descriptor(self) -> Int { first_descriptor + 2 * @pipe + Int(@side) }
+pub fn writing_end(pipe: Size) -> End { End { pipe, side: :writing } }
 
-// Returns the ends in the order of their descriptors.
+// Each process has its own numbers for its ends, which are its file descriptors.
+pub const number_count = 64
+pub type Number = Int where 0 <= it < number_count
+
+// The first processes all have an end under the number that pipe() would have given their parent.
+pub fn End.first_number(self) -> Int { 3 + 2 * @pipe + Int(@side) }
+
+// Returns the ends in the order of their first numbers.
 pub fn all_ends(pipe_count: Int) -> List<End> {
   claim every end: End { result.has(end) == (end.pipe < pipe_count) }
 
@@ -54,35 +60,28 @@ pub table Transfer.side(self) -> Side {
 }
 
 pub type Call =
-  | transfer(pipe: Size, Transfer)
-  | close(End)
+  | transfer(Number, Transfer)
+  | close(Number)
   | exit
   | interrupt  // gives up a blocked call, as a signal would make it
 
 pub data Order { process: Text, call: Call }
 
-// A close gives up one end, and an exit gives up all of them, but only that process's own.
-pub spec fn Order.closes(self, holder: Str, end: End) -> Bool {
-  holder == @process and (@call is :exit or (@call is :close(closed) and closed == end))
+pub fn read(process: Str, number: Number, count: Count) -> Order {
+  Order { process, call: :transfer(number, :read(count)) }
 }
 
-pub fn read(process: Str, pipe: Size, count: Count) -> Order {
-  Order { process, call: :transfer(pipe, :read(count)) }
+pub fn write(process: Str, number: Number, payload: Payload) -> Order {
+  Order { process, call: :transfer(number, :write(payload)) }
 }
 
-pub fn write(process: Str, pipe: Size, payload: Payload) -> Order {
-  Order { process, call: :transfer(pipe, :write(payload)) }
-}
-
-pub fn close(process: Str, pipe: Size, side: Side) -> Order {
-  Order { process, call: :close(End { pipe, side }) }
-}
+pub fn close(process: Str, number: Number) -> Order { Order { process, call: :close(number) } }
 
 pub fn exit(process: Str) -> Order { Order { process, call: :exit } }
 
 pub fn interrupt(process: Str) -> Order { Order { process, call: :interrupt } }
 
-expect all_ends(2).map(end => end.descriptor()) == [3, 4, 5, 6]
+expect all_ends(2).map(end => end.first_number()) == [3, 4, 5, 6]
 expect filler(13).piece(8, 100) == "89012".bytes
 expect filler(Int.max_value()).piece(1, 2) == "12".bytes
 expect filler(100).piece(1, 4) == "1234567".bytes

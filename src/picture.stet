@@ -1,6 +1,7 @@
 // Draws the board. Bytes enter a pipe at its top right, and leave at its bottom left.
 import ./board { Board, Event, Pending, Process }
-import ./orders { End, pipe_name }
+import ./descriptors { Descriptors, Holder }
+import ./orders { pipe_name, reading_end, writing_end }
 import ./pipe { Pipe }
 
 const inner_width = 70
@@ -8,29 +9,35 @@ const visible_bytes = 48
 
 type Contents = end_of_input | bytes(first: List<u8>, more: Int)
 
-fn contents(pipe: Pipe) -> Contents {
+fn contents(index: Size, pipe: Pipe, ends: Descriptors) -> Contents {
   claim match result {
-    :end_of_input => pipe.written == pipe.consumed and pipe.writers.size == 0
+    :end_of_input => pipe.written == pipe.consumed and ends.is_closed(writing_end(index))
     :bytes(first, more) => first.size + more == pipe.written - pipe.consumed
       and pipe.queued.starts_with(first)
-      and (first.size > 0 or (more == 0 and pipe.writers.size > 0))
+      and (first.size > 0 or (more == 0 and not ends.is_closed(writing_end(index))))
   }
 
-  if pipe.is_at_end() { return :end_of_input }
+  if pipe.queued.is_empty() and not ends.is_open(writing_end(index)) { return :end_of_input }
   first = pipe.queued.first_items(visible_bytes)
   :bytes(first, pipe.queued.size - first.size)
 }
 
 pub fn draw(board: Board) -> Text {
   // Each pipe is drawn once, in order, and from its own record.
-  claim before draw_pipe(index, pipe, capacity) {
-    index == draw_pipe.calls.size and pipe == board.pipes[index] and capacity == board.capacity
+  claim before draw_pipe(index, pipe, ends, capacity) {
+    index == draw_pipe.calls.size
+      and pipe == board.pipes[index]
+      and identical(ends, board.ends)
+      and capacity == board.capacity
   }
 
   claim draw_pipe.calls.size == board.pipes.size
 
   var lines = List<Text>()
-  for index, pipe in board.pipes { lines += draw_pipe(index, pipe, board.capacity) + [""] }
+  for index, pipe in board.pipes {
+    lines += draw_pipe(index, pipe, board.ends, board.capacity) + [""]
+  }
+
   for process in board.processes {
     lines.push("{process.name.pad_end(8)}pid {"{process.pid}".pad_end(9)}{status(process, board)}")
   }
@@ -38,15 +45,15 @@ pub fn draw(board: Board) -> Text {
   lines.map(line => if line.is_empty() { line } else { "  {line}" }).join("\n")
 }
 
-fn draw_pipe(index: Size, pipe: Pipe, capacity: Int) -> List<Text> {
-  inside = match contents(pipe) {
+fn draw_pipe(index: Size, pipe: Pipe, ends: Descriptors, capacity: Int) -> List<Text> {
+  inside = match contents(index, pipe, ends) {
     :end_of_input => "(end of input)"
     :bytes([], _) => "(empty)"
     :bytes(first, 0) => cells(first)
     :bytes(first, more) => "{cells(first)} and {more.with_commas()} more"
   }
 
-  writers = "writing ends: {open_ends(pipe, End { pipe: index, side: :writing })} "
+  writers = "writing ends: {open_ends(ends.holders(writing_end(index)))} "
   title = " {pipe_name(index)}, which holds up to {byte_count(capacity)} "
   sum = " {pipe.written.with_commas()} written - {pipe.consumed.with_commas()} read"
     + " = {pipe.queued.size.with_commas()} queued "
@@ -55,14 +62,13 @@ fn draw_pipe(index: Size, pipe: Pipe, capacity: Int) -> List<Text> {
     "┌──{padded(title, "─", inner_width - 1)}▼┐",
     "│ {padded(inside, " ", inner_width)} │",
     "└─┬{padded(sum, "─", inner_width)}┘",
-    "  └▶ reading ends: {open_ends(pipe, End { pipe: index, side: :reading })}",
+    "  └▶ reading ends: {open_ends(ends.holders(reading_end(index)))}",
   ]
 }
 
-fn open_ends(pipe: Pipe, end: End) -> Text {
-  holders = pipe.holders(end.side)
+fn open_ends(holders: [Holder]) -> Text {
   if holders.is_empty() { return "all closed" }
-  holders.map(name => "{name}:{end.descriptor()}").join("  ")
+  holders.map(holder => "{holder.process}:{holder.number}").join("  ")
 }
 
 fn padded(text: Str, fill: Str, width: Int) -> Text {

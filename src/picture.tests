@@ -13,10 +13,10 @@ fn drawn_after(given: [orders.Order]) -> Text {
 
 test "the picture has the queued bytes, each open end and each process" {
   picture = drawn_after([
-    write("cat", 0, text_payload("hello world")),
+    write("cat", 4, text_payload("hello world")),
     exit("cat"),
-    close("wc", 0, :writing),
-    orders.read("wc", 0, 3),
+    close("wc", 4),
+    orders.read("wc", 3, 3),
   ])
   expect picture.lines() == [
     "       writing ends: sh:4 ────────────────────────────────────────────────┐",
@@ -32,20 +32,20 @@ test "the picture has the queued bytes, each open end and each process" {
 }
 
 test "bytes that don't fit in the picture are counted" {
-  picture = drawn_after([write("cat", 0, filler(1000))])
+  picture = drawn_after([write("cat", 4, filler(1000))])
   expect picture.contains("01234567 and 16 more")
   expect picture.contains("blocked writing to pipe a, 64 of 1,000 bytes in")
 }
 
 test "written bytes can't control the terminal or pass for end of input" {
-  picture = drawn_after([write("cat", 0, text_payload("\u{1b}é(end of input)"))])
+  picture = drawn_after([write("cat", 4, text_payload("\u{1b}é(end of input)"))])
   expect picture.contains("│ ▒▒▒(end·of·input) ")
 }
 
 test "a write that's broken partway is told apart from one that put nothing in" {
-  expect narrate(Event { process: "cat", pipe: 0, outcome: :broken(0) })
+  expect narrate(Event { process: "cat", number: 4, pipe: 0, outcome: :broken(0) })
     == "cat's write met a broken pipe (EPIPE)."
-  expect narrate(Event { process: "cat", pipe: 0, outcome: :broken(64) }).lines() == [
+  expect narrate(Event { process: "cat", number: 4, pipe: 0, outcome: :broken(64) }).lines() == [
     "cat's write met a broken pipe (EPIPE) after 64 bytes.",
     "A blocking write() would return that count, and the next one would fail.",
   ]
@@ -64,7 +64,8 @@ test "the picture agrees with the model's pipe" (moves: List<Move>) {
     }
 
     expect shown == Children.buffers[0].size and picture.contains("= {shown} queued")
-    expect picture.contains("end of input") == (shown == 0 and Children.holders(4).is_empty())
+    expect picture.contains("end of input")
+      == (shown == 0 and Children.copies(writing_end(0)).is_empty())
   }
 }
 
@@ -74,8 +75,8 @@ fn words_of_pipe(picture: Str, index: Size) -> List<Text> {
     .map(line => { line.words().filter(word => word.bytes.is_ascii()).join(" ") })
 }
 
-fn model_ends(descriptor: Int) -> Text {
-  ends = Children.holders(descriptor).map(name => "{name}:{descriptor}")
+fn model_ends(end: orders.End) -> Text {
+  ends = Children.copies(end)
   if ends.is_empty() { "all closed" } else { ends.join(" ") }
 }
 
@@ -86,7 +87,7 @@ fn model_contents(index: Size) -> Text {
   }
 
   if bytes.size > 0 { return bytes.utf8_lossy() }
-  if Children.holders(4 + 2 * index).is_empty() { "(end of input)" } else { "(empty)" }
+  if Children.copies(writing_end(index)).is_empty() { "(end of input)" } else { "(empty)" }
 }
 
 test "each pipe's picture has its own bytes and ends" (pipe_count: PipeCount, moves: List<Move>) {
@@ -94,7 +95,7 @@ test "each pipe's picture has its own bytes and ends" (pipe_count: PipeCount, mo
 
   // No two pipes begin alike.
   for index in 0..pipe_count {
-    _ = perform(edit board, write("ann", index, filler(index + 1)))
+    _ = perform(edit board, write("ann", 4 + 2 * index, filler(index + 1)))
   }
 
   for move in moves { _ = perform(edit board, move.order(board) else break) }
@@ -102,12 +103,12 @@ test "each pipe's picture has its own bytes and ends" (pipe_count: PipeCount, mo
   picture = draw(board)
   for index, pipe in board.pipes {
     expect words_of_pipe(picture, index) == [
-      "writing ends: {model_ends(4 + 2 * index)}",
+      "writing ends: {model_ends(writing_end(index))}",
       "{pipe_name(index)}, which holds up to 64 bytes",
       model_contents(index),
       "{pipe.written.with_commas()} written - {pipe.consumed.with_commas()} read"
         + " = {Children.buffers[index].size} queued",
-      "reading ends: {model_ends(3 + 2 * index)}",
+      "reading ends: {model_ends(reading_end(index))}",
     ]
   }
 }

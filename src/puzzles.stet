@@ -3,7 +3,7 @@ import random { Rng }
 import ./board { Board }
 import ./goals { Goal }
 import ./lab
-import ./orders { End, Order, PipeCount, all_ends, exit, filler, text_payload, write }
+import ./orders { End, Order, Payload, PipeCount, all_ends, exit, filler, text_payload }
 import ./pipe { Side }
 import ./topics { Topic }
 
@@ -22,7 +22,7 @@ pub fn Puzzle.set_up(self) -> Board {
   var closes = List<Order>()
   for name in @names {
     for end in all_ends(@pipe_count) {
-      if not @kept.has((name, end)) { closes.push(Order { process: name, call: :close(end) }) }
+      if not @kept.has((name, end)) { closes.push(orders.close(name, end.first_number())) }
     }
   }
 
@@ -54,6 +54,15 @@ const sources: List<Text> = ["cat", "echo", "printf", "curl"]
 const filters: List<Text> = ["sort", "tr", "rev"]  // each writes as many bytes as it reads
 const sinks: List<Text> = ["wc", "tail", "cksum", "less"]
 const words: List<Text> = ["fig", "kiwi", "lime", "mango", "melon", "cherry", "papaya", "apricot"]
+
+// In these openings, every end is still under its first number.
+fn read(process: Str, pipe: Size, count: Int) -> Order {
+  orders.read(process, orders.reading_end(pipe).first_number(), count)
+}
+
+fn write(process: Str, pipe: Size, payload: Payload) -> Order {
+  orders.write(process, orders.writing_end(pipe).first_number(), payload)
+}
 
 fn some_of(choices: [Text], edit rng: Rng) -> List<Text> {
   count = rng.between(1, choices.size)
@@ -92,8 +101,8 @@ fn pipeline(pipe_count: PipeCount, writes: Size, edit rng: Rng) -> Puzzle {
 
 // The second stage reads all that was written, and then every stage but the first blocks.
 fn Puzzle.drain_and_block(edit self) {
-  @opening.push(orders.read(@names[1], 0, 100))
-  for pipe in 0..@pipe_count { @opening.push(orders.read(@names[pipe + 1], pipe, 100)) }
+  @opening.push(read(@names[1], 0, 100))
+  for pipe in 0..@pipe_count { @opening.push(read(@names[pipe + 1], pipe, 100)) }
 }
 
 fn spare_writer(edit rng: Rng) -> Puzzle {
@@ -150,7 +159,7 @@ fn pieces(edit rng: Rng) -> Puzzle {
   var puzzle = pipeline(1, writes, edit rng)
   puzzle.story += "{puzzle.names[0]} has made {writes - 1} separate writes, and has one still to make."
   _ = puzzle.opening.pop()
-  puzzle.opening.push(orders.read(puzzle.names[1], 0, rng.between(1, 2)))
+  puzzle.opening.push(read(puzzle.names[1], 0, rng.between(1, 2)))
   puzzle
 }
 
@@ -171,7 +180,7 @@ fn unread_errors(size: Int, edit rng: Rng) -> Puzzle {
     story: "python reads all of cc's output from pipe a, and only then its errors from\npipe b. That worked until the day that cc had a great many errors.",
     names: [],
     pipe_count: 2,
-    opening: [orders.read("python", 0, 100), write("cc", 1, filler(size))],
+    opening: [read("python", 0, 100), write("cc", 1, filler(size))],
   }
 
   puzzle.connect("cc", 1, "python", size)

@@ -1,6 +1,6 @@
 // Asks for predictions before an order, and marks them against the board after it.
-import ./board { Board, Outcome, Pending }
-import ./orders { End, Order, pipe_name }
+import ./board { Board, Outcome }
+import ./orders { End, Order, Transfer, pipe_name, reading_end, writing_end }
 import ./picture { byte_count }
 import ./pipe { Pipe }
 import ./topics { Topic }
@@ -13,25 +13,29 @@ pub type Answer = bytes(Int) | end_of_input | blocks | finishes | broken | yes |
 
 pub fn questions(order: Order, board: Board) -> List<Question> {
   match order.call {
-    :transfer(pipe, transfer) =>
-      [about(Pending { process: order.process, pipe, transfer })] + about_blocked(pipe, board)
-    :close(end) => about_closing([end], board)
-    :exit => about_closing(board.ends_of(order.process), board)
+    :transfer(number, transfer) => {
+      pipe = board.end_used(order.process, number).pipe
+      [about(order.process, pipe, transfer)] + about_blocked(pipe, board)
+    }
+    :close(number) => about_closing([board.end_used(order.process, number)], board)
+    :exit => about_closing(board.ends.held_by(order.process).map(held => held.1), board)
     :interrupt => []
   }
 }
 
-fn about(call: Pending) -> Question {
-  subject: Subject = match call.transfer {
-    :read(_) => :read(call.process)
-    :write(_) => :write(call.process)
+fn about(process: Str, pipe: Size, transfer: Transfer) -> Question {
+  subject: Subject = match transfer {
+    :read(_) => :read(process)
+    :write(_) => :write(process)
   }
 
-  Question { pipe: call.pipe, subject }
+  Question { pipe, subject }
 }
 
 fn about_blocked(pipe: Size, board: Board) -> List<Question> {
-  board.pending.filter(call => call.pipe == pipe).map(about)
+  board.pending
+    .filter(call => call.pipe == pipe)
+    .map(call => about(call.process, pipe, call.transfer))
 }
 
 fn about_closing(ends: [End], board: Board) -> List<Question> {
@@ -102,26 +106,31 @@ pub fn Question.answer(self, board: Board) -> Answer uses nothing {
   claim if result is :end_of_input or (@subject is :is_at_end and result is :yes) {
     @pipe < board.pipes.size
       and board.pipes[@pipe].queued.size == 0
-      and board.pipes[@pipe].writers.size == 0
+      and board.ends.is_closed(writing_end(@pipe))
   }
 
   claim match @subject {
     :read(process) | :write(process) => result.describes(process, @pipe, board)
     :is_at_end => {
       pipe = board.pipes[@pipe]
-      result == if pipe.queued.size == 0 and pipe.writers.size == 0 { :yes } else { :no }
+      result
+        == if pipe.queued.size == 0 and board.ends.is_closed(writing_end(@pipe)) {
+          :yes
+        } else {
+          :no
+        }
     }
-    :is_broken => result == if board.pipes[@pipe].readers.size == 0 { :yes } else { :no }
+    :is_broken => result == if board.ends.is_closed(reading_end(@pipe)) { :yes } else { :no }
   }
 
   // A student is never told that a pipe broke while it has a reader, or that a read got no bytes.
-  claim if result is :broken { board.pipes[@pipe].readers.size == 0 }
+  claim if result is :broken { board.ends.is_closed(reading_end(@pipe)) }
   claim if result is :bytes(count) { 0 < count <= board.pipes[@pipe].consumed }
 
   name = match @subject {
     :read(process) | :write(process) => process
-    :is_at_end => return if board.pipes[@pipe].is_at_end() { :yes } else { :no }
-    :is_broken => return if board.pipes[@pipe].is_broken() { :yes } else { :no }
+    :is_at_end => return if board.is_at_end(@pipe) { :yes } else { :no }
+    :is_broken => return if board.is_broken(@pipe) { :yes } else { :no }
   }
 
   if board.blocked_call(name) is not none { return :blocks }
@@ -178,9 +187,9 @@ pub fn Question.mark(self, guess: Answer, order: Order, board: Board) -> Mark? u
     (:write(_), _, _) => :full_pipe
     (_, :end_of_input | :yes, _) => :end_of_input
     (_, _, :bytes(_)) if guess != answer => :byte_stream
-    (_, _, _) if pipe.writers.is_empty() => :leftovers
+    (_, _, _) if not board.ends.is_open(writing_end(@pipe)) => :leftovers
     (_, :bytes(_), _) => :byte_stream
-    else => if @waits_for_itself(pipe) { :own_writer } else { :spare_writer }
+    else => if @waits_for_itself(board) { :own_writer } else { :spare_writer }
   }
 
   Mark { topic, is_right: guess == answer }
@@ -198,14 +207,17 @@ fn seems_to_fit(writer: Str, pipe: Pipe, board: Board) -> Bool {
     and payload.size - call.sent <= board.capacity - pipe.queued.size
 }
 
-fn Question.waits_for_itself(self, pipe: Pipe) -> Bool {
-  if @subject is :read(name) { return pipe.writers.has(name) }
-  pipe.readers is [only] and pipe.writers.has(only)
+fn Question.waits_for_itself(self, board: Board) -> Bool {
+  writers = board.ends.processes_with(writing_end(@pipe))
+  if @subject is :read(name) { return writers.has(name) }
+  board.ends.processes_with(reading_end(@pipe)) is [only] and writers.has(only)
 }
 
 // Says why the right answer is right, by the board after the order.
 pub fn Question.reason(self, board: Board) -> Text {
   pipe = board.pipes[@pipe]
+  readers = board.ends.processes_with(reading_end(@pipe))
+  writers = board.ends.processes_with(writing_end(@pipe))
   match (@subject, @answer(board)) {
     (:read(name), :bytes(count))
       if latest_outcome(name, @pipe, board) is :got(_, asked) and count < asked =>
@@ -215,14 +227,13 @@ pub fn Question.reason(self, board: Board) -> Text {
     (_, :broken) | (:is_broken, :yes) =>
       "No reading end is left. Most programs would be killed by SIGPIPE for writing."
     (_, :end_of_input | :yes) => "The pipe is empty, and its last writing end is closed."
-    (:is_broken, _) => "A reading end is still open in {pipe.readers.join(" and ")}."
+    (:is_broken, _) => "A reading end is still open in {readers.join(" and ")}."
     (:write(_), _) => {
-      reason = "There's no room, and a reading end is still open in {pipe.readers.join(" and ")}."
+      reason = "There's no room, and a reading end is still open in {readers.join(" and ")}."
       if pipe.queued.size == board.capacity { return reason }
       reason + " Linux stores a pipe in pages, and frees one only when all of it has been read."
     }
-    (_, _) if pipe.writers.is_empty() =>
-      "The pipe still has {byte_count(pipe.queued.size)} to be read."
-    else => "A writing end is still open in {pipe.writers.join(" and ")}, so more bytes could come."
+    (_, _) if writers.is_empty() => "The pipe still has {byte_count(pipe.queued.size)} to be read."
+    else => "A writing end is still open in {writers.join(" and ")}, so more bytes could come."
   }
 }

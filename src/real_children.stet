@@ -59,7 +59,7 @@ fn RealChildren.start_all(edit self, names: [Text], pipe_count: PipeCount) -> Li
     ends.push(writing)
   }
 
-  descriptors = all_ends(pipe_count).map(end => "{end.descriptor()}")
+  descriptors = all_ends(pipe_count).map(end => "{end.first_number()}")
   var processes = List<Process>()
   for name in names {
     running = spawn(ends, descriptors)

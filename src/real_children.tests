@@ -26,7 +26,7 @@ fn expect_all_right(steps: [ScriptStep], order: Order, predictions: [Text]) {
   Student.lines = predictions
   with Children = RealChildren.new() {
     var board = lab.start(["ann"], 1)
-    _ = lab.perform(edit board, orders.write("ann", 0, filler(10)))
+    _ = lab.perform(edit board, orders.write("ann", 4, filler(10)))
     turn.take_turn(edit board, order, "progress", _ => {})
   }
 
@@ -36,10 +36,10 @@ fn expect_all_right(steps: [ScriptStep], order: Order, predictions: [Text]) {
 
 // The long write is too long to hand to a child that's stopped.
 table Lesson | order: Order                           | prediction: Str | reply: Reply {
-  write      | orders.write("ann", 0, filler(5))      | "ok"            | :accepted(5)
-  long_write | orders.write("ann", 0, filler(60_000)) | "ok"            | :accepted(60_000)
-  read       | orders.read("ann", 0, 3)               | "3"             | :got(copy "012".bytes)
-  close      | orders.close("ann", 0, :reading)       | "yes"           | :done
+  write      | orders.write("ann", 4, filler(5))      | "ok"            | :accepted(5)
+  long_write | orders.write("ann", 4, filler(60_000)) | "ok"            | :accepted(60_000)
+  read       | orders.read("ann", 3, 3)               | "3"             | :got(copy "012".bytes)
+  close      | orders.close("ann", 3)                 | "yes"           | :done
 }
 
 test "a right prediction gets its ✓, wherever the child stops and for however long" {

@@ -1,7 +1,7 @@
 // Orders as the student types them.
 import ./board { Board, Refusal }
-import ./orders { End, Order, all_ends, filler, pipe_name, text_payload }
-import ./pipe { Count, Side }
+import ./orders { End, Number, Order, filler, pipe_name, text_payload }
+import ./pipe { Count }
 
 pub data BadOrder { message: Text }
 
@@ -9,7 +9,7 @@ pub data BadOrder { message: Text }
 pub fn parse_order(line: Str, board: Board) -> Order {
   claim if succeeds { board.refusal(result) is none }
 
-  order = parse(line, board.pipes.size)
+  order = parse(line)
   if board.refusal(order) is some(refusal) {
     fail BadOrder { message: explain(refusal, order.process, board) }
   }
@@ -17,18 +17,14 @@ pub fn parse_order(line: Str, board: Board) -> Order {
   order
 }
 
-fn parse(line: Str, pipe_count: Int) -> Order {
+fn parse(line: Str) -> Order {
   match line.words().list() {
-    [name, "read", number, count] =>
-      orders.read(name, parse_pipe(number, :reading, pipe_count), parse_count(count))
-    [name, "write", number, _, ..] => orders.write(
-      name,
-      parse_pipe(number, :writing, pipe_count),
-      text_payload(after_words(line, 3)),
-    )
+    [name, "read", number, count] => orders.read(name, parse_end(number), parse_count(count))
+    [name, "write", number, _, ..] =>
+      orders.write(name, parse_end(number), text_payload(after_words(line, 3)))
     [name, "fill", number, count] =>
-      orders.write(name, parse_pipe(number, :writing, pipe_count), filler(parse_count(count)))
-    [name, "close", number] => Order { process: name, call: :close(parse_end(number, pipe_count)) }
+      orders.write(name, parse_end(number), filler(parse_count(count)))
+    [name, "close", number] => orders.close(name, parse_end(number))
     [name, "exit"] => orders.exit(name)
     [name, "interrupt"] => orders.interrupt(name)
     [_, "read", ..] => fail BadOrder { message: "A read looks like: NAME read END COUNT" }
@@ -52,18 +48,9 @@ fn parse_count(word: Str) -> Count {
   fail BadOrder { message: "A count is a whole number of bytes, from 1 to 2^63 - 1." }
 }
 
-fn parse_end(word: Str, pipe_count: Int) -> End {
-  ends = all_ends(pipe_count)
-  if ends.first_where(end => word.to_int() == end.descriptor()) is some(found) { return found }
-  fail BadOrder { message: "An end is a number from the picture, such as the 4 in cat:4." }
-}
-
-fn parse_pipe(word: Str, side: Side, pipe_count: Int) -> Size {
-  end = parse_end(word, pipe_count)
-  if end.side == side { return end.pipe }
-  fail BadOrder {
-    message: "{word} is {describe(end)}, so {side.name} there would fail with EBADF.",
-  }
+fn parse_end(word: Str) -> Number {
+  if word.to_int() is some(typed) and Number.of(typed) is some(number) { return number }
+  fail BadOrder { message: "An end is a number from 0 to 63, such as the 4 in cat:4." }
 }
 
 pub fn describe(end: End) -> Text { "the {end.side.name} end of {pipe_name(end.pipe)}" }
@@ -75,23 +62,26 @@ fn explain(refusal: Refusal, name: Str, board: Board) -> Text {
     :has_exited => "{name} has exited."
     :is_blocked => "{name} is blocked. Free it with another process, or type: {name} interrupt"
     :is_not_blocked => "{name} isn't blocked, so there's nothing to interrupt."
-    :closed(end) => "{name} has already closed {end.descriptor()}, {describe(end)}."
+    :not_open(number) => match board.ends.slot(name, number) {
+      :terminal => "{name}:{number} is the terminal, and not an end of a pipe."
+      :closed(end) => "{name} has already closed {number}, {describe(end)}."
+      else => "An end is a number from the picture, and {name}:{number} isn't open."
+    }
+    :wrong_side(number, end) => {
+      tried = if end.side is :reading { "writing" } else { "reading" }
+      "{number} is {describe(end)}, so {tried} there would fail with EBADF."
+    }
   }
 }
 
 // Returns what the student would type to give this order.
 pub fn spell(order: Order) -> Text {
   call = match order.call {
-    :transfer(pipe, transfer) => {
-      number = End { pipe, side: transfer.side() }.descriptor()
-      match transfer {
-        :read(count) => "read {number} {count}"
-        :write(payload) if payload.size == payload.pattern.size =>
-          "write {number} {payload.pattern}"
-        :write(payload) => "fill {number} {payload.size}"
-      }
-    }
-    :close(end) => "close {end.descriptor()}"
+    :transfer(number, :read(count)) => "read {number} {count}"
+    :transfer(number, :write(payload)) if payload.size == payload.pattern.size =>
+      "write {number} {payload.pattern}"
+    :transfer(number, :write(payload)) => "fill {number} {payload.size}"
+    :close(number) => "close {number}"
     :exit => "exit"
     :interrupt => "interrupt"
   }

@@ -13,27 +13,27 @@ fn complaint(line: Str, board: Board) -> Text {
 
 test "each kind of order is understood" {
   board = lab.start(["cat", "wc"], 2)
-  expect parse_order("wc read 5 10", board) == orders.read("wc", 1, 10)
+  expect parse_order("wc read 5 10", board) == orders.read("wc", 5, 10)
   expect parse_order(" cat  write\t4  cat  é ", board)
-    == orders.write("cat", 0, text_payload("cat  é"))
-  expect parse_order("cat fill 6 70000", board) == orders.write("cat", 1, filler(70_000))
-  expect parse_order("wc close 4", board) == orders.close("wc", 0, :writing)
+    == orders.write("cat", 4, text_payload("cat  é"))
+  expect parse_order("cat fill 6 70000", board) == orders.write("cat", 6, filler(70_000))
+  expect parse_order("wc close 4", board) == orders.close("wc", 4)
   expect parse_order("wc exit", board) == orders.exit("wc")
 }
 
 test "a count can have commas, and a write's text keeps them" {
   board = lab.start(["ann", "bob"], 1)
-  expect parse_order("bob read 3 65,536", board) == orders.read("bob", 0, 65_536)
-  expect parse_order("ann fill 4 65,536", board) == orders.write("ann", 0, filler(65_536))
-  expect parse_order("ann write 4 65,536", board) == orders.write("ann", 0, text_payload("65,536"))
+  expect parse_order("bob read 3 65,536", board) == orders.read("bob", 3, 65_536)
+  expect parse_order("ann fill 4 65,536", board) == orders.write("ann", 4, filler(65_536))
+  expect parse_order("ann write 4 65,536", board) == orders.write("ann", 4, text_payload("65,536"))
   expect complaint("bob read 3 {each(",", "0,000")}", board) == complaint("bob read 3 0", board)
 }
 
 test "any count that the tutor prints can be typed wherever one is wanted" (count: Count) {
   board = lab.start(["cat"], 1)
   printed = picture.byte_count(count).cut(' ').0
-  expect parse_order("cat read 3 {printed}", board) == orders.read("cat", 0, count)
-  expect parse_order("cat fill 4 {printed}", board) == orders.write("cat", 0, filler(count))
+  expect parse_order("cat read 3 {printed}", board) == orders.read("cat", 3, count)
+  expect parse_order("cat fill 4 {printed}", board) == orders.write("cat", 4, filler(count))
   expect Subject.read("cat").parse_answer(printed) == :bytes(count)
 }
 
@@ -42,7 +42,7 @@ test "an order takes just the counts that a prediction does" {
   keys: List<Text> = ["0", "7", ",", "-", "+", "."]
   word = "{each(keys)}{each(keys)}{each(keys)}"
   if Subject.read("cat").parse_answer(word) is some(:bytes(count)) {
-    expect parse_order("cat read 3 {word}", board) == orders.read("cat", 0, count)
+    expect parse_order("cat read 3 {word}", board) == orders.read("cat", 3, count)
   } else {
     expect complaint("cat read 3 {word}", board).starts_with("A count is")
   }
@@ -54,17 +54,26 @@ test "a bad order says what's wrong with it" {
     == "4 is the writing end of pipe a, so reading there would fail with EBADF."
   count = each("0", "-1", "x", "9223372036854775808")
   expect complaint("wc read 3 {count}", board).starts_with("A count is")
-  expect complaint("wc close {each("2", "5", "a")}", board).starts_with("An end is")
+  expect complaint("wc close {each("-1", "5", "64", "a")}", board).starts_with("An end is")
+  expect complaint("wc {each("close 2", "read 2 1", "write 2 x")}", board)
+    .starts_with("wc:2 is the terminal")
   expect complaint("cat write 4", board).starts_with("A write looks like")
   expect complaint("dog exit", board) == "The processes here are cat, wc."
   expect complaint("wc interrupt", board).starts_with("wc isn't blocked")
+}
+
+test "a closed end is named, and another process's copy is left alone" {
+  var board = lab.start(["cat", "wc"], 1)
+  _ = lab.perform(edit board, orders.close("cat", 4))
+  expect complaint("cat write 4 x", board) == "cat has already closed 4, the writing end of pipe a."
+  expect complaint("wc write 4 x", board) == ""
 }
 
 test "any text can be written" (text: Text) {
   board = lab.start(["cat"], 1)
   if text.trim().is_empty() { return }
   expect parse_order("cat write 4 {text}", board)
-    == orders.write("cat", 0, text_payload(text.trim()))
+    == orders.write("cat", 4, text_payload(text.trim()))
 }
 
 test "a spelled order reads back" (moves: List<Move>) {

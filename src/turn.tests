@@ -10,8 +10,8 @@ with Children = FakeChildren {},
 
 fn with_wc_blocked() -> Board {
   var board = lab.start(["cat", "wc", "sh"], 1)
-  _ = lab.perform(edit board, orders.close("wc", 0, :writing))
-  _ = lab.perform(edit board, orders.read("wc", 0, 9))
+  _ = lab.perform(edit board, orders.close("wc", 4))
+  _ = lab.perform(edit board, orders.read("wc", 3, 9))
   board
 }
 
@@ -35,7 +35,7 @@ test "a wrong prediction is explained and remembered, and a typo is asked again"
 test "an order that's taken back does nothing" {
   var board = with_wc_blocked()
   Student.lines = ["blocks", "back"]
-  take_turn(edit board, orders.write("cat", 0, orders.filler(3)), "progress", _ => {})
+  take_turn(edit board, orders.write("cat", 4, orders.filler(3)), "progress", _ => {})
   expect board.pipes[0].written == 0 and progress.load("progress").recent.is_empty()
 }
 
@@ -43,7 +43,7 @@ test "a right prediction stays right when each reply takes an hour" {
   var board = with_wc_blocked()
   Children.delays = [1h, 1h, 1h]
   Student.lines = ["ok", "3"]
-  take_turn(edit board, orders.write("cat", 0, orders.filler(3)), "progress", _ => {})
+  take_turn(edit board, orders.write("cat", 4, orders.filler(3)), "progress", _ => {})
   expect Student.screen.count("✓") == 2 and Children.delays.is_empty()
 }
 
@@ -51,7 +51,7 @@ test "late and lost replies never make a right prediction wrong" {
   var board = with_wc_blocked()
   Student.lines = ["ok", "3"]
   simulate(() => {
-    take_turn(edit board, orders.write("cat", 0, orders.filler(3)), "progress", _ => {}) catch _ {}
+    take_turn(edit board, orders.write("cat", 4, orders.filler(3)), "progress", _ => {}) catch _ {}
   })
 
   expect not Student.screen.contains("✗")

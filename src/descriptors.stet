@@ -1,0 +1,88 @@
+// What each process has open, under its own numbers.
+import ./orders { End, Number, PipeCount, all_ends, number_count }
+
+// `closed` remembers what the process last had there, so that an order on it can be explained.
+pub type Slot = unused | terminal | open(End) | closed(End)
+
+// One copy of an end, which is drawn as cat:4.
+pub data Holder { process: Text, number: Number }
+
+pub type Descriptors { tables: Map<Text, [Slot; number_count]> }
+
+// Each process begins with the terminal and every end, as if one parent had just forked them all.
+pub fn Descriptors.new(names: [Text], pipe_count: PipeCount) -> Descriptors {
+  claim every name: Text, number: Number, end: End {
+    (result.end_at(name, number) == end)
+      == (names.has(name) and end.pipe < pipe_count and number == end.first_number())
+  }
+
+  var slots = [Slot.unused; number_count]
+  for number in 0..3 { slots[number] = :terminal }
+  for end in all_ends(pipe_count) { slots[end.first_number()] = :open(end) }
+  Descriptors { tables: Map.of(names, name => (copy name, slots)) }
+}
+
+pub fn Descriptors.slot(self, process: Str, number: Number) -> Slot {
+  if @tables.get(process) is some(slots) { slots[number] } else { :unused }
+}
+
+pub fn Descriptors.end_at(self, process: Str, number: Number) -> End? {
+  if @slot(process, number) is :open(end) { end } else { none }
+}
+
+// Returns the process's open ends, from its lowest number up.
+pub fn Descriptors.held_by(self, process: Str) -> List<(Number, End)> {
+  var held = List<(Number, End)>()
+  for number in 0..number_count {
+    if @end_at(process, number) is some(end) { held.push((number, end)) }
+  }
+
+  held
+}
+
+// Returns the lowest number under which the process has this end.
+pub fn Descriptors.number_of(self, process: Str, end: End) -> Number? {
+  @held_by(process).first_where(held => held.1 == end)?.0
+}
+
+// Returns the copies of an end, in the order of the processes and then of their numbers.
+pub fn Descriptors.holders(self, end: End) -> List<Holder> {
+  claim every holder: Holder {
+    result.count(each => each == holder)
+      == if @end_at(holder.process, holder.number) == end { 1 } else { 0 }
+  }
+
+  var found = List<Holder>()
+  for process, slots in @tables {
+    for number in 0..number_count {
+      if slots[number] == :open(end) { found.push(Holder { process, number }) }
+    }
+  }
+
+  found
+}
+
+// Returns each process that has the end, once.
+pub fn Descriptors.processes_with(self, end: End) -> List<Text> {
+  @tables.filter((_, slots) => slots.has(:open(end))).keys()
+}
+
+// Whether every copy of the end is closed.
+pub spec fn Descriptors.is_closed(self, end: End) -> Bool {
+  every name: Text, number: Number { @end_at(name, number) != end }
+}
+
+pub fn Descriptors.is_open(self, end: End) -> Bool {
+  claim result == not @is_closed(end)
+
+  @tables.any((_, slots) => slots.has(:open(end)))
+}
+
+pub fn Descriptors.close(edit self, process: Str, number: Number) {
+  edit slot = @tables[process][number]
+  if slot is :open(end) { slot = :closed(end) }
+}
+
+pub fn Descriptors.close_all(edit self, process: Str) {
+  @tables[process] = [Slot.unused; number_count]
+}
