@@ -4,53 +4,108 @@ import ./quiz { Answer, Question }
 
 data Sleeper { process: Text, is_reading: Bool, count: Int }
 
-pub type ModelPipe {
-  number: Size,
-  capacity: Int,
-  readers: List<Text>,
-  writers: List<Text>,
-  queued: Int = 0,
-  sleepers: List<Sleeper> = [],
+// An open descriptor. The terminal has no pipe.
+data Entry { process: Text, number: Int, pipe: Size?, is_reading: Bool = false }
+
+pub type Model { capacity: Int, entries: List<Entry> = [], pipes: List<ModelPipe> = [] }
+
+pub fn Model.new(capacity: Int, names: [Text], pipe_count: Int) -> Model {
+  var model = Model { capacity }
+  for process in names {
+    for number in 0..3 { model.entries.push(Entry { process, number, pipe: none }) }
+  }
+
+  for _ in 0..pipe_count { model.add_pipe(names) }
+  model
 }
 
-pub fn ModelPipe.new(number: Size, capacity: Int, names: [Text]) -> ModelPipe {
-  ModelPipe { number, capacity, readers: names, writers: names }
+fn Model.add_pipe(edit self, names: [Text]) {
+  for process in names {
+    for is_reading in [true, false] {
+      var number = 0
+      while @entry(process, number) is not none { number += 1 }
+      @entries.push(Entry { process, number, pipe: @pipes.size, is_reading })
+    }
+  }
+
+  @pipes.push(ModelPipe { number: @pipes.size, capacity: @capacity })
 }
 
-// Carries out the order, and returns what a student should be asked about this pipe, with answers.
-pub fn ModelPipe.quiz(edit self, order: Order) -> List<(Question, Answer)> {
+fn Model.entry(self, process: Str, number: Int) -> Entry? {
+  @entries.first_where(entry => entry.process == process and entry.number == number)
+}
+
+// Carries out the order, and returns what a student should be asked, with the answers.
+pub fn Model.quiz(edit self, order: Order) -> List<(Question, Answer)> {
   process = order.process
-  (reader_count, writer_count) = (@readers.size, @writers.size)
-  var is_used = false
   match order.call {
-    :transfer(descriptor, transfer) if (descriptor - 3) / 2 == @number => {
-      is_used = true
-      @sleepers.push(match transfer {
+    :transfer(number, transfer) => {
+      pipe = @entry(process, number)?.pipe else panic("EBADF")
+      @pipes[pipe].sleepers.push(match transfer {
         :read(count) => Sleeper { process, is_reading: true, count }
         :write(payload) => Sleeper { process, is_reading: false, count: payload.size }
       })
+
+      @count_ends()
+      @pipes[pipe].wake()
     }
-    :close(descriptor) if descriptor == 3 + 2 * @number => @readers.retain(name => name != process)
-    :close(descriptor) if descriptor == 4 + 2 * @number => @writers.retain(name => name != process)
-    :exit => {
-      @readers.retain(name => name != process)
-      @writers.retain(name => name != process)
+    :close(number) =>
+      @after_losing(@remove(entry => entry.process == process and entry.number == number))
+    :exit => @after_losing(@remove(entry => entry.process == process))
+    :interrupt => {
+      for edit pipe in @pipes { pipe.sleepers.retain(sleeper => sleeper.process != process) }
+      []
     }
-    :interrupt => @sleepers.retain(sleeper => sleeper.process != process)
-    else => {}
+    :pipe => {
+      @add_pipe([process])
+      []
+    }
   }
+}
 
-  (has_lost_reader, has_lost_writer) = (@readers.size < reader_count, @writers.size < writer_count)
-  if not (is_used or has_lost_reader or has_lost_writer) { return [] }
-  if not @sleepers.is_empty() { return @wake() }
+fn Model.remove(edit self, is_closing: fn(Entry) -> Bool) -> List<Entry> {
+  closed = @entries.filter(is_closing)
+  @entries.retain(entry => not is_closing(entry))
+  closed.sorted_by(entry => entry.number)
+}
 
-  var asked = List<(Question, Answer)>()
-  if has_lost_reader { asked.push(@yes_or_no(:is_broken, @readers.is_empty())) }
-  if has_lost_writer {
-    asked.push(@yes_or_no(:is_at_end, @writers.is_empty() and @queued == 0))
+fn Model.count_ends(edit self) {
+  for edit pipe in @pipes {
+    pipe.readers = @entries.count(entry => entry.pipe == pipe.number and entry.is_reading)
+    pipe.writers = @entries.count(entry => entry.pipe == pipe.number and not entry.is_reading)
+  }
+}
+
+fn Model.after_losing(edit self, closed: [Entry]) -> List<(Question, Answer)> {
+  @count_ends()
+  var asked = List<(Question, Answer)>(), woken = List<Int>()
+  for entry in closed {
+    edit pipe = @pipes[entry.pipe else continue]
+    if not pipe.sleepers.is_empty() and not woken.has(pipe.number) {
+      woken.push(pipe.number)
+      asked += pipe.wake()
+    }
+
+    if woken.has(pipe.number) { continue }
+    asked.push_unique(
+      if entry.is_reading {
+        pipe.yes_or_no(:is_broken, pipe.readers == 0)
+      } else {
+        pipe.yes_or_no(:is_at_end, pipe.writers == 0 and pipe.queued == 0)
+      }
+    )
   }
 
   asked
+}
+
+type ModelPipe {
+  number: Size,
+  capacity: Int,
+  readers: Int = 0,
+  writers: Int = 0,
+  queued: Int = 0,
+  sleepers: List<Sleeper> = [],
 }
 
 fn ModelPipe.yes_or_no(self, subject: quiz.Subject, is_so: Bool) -> (Question, Answer) {
@@ -70,8 +125,8 @@ fn ModelPipe.wake(edit self) -> List<(Question, Answer)> {
 }
 
 fn ModelPipe.can_run(self, sleeper: Sleeper) -> Bool {
-  if sleeper.is_reading { return @queued > 0 or @writers.is_empty() }
-  @queued < @capacity or @readers.is_empty()
+  if sleeper.is_reading { return @queued > 0 or @writers == 0 }
+  @queued < @capacity or @readers == 0
 }
 
 // Returns none if the call goes back to sleep.
@@ -83,7 +138,7 @@ fn ModelPipe.run(edit self, at: Size) -> Answer? {
     return if taken == 0 { :end_of_input } else { :bytes(taken) }
   }
 
-  if @readers.is_empty() { return :broken }
+  if @readers == 0 { return :broken }
   fitting = min(count, @capacity - @queued)
   @queued += fitting
   @sleepers[at].count -= fitting

@@ -2,7 +2,7 @@
 // only because the kernel said that it would block, and never because a child has been quiet.
 import json { Json }
 import ./descriptors { Descriptors }
-import ./orders { End, Number, Order, PipeCount, Transfer, reading_end, writing_end }
+import ./orders { End, Number, Order, PipeCount, Transfer, max_pipes, reading_end, writing_end }
 import ./pipe { Contradiction, Count, Pipe, Reply }
 
 pub data Process { name: Text, pid: Int, has_exited: Bool = false }
@@ -28,6 +28,8 @@ pub type Refusal =
   | is_not_blocked
   | not_open(Number)
   | wrong_side(Number, End)
+  | too_many_pipes
+  | no_free_numbers
 
 pub type Board {
   pub readonly capacity: Count,  // how many bytes an empty pipe takes
@@ -119,7 +121,7 @@ pub spec fn Board.has_call_since(self, earlier: Int, process: Str, pipe: Int) ->
 
 pub fn Board.refusal(self, order: Order) -> Refusal? {
   // A live process takes just `interrupt` while it's blocked, and otherwise any call on its own
-  // ends.
+  // ends that stays within the limits.
   claim (result is none)
     == (@processes.first_where(each => each.name == order.process) is some(named)
       and not named.has_exited
@@ -128,6 +130,7 @@ pub fn Board.refusal(self, order: Order) -> Refusal? {
         :transfer(number, transfer) =>
           @ends.end_at(order.process, number) is some(end) and end.side == transfer.side()
         :close(number) => @ends.end_at(order.process, number) is not none
+        :pipe => @pipes.size < 26 and @ends.free_pair(order.process) is not none
         :exit | :interrupt => true
       })
 
@@ -149,6 +152,8 @@ pub fn Board.refusal(self, order: Order) -> Refusal? {
     }
     :exit => none
     :interrupt => :is_not_blocked
+    :pipe if @pipes.size >= max_pipes => :too_many_pipes
+    :pipe => if @ends.free_pair(order.process) is none { :no_free_numbers } else { none }
   }
 }
 
@@ -158,6 +163,14 @@ pub spec fn Board.end_after(self, order: Order, name: Str, number: Number) -> En
   match order.call {
     :close(closed) if is_own and number == closed => none
     :exit if is_own => none
+    :pipe if is_own and @ends.free_pair(name)?.0 == number => End {
+      pipe: @pipes.size,
+      side: :reading,
+    }
+    :pipe if is_own and @ends.free_pair(name)?.1 == number => End {
+      pipe: @pipes.size,
+      side: :writing,
+    }
     else => @ends.end_at(name, number)
   }
 }
@@ -167,10 +180,10 @@ pub fn Board.record_order(edit self, order: Order) {
   require @refusal(order) is none
 
   // An order moves no bytes by itself. Only the kernel's replies do.
-  claim @history == old @history and @pipes.size == (old @pipes).size
-  claim every i in 0..@pipes.size { @pipes[i].queued == (old @pipes)[i].queued }
+  claim @history == old @history
+  claim @pipes == if order.call is :pipe { old @pipes + [Pipe.new()] } else { old @pipes }
 
-  // The ends that the order closes are gone, and no other is lost or gained.
+  // The order opens and closes just the ends that it should.
   claim every name: Text, number: Number {
     @ends.end_at(name, number) == (old self).end_after(order, name, number)
   }
@@ -189,7 +202,7 @@ pub fn Board.record_order(edit self, order: Order) {
       and @pending
         == old @pending + [Pending { process: order.process, number, pipe: end.pipe, transfer }]
     :interrupt => @pending == (old @pending).filter(call => call.process != order.process)
-    :close(_) | :exit => @pending == old @pending
+    :close(_) | :exit | :pipe => @pending == old @pending
   }
 
   match order.call {
@@ -205,6 +218,10 @@ pub fn Board.record_order(edit self, order: Order) {
       }
     }
     :interrupt => @pending.retain(call => call.process != order.process)
+    :pipe => {
+      @ends.open_pipe(order.process, @pipes.size)
+      @pipes.push(Pipe.new())
+    }
   }
 }
 
@@ -215,6 +232,7 @@ pub type SystemCall =
   | resume_write(descriptor: Int, List<u8>)  // goes on with a write that had to wait
   | close(descriptor: Int)
   | exit
+  | pipe(reading: Int, writing: Int)  // makes a pipe, and keeps its ends under these numbers
 
 SystemCall is Json
 
@@ -226,7 +244,7 @@ pub spec fn SystemCall.tries(self, call: Pending, capacity: Int) -> Bool {
     :write(descriptor, bytes) | :resume_write(descriptor, bytes) => descriptor == call.number
       and call.transfer is :write(payload)
       and min(payload.size - call.sent, capacity) <= bytes.size <= payload.size - call.sent
-    :close(_) | :exit => false
+    else => false
   }
 }
 
@@ -359,7 +377,7 @@ pub fn Board.record_attempt(edit self, at: Size, reply: Reply) {
       :wrote(sent)
     }
     :would_block => return
-    :done => fail Contradiction {}
+    :done | :failed(_) => fail Contradiction {}
   }
 
   _ = @pending.remove(at)

@@ -1,6 +1,7 @@
 // What runs in each child. It inherits its pipe ends, and makes one system call for each line of
 // JSON on standard input. Its ends are non-blocking, so the kernel itself says when a call would
 // block.
+import cli
 import exec
 import io
 import json
@@ -11,9 +12,17 @@ import ./pipe { Reply }
 
 pub type Failure = not_started_by_the_tutor | closed_descriptor | unexpected_result
 
-pub fn serve(descriptors: [Setting]) {
+// The ends that a child begins with.
+pub data Ends {
+  inherited: List<cli.Setting>,  // the number of an end that it has inherited
+}
+
+pub Ends is cli.Cli
+
+pub fn serve(given: Ends) {
   var ends = Map<Int, net.Conn>()
-  for descriptor in descriptors {
+  for option in given.inherited {
+    descriptor = option.setting()
     number = descriptor.to_int() else fail Failure.not_started_by_the_tutor
     :ok(end) = Exec.inherited(descriptor) else fail Failure.not_started_by_the_tutor
     ends[number] = end
@@ -34,6 +43,14 @@ pub fn serve(descriptors: [Setting]) {
         send(:done)
       }
       :exit => return
+      :pipe(reading, writing) => match Exec.pipe() {
+        :ok(reading_end, writing_end) => {
+          ends[reading] = reading_end
+          ends[writing] = writing_end
+          send(:done)
+        }
+        :failed(reason) => send(:failed("{reason}"))
+      }
     }
   }
 }

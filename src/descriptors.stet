@@ -1,5 +1,5 @@
 // What each process has open, under its own numbers.
-import ./orders { End, Number, PipeCount, all_ends, number_count }
+import ./orders { End, Number, PipeCount, all_ends, number_count, reading_end, writing_end }
 
 // `closed` remembers what the process last had there, so that an order on it can be explained.
 pub type Slot = unused | terminal | open(End) | closed(End)
@@ -76,6 +76,38 @@ pub fn Descriptors.is_open(self, end: End) -> Bool {
   claim result == not @is_closed(end)
 
   @tables.any((_, slots) => slots.has(:open(end)))
+}
+
+pub spec fn Descriptors.is_free(self, process: Str, number: Number) -> Bool {
+  @slot(process, number) is :unused | :closed(_)
+}
+
+// Returns the numbers that pipe() would give the process: its lowest two that are free.
+pub fn Descriptors.free_pair(self, process: Str) -> (Number, Number)? {
+  claim if result is some((first, second)) {
+    first < second and every number in 0..=second {
+      @is_free(process, number) == (number == first or number == second)
+    }
+  } else {
+    every a: Number, b: Number {
+      a == b or not (@is_free(process, a) and @is_free(process, b))
+    }
+  }
+
+  var lowest: Number? = none
+  for number in 0..number_count {
+    if @slot(process, number) is :terminal | :open(_) { continue }
+    if lowest is some(first) { return (first, number) }
+    lowest = number
+  }
+
+  none
+}
+
+pub fn Descriptors.open_pipe(edit self, process: Str, pipe: Size) {
+  (reading, writing) = @free_pair(process) else panic("a pipe without two free numbers is refused")
+  @tables[process][reading] = :open(reading_end(pipe))
+  @tables[process][writing] = :open(writing_end(pipe))
 }
 
 pub fn Descriptors.close(edit self, process: Str, number: Number) {

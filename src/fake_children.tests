@@ -3,7 +3,7 @@ import tasks
 import ./board { Process, SystemCall }
 import ./lab { Children }
 import ./orders { End, PipeCount }
-import ./pipe { Reply }
+import ./pipe { Reply, Side }
 
 pub const fake_capacity = 64
 
@@ -50,6 +50,14 @@ pub FakeChildren is Children {
       }
       :close(descriptor) => @close(process, descriptor)
       :exit => @open.retain(held => held.process != process)
+      :pipe(reading, writing) => {
+        for (descriptor, side) in [(reading, Side.reading), (writing, Side.writing)] {
+          expect not @open.any(held => held.process == process and held.descriptor == descriptor)
+          @open.push(Open { process, descriptor, end: End { pipe: @buffers.size, side } })
+        }
+
+        @buffers.push([])
+      }
     }
 
     :replied(:done)

@@ -4,11 +4,17 @@ import ./orders { Number, Order, PipeCount }
 import ./pipe { Contradiction, Count, Reply }
 
 // Something outside the lesson went wrong, and the board no longer describes the real pipes.
-pub type Trouble = cannot_start(Text) | died(process: Text) | contradiction | no_answer
+pub type Trouble =
+  | cannot_start(Text)
+  | cannot_make_pipe(Text)
+  | died(process: Text)
+  | contradiction
+  | no_answer
 
 pub fn Trouble.message(self) -> Text {
   match self {
     :cannot_start(reason) => "The children couldn't be started: {reason}."
+    :cannot_make_pipe(reason) => "The pipe couldn't be made: {reason}."
     :died(process) => "{process} ended without being told to."
     :contradiction => "Something outside the tutor has used or held one of its pipes."
     :no_answer => "The tutor lost touch with its children."
@@ -55,24 +61,34 @@ spec fn were_just_refused(pending: [Pending], capacity: Int) -> Bool {
   }
 }
 
+spec fn carries_out(call: SystemCall, order: Order, board: Board) -> Bool {
+  match order.call {
+    :close(number) => call == :close(number)
+    :exit => call is :exit
+    :pipe => board.ends.free_pair(order.process) is some((reading, writing))
+      and call == :pipe(reading, writing)
+    :transfer(_, _) | :interrupt => false
+  }
+}
+
 // Carries out an order that the board doesn't refuse. Returns the reads and writes that it let
 // finish. The others are still pending, and the kernel has just said that each would block.
 pub fn perform(edit board: Board, order: Order) -> List<Event> {
   require board.refusal(order) is none
 
-  // Just the ends that the order closes leave the record, and only once the child has closed them.
+  // The record's ends change just as the order says, and only once the child has done it.
   claim if succeeds {
     every name: Text, number: Number {
       board.ends.end_at(name, number) == (old board).end_after(order, name, number)
     }
   }
 
-  claim before Board.record_order(_, _) {
-    if order.call is :close(_) | :exit {
-      last Children.ask(process, call) returned :replied(:done)
-        and process == order.process
-        and if order.call is :close(number) { call == :close(number) } else { call is :exit }
-    }
+  claim before Board.record_order(now, recorded) {
+    recorded == order
+      and (order.call is :transfer(_, _) | :interrupt
+        or (last Children.ask(process, call) returned :replied(:done)
+          and process == order.process
+          and carries_out(call, order, now)))
   }
 
   // The record gets each reply just as its own child gave it, for its own call.
@@ -113,6 +129,10 @@ pub fn perform(edit board: Board, order: Order) -> List<Event> {
   match order.call {
     :close(number) => tell(order.process, :close(number))
     :exit => tell(order.process, :exit)
+    :pipe => {
+      (reading, writing) = board.ends.free_pair(order.process) else panic("the board would refuse")
+      tell(order.process, :pipe(reading, writing))
+    }
     :transfer(_, _) | :interrupt => {}
   }
 
@@ -161,5 +181,9 @@ fn ask(process: Str, call: SystemCall) -> Reply {
 }
 
 fn tell(process: Str, call: SystemCall) {
-  if ask(process, call) is not :done { fail Trouble.contradiction }
+  match ask(process, call) {
+    :done => {}
+    :failed(reason) if call is :pipe(_, _) => fail Trouble.cannot_make_pipe(reason)
+    else => fail Trouble.contradiction
+  }
 }

@@ -3,7 +3,7 @@ import io
 import system
 import ./child
 import ./lab { Children }
-import ./orders { PipeCount }
+import ./orders { max_pipes }
 import ./picture
 import ./progress
 import ./real_children { RealChildren }
@@ -20,13 +20,16 @@ data Options {
 } where mode is none or (topic is none and seed is none), "--topic and --seed are for puzzles"
 
 type Mode =
-  | sandbox(Sandbox)                       // experiment freely
-  | progress                               // show which mistakes you keep making
-  | child(descriptors: List<cli.Setting>)  // (the tutor starts its children with this)
+  | sandbox(Sandbox)   // experiment freely
+  | progress           // show which mistakes you keep making
+  | child(child.Ends)  // (the tutor starts its children with this)
 
 data Sandbox {
-  pipes: PipeCount = 1,  // how many pipes to make
-}
+  pipes: Pipes?,  // how many pipes to make, if not just one
+  alone: Bool,    // start with just sh, and no pipes
+} where not alone or pipes is none, "--alone has no pipes, so it can't go with --pipes"
+
+type Pipes = Int where 1 <= it <= max_pipes
 
 Options is cli.Cli { topic as "--topic", mode as "COMMAND" }
 Sandbox is cli.Cli
@@ -60,9 +63,12 @@ fn run(options: Options) {
     }
 
     match mode {
-      :sandbox(sandbox) => tutor.run_sandbox(sandbox.pipes, progress.file())
+      :sandbox(sandbox) => {
+        pipe_count = if sandbox.alone { 0 } else { sandbox.pipes else 1 }
+        tutor.run_sandbox(pipe_count, progress.file())
+      }
       :progress => Console.print(progress.load(progress.file()).report())
-      :child(descriptors) => child.serve(descriptors.map(number => number.setting()))
+      :child(ends) => child.serve(ends)
     }
   }
 }

@@ -4,7 +4,7 @@ import ./orders { Order }
 
 // Sizes reach well past the capacity of a fake pipe.
 pub type Amount = Int where 1 <= it <= 200
-pub type Action = transfer(Amount) | transfer_a_little | close | exit
+pub type Action = transfer(Amount) | transfer_a_little | close | exit | pipe
 pub data Move { process: u8, end: u8, action: Action }
 
 // Returns an order that the board allows, or none once every process has exited.
@@ -13,12 +13,16 @@ pub fn Move.order(self, board: Board) -> Order? {
   if alive.is_empty() { return none }
   name = alive[Int(@process) % alive.size].name
   if board.blocked_call(name) is not none { return orders.interrupt(name) }
+  if @action is :pipe and board.refusal(orders.make_pipe(name)) is none {
+    return orders.make_pipe(name)
+  }
+
   ends = board.ends.held_by(name)
   if ends.is_empty() { return orders.exit(name) }
   (number, end) = ends[Int(@end) % ends.size]
   size = match @action {
     :transfer(amount) => amount
-    :transfer_a_little => 3
+    :transfer_a_little | :pipe => 3
     :close => return orders.close(name, number)
     :exit => return orders.exit(name)
   }

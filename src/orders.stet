@@ -2,7 +2,8 @@
 import ./pipe { Count, Side }
 
 // Pipes are numbered from 0, and shown to the student as a, b, c and so on.
-pub type PipeCount = Int where 1 <= it <= 26
+pub const max_pipes = 26
+pub type PipeCount = Int where 0 <= it <= max_pipes
 
 pub fn pipe_name(pipe: Size) -> Text { "pipe {Char('a' + u8(pipe))}" }
 
@@ -64,6 +65,7 @@ pub type Call =
   | close(Number)
   | exit
   | interrupt  // gives up a blocked call, as a signal would make it
+  | pipe
 
 pub data Order { process: Text, call: Call }
 
@@ -80,6 +82,8 @@ pub fn close(process: Str, number: Number) -> Order { Order { process, call: :cl
 pub fn exit(process: Str) -> Order { Order { process, call: :exit } }
 
 pub fn interrupt(process: Str) -> Order { Order { process, call: :interrupt } }
+
+pub fn make_pipe(process: Str) -> Order { Order { process, call: :pipe } }
 
 expect all_ends(2).map(end => end.first_number()) == [3, 4, 5, 6]
 expect filler(13).piece(8, 100) == "89012".bytes

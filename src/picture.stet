@@ -106,6 +106,14 @@ pub fn byte_count(count: Int) -> Text {
   if count == 1 { "1 byte" } else { "{count.with_commas()} bytes" }
 }
 
+// Says which numbers the process got for the pipe that it has just made.
+pub fn narrate_new_pipe(process: Str, board: Board) -> Text {
+  pipe = board.pipes.size - 1
+  reading = board.ends.holders(reading_end(pipe))[0].number
+  writing = board.ends.holders(writing_end(pipe))[0].number
+  "{process} made {pipe_name(pipe)}, and got {reading} for reading and {writing} for writing."
+}
+
 pub fn narrate(event: Event) -> Text {
   name = event.process
   match event.outcome {

@@ -55,7 +55,7 @@ test "the picture agrees with the model's pipe" (moves: List<Move>) {
   var board = lab.start(["ann", "bob"], 1)
   for move in moves {
     _ = perform(edit board, move.order(board) else return)
-    picture = draw(board)
+    picture = copy draw(board).cut_text("\n\n").0  // This is pipe a's part.
     shown = match picture.lines()[2].words().list() {
       [_, "(empty)", _] | [_, "(end", "of", "input)", _] => 0
       [_, first, _] => first.size

@@ -8,7 +8,15 @@ pub type Side = reading | writing
 pub type Count = Int where it >= 1
 
 // The kernel's answer to one system call. `would_block` is EAGAIN, and `broken` is EPIPE.
-pub type Reply = got(List<u8>) | end_of_input | accepted(Int) | broken | would_block | done
+pub type Reply =
+  | got(List<u8>)
+  | end_of_input
+  | accepted(Int)
+  | broken
+  | would_block
+  | done
+  | failed(reason: Text)  // the system has run out of something
+
 Reply is Json
 
 // The kernel did something that the record can't explain, as when an outsider uses the pipe.

@@ -19,7 +19,7 @@ pub fn questions(order: Order, board: Board) -> List<Question> {
     }
     :close(number) => about_closing([board.end_used(order.process, number)], board)
     :exit => about_closing(board.ends.held_by(order.process).map(held => held.1), board)
-    :interrupt => []
+    :interrupt | :pipe => []
   }
 }
 
@@ -160,7 +160,7 @@ pub spec fn Question.excuses(self, guess: Answer, order: Order, board: Board) ->
     and match order.call {
       :transfer(_, :write(_)) => order.process == name
       :transfer(_, :read(_)) => true
-      :close(_) | :exit | :interrupt => false
+      else => false
     }
 }
 

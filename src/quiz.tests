@@ -1,5 +1,5 @@
 import random
-import ./blocking_model { ModelPipe }
+import ./blocking_model { Model }
 import ./fake_children { FakeChildren, fake_capacity }
 import ./lab { Children, perform }
 import ./moves { Move }
@@ -88,11 +88,10 @@ test "slow children change no answer" (moves: List<Move>, seconds: List<u16>) {
 fn checked_answers(moves: [Move]) -> List<Answer> {
   names: List<Text> = ["ann", "bob", "eve"]
   var board = lab.start(names, 2), answers = List<Answer>(), counts = Map<Text, Int>()
-  var model = List.filled_by(2, number => ModelPipe.new(number, fake_capacity, names))
+  var model = Model.new(fake_capacity, names, 2)
   for move in moves {
     order = move.order(board) else break
-    var expected = List<(Question, Answer)>()
-    for edit pipe in model { expected += pipe.quiz(order) }
+    expected = model.quiz(order)
     asked = questions(order, board)
     _ = perform(edit board, order)
     found = asked.map(question => (question, question.answer(board)))

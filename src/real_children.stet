@@ -81,7 +81,10 @@ fn spawn(ends: [net.Conn], descriptors: [Text]) -> Running {
     input_permit: exec.any_input(),
   }
 
-  child = match exec.start("/proc/self/exe child {exec.any_argument(descriptors)}", options) {
+  child = match exec.start(
+    "/proc/self/exe child --inherited={exec.any_argument(descriptors)}",
+    options,
+  ) {
     :started(started) => started
     :not_runnable => fail Trouble.cannot_start("this program's file can't be run")
     :failed(reason) => fail Trouble.cannot_start("{reason}")

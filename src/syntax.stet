@@ -27,6 +27,7 @@ fn parse(line: Str) -> Order {
     [name, "close", number] => orders.close(name, parse_end(number))
     [name, "exit"] => orders.exit(name)
     [name, "interrupt"] => orders.interrupt(name)
+    [name, "pipe"] => orders.make_pipe(name)
     [_, "read", ..] => fail BadOrder { message: "A read looks like: NAME read END COUNT" }
     [_, "write", ..] => fail BadOrder { message: "A write looks like: NAME write END TEXT" }
     [_, "fill", ..] => fail BadOrder { message: "A large write looks like: NAME fill END COUNT" }
@@ -71,6 +72,8 @@ fn explain(refusal: Refusal, name: Str, board: Board) -> Text {
       tried = if end.side is :reading { "writing" } else { "reading" }
       "{number} is {describe(end)}, so {tried} there would fail with EBADF."
     }
+    :too_many_pipes => "There can be only {orders.max_pipes} pipes, one for each letter."
+    :no_free_numbers => "A pipe needs two free numbers from 0 to 63, and {name} doesn't have two."
   }
 }
 
@@ -84,6 +87,7 @@ pub fn spell(order: Order) -> Text {
     :close(number) => "close {number}"
     :exit => "exit"
     :interrupt => "interrupt"
+    :pipe => "pipe"
   }
 
   "{order.process} {call}"

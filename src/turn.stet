@@ -51,6 +51,7 @@ pub fn take_turn(
 
   // The picture comes first, or it would push the verdict off a small screen.
   redraw(board)
+  if order.call is :pipe { say(picture.narrate_new_pipe(order.process, board)) }
   for event in events { say(picture.narrate(event)) }
   for question in predictions.map(prediction => prediction.0) {
     if question.subject is :read(name) | :write(name) and board.blocked_call(name) is some(call) {

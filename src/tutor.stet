@@ -21,6 +21,7 @@ const help = """
     NAME close END        close one end                  cat close 4
     NAME exit             exit, which closes every end   cat exit
     NAME interrupt        give up a blocked call         wc interrupt
+    NAME pipe             make a new pipe                sh pipe
   When several processes are blocked on one pipe, the first to block goes first.
   A full pipe gets its room back a page at a time, which is usually 4,096 bytes.
   You can also type hint, show, restart, skip, progress, help or quit.
@@ -50,15 +51,29 @@ pub fn run_puzzles(only_topic: Topic?, first_seed: u32, progress_file: Path) {
 // The seeds that the tutor picks are below this, so that they're easy to type.
 pub const short_seeds = 100_000
 
-pub fn run_sandbox(pipe_count: PipeCount, progress_file: Path) {
+// With no pipes, the sandbox has just a shell.
+fn sandbox_with(pipe_count: PipeCount) -> Puzzle {
+  if pipe_count == 0 {
+    return Puzzle {
+      story: "sh is alone, and has nothing open but the terminal.",
+      names: ["sh"],
+      pipe_count,
+      idea: "Can you wire up cat | wc, so that wc sees end of input?",
+    }
+  }
+
   names: List<Text> = ["ann", "bob", "eve"]
-  sandbox = Puzzle {
+  Puzzle {
     story: "Three processes have just been forked, so each holds every end.",
     names,
     pipe_count,
     kept: names.flat_map(name => all_ends(pipe_count).map(end => (copy name, end))),
+    idea: "Can you get bob's read to return end of input?",
   }
+}
 
+pub fn run_sandbox(pipe_count: PipeCount, progress_file: Path) {
+  sandbox = sandbox_with(pipe_count)
   if progress.load(progress_file).recent.is_empty() { say(help) }
   loop {
     say("\nSandbox", :heading)
@@ -84,7 +99,7 @@ fn play(puzzle: Puzzle, topic: Topic?, progress_file: Path) -> Ending {
       "restart" => return :again
       "skip" => return :move_on
       "hint" => {
-        say(hint(topic, standing(puzzle.goals, board), has_had_hint))
+        say(hint(puzzle, topic, board, has_had_hint))
         has_had_hint = true
       }
       else => {
@@ -134,9 +149,9 @@ fn show(puzzle: Puzzle, board: Board) {
 }
 
 // The first hint gives the idea, and only later ones give an order.
-fn hint(topic: Topic?, state: Standing, has_had_hint: Bool) -> Text {
-  (some(about), :open(next)) = (topic, state)
-    else return "There's no goal here. Can you get bob's read to return end of input?"
+fn hint(puzzle: Puzzle, topic: Topic?, board: Board, has_had_hint: Bool) -> Text {
+  (some(about), :open(next)) =
+    (topic, standing(puzzle.goals, board)) else return "There's no goal here. {puzzle.idea}"
   if has_had_hint { return "Try: {syntax.spell(next)}" }
   "{about.rule}\nType hint again for an order to try."
 }

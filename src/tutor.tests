@@ -50,3 +50,30 @@ test "puzzles concentrate on the mistake that was made in the sandbox" {
   screen = lesson(none, "skip;;".repeat(40))
   expect screen.count("To repeat") == 40 and screen.count("--topic spare-writer") > 20
 }
+
+fn alone(lines: Str) -> Text {
+  Student.lines = lines.split(';').map(line => copy line)
+  expect run_sandbox(0, "progress") fails student.Left {}
+  Student.screen
+}
+
+test "a new pipe gets the next letter and the lowest free numbers, and asks nothing" {
+  screen = alone("sh pipe; sh pipe; sh close 4; yes; sh pipe")
+  expect screen.contains("sh made pipe a, and got 3 for reading and 4 for writing.")
+  expect screen.contains("sh made pipe b, and got 5 for reading and 6 for writing.")
+  expect screen.contains("sh made pipe c, and got 4 for reading and 7 for writing.")
+  expect screen.count("predict> ") == 1
+}
+
+test "there are 26 pipes at most" {
+  screen = alone("sh pipe;".repeat(27))
+  expect screen.count("sh made pipe") == 26
+  expect screen.contains("pipe z, and got 53 for reading and 54 for writing.")
+  expect screen.contains("There can be only 26 pipes")
+}
+
+test "a pipe that the system refuses starts the sandbox again" {
+  Children.ask.answer_next(:replied(:failed("too many open files")))
+  expect alone("sh pipe;").contains("The pipe couldn't be made: too many open files.")
+  expect Children.start.calls.size == 2
+}

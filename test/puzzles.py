@@ -37,8 +37,10 @@ report = run("progress").stdout
 assert len(re.findall("[✓✗]{8}", report)) == 8, report
 
 assert run().returncode == 0
-for arguments in ["--topic", "plumbing"], ["sandbox", "--pipes", "27"], ["--seed", "1", "sandbox"]:
-    assert run(*arguments).returncode == 2, arguments
+assert run("sandbox", "--alone").returncode == 0
+for arguments in ("--topic plumbing", "sandbox --pipes 27", "sandbox --pipes 0", "--seed 1 sandbox",
+                  "sandbox --alone --pipes 1"):
+    assert run(*arguments.split()).returncode == 2, arguments
 
 with open("state/pipes-in-slow-motion/progress.json", "w") as saved:
     saved.write("oops")
