@@ -60,6 +60,13 @@ pub fn Model.quiz(edit self, order: Order) -> List<(Question, Answer)> {
       @add_pipe([process])
       []
     }
+    :dup2(from, to) => {
+      copied = copy (@entry(process, from) else panic("EBADF"))
+      if from == to { return [] }
+      closed = @remove(entry => entry.process == process and entry.number == to)
+      @entries.push(Entry { ..copied, number: to })
+      @after_losing(closed)
+    }
   }
 }
 

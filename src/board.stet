@@ -129,7 +129,7 @@ pub fn Board.refusal(self, order: Order) -> Refusal? {
       and match order.call {
         :transfer(number, transfer) =>
           @ends.end_at(order.process, number) is some(end) and end.side == transfer.side()
-        :close(number) => @ends.end_at(order.process, number) is not none
+        :close(number) | :dup2(number, _) => @ends.end_at(order.process, number) is not none
         :pipe => @pipes.size < 26 and @ends.free_pair(order.process) is not none
         :exit | :interrupt => true
       })
@@ -145,7 +145,7 @@ pub fn Board.refusal(self, order: Order) -> Refusal? {
       end = @ends.end_at(order.process, number) else return :not_open(number)
       if end.side == transfer.side() { none } else { :wrong_side(number, end) }
     }
-    :close(number) => if @ends.end_at(order.process, number) is none {
+    :close(number) | :dup2(number, _) => if @ends.end_at(order.process, number) is none {
       :not_open(number)
     } else {
       none
@@ -163,6 +163,7 @@ pub spec fn Board.end_after(self, order: Order, name: Str, number: Number) -> En
   match order.call {
     :close(closed) if is_own and number == closed => none
     :exit if is_own => none
+    :dup2(from, to) if is_own and number == to => @ends.end_at(name, from)
     :pipe if is_own and @ends.free_pair(name)?.0 == number => End {
       pipe: @pipes.size,
       side: :reading,
@@ -202,7 +203,7 @@ pub fn Board.record_order(edit self, order: Order) {
       and @pending
         == old @pending + [Pending { process: order.process, number, pipe: end.pipe, transfer }]
     :interrupt => @pending == (old @pending).filter(call => call.process != order.process)
-    :close(_) | :exit | :pipe => @pending == old @pending
+    :close(_) | :exit | :pipe | :dup2(_, _) => @pending == old @pending
   }
 
   match order.call {
@@ -222,6 +223,7 @@ pub fn Board.record_order(edit self, order: Order) {
       @ends.open_pipe(order.process, @pipes.size)
       @pipes.push(Pipe.new())
     }
+    :dup2(from, to) => @ends.dup2(order.process, from, to)
   }
 }
 
@@ -233,6 +235,7 @@ pub type SystemCall =
   | close(descriptor: Int)
   | exit
   | pipe(reading: Int, writing: Int)  // makes a pipe, and keeps its ends under these numbers
+  | dup2(from: Int, to: Int)
 
 SystemCall is Json
 

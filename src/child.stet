@@ -19,37 +19,70 @@ pub data Ends {
 
 pub Ends is cli.Cli
 
+// Stet can't choose a descriptor's number, so the child keeps its own table of the student's
+// numbers. The copies that dup2 makes share one real end, which closes with the last of them.
+type Held { end: net.Conn, numbers: List<Int> }
+type Table { held: List<Held> = [] }
+
+fn Table.add(edit self, number: Int, take end: net.Conn) {
+  @held.push(Held { end, numbers: [number] })
+}
+
+fn Table.find(self, number: Int) -> Int {
+  @held.find_where(each => each.numbers.has(number)) else fail Failure.closed_descriptor
+}
+
+fn Table.end(self, number: Int) -> net.ConnId { @held[@find(number)].end.id() }
+
+fn Table.close(edit self, number: Int) {
+  at = @find(number)
+  @held[at].numbers.retain(each => each != number)
+  if @held[at].numbers.is_empty() { Net.close(@held.remove(at).end) }
+}
+
+fn Table.dup2(edit self, from: Int, to: Int) {
+  if from == to { return }
+  if @held.any(each => each.numbers.has(to)) { @close(to) }
+  at = @find(from)
+  @held[at].numbers.push(to)
+}
+
+fn Table.open_pipe(edit self, reading: Int, writing: Int) -> Reply {
+  match Exec.pipe() {
+    :ok(reading_end, writing_end) => {
+      @add(reading, reading_end)
+      @add(writing, writing_end)
+      :done
+    }
+    :failed(reason) => :failed("{reason}")
+  }
+}
+
 pub fn serve(given: Ends) {
-  var ends = Map<Int, net.Conn>()
+  var ends = Table {}
   for option in given.inherited {
     descriptor = option.setting()
     number = descriptor.to_int() else fail Failure.not_started_by_the_tutor
     :ok(end) = Exec.inherited(descriptor) else fail Failure.not_started_by_the_tutor
-    ends[number] = end
+    ends.add(number, end)
   }
 
   send(:done)
   var input = io.stdin()
   while input.read_line() is some(line) {
     match json.decode<SystemCall>(line) {
-      :read(number, count) =>
-        send(read(ends.get(number) else fail Failure.closed_descriptor, count))
-      :write(number, bytes) =>
-        send(write(ends.get(number) else fail Failure.closed_descriptor, bytes))
-      :resume_write(number, bytes) =>
-        send(resume_write(ends.get(number) else fail Failure.closed_descriptor, bytes))
+      :read(number, count) => send(read(ends.end(number), count))
+      :write(number, bytes) => send(write(ends.end(number), bytes))
+      :resume_write(number, bytes) => send(resume_write(ends.end(number), bytes))
       :close(number) => {
-        Net.close(ends.swap_remove(number) else fail Failure.closed_descriptor)
+        ends.close(number)
         send(:done)
       }
       :exit => return
-      :pipe(reading, writing) => match Exec.pipe() {
-        :ok(reading_end, writing_end) => {
-          ends[reading] = reading_end
-          ends[writing] = writing_end
-          send(:done)
-        }
-        :failed(reason) => send(:failed("{reason}"))
+      :pipe(reading, writing) => send(ends.open_pipe(reading, writing))
+      :dup2(from, to) => {
+        ends.dup2(from, to)
+        send(:done)
       }
     }
   }

@@ -110,6 +110,10 @@ pub fn Descriptors.open_pipe(edit self, process: Str, pipe: Size) {
   @tables[process][writing] = :open(writing_end(pipe))
 }
 
+pub fn Descriptors.dup2(edit self, process: Str, from: Number, to: Number) {
+  @tables[process][to] = @tables[process][from]
+}
+
 pub fn Descriptors.close(edit self, process: Str, number: Number) {
   edit slot = @tables[process][number]
   if slot is :open(end) { slot = :closed(end) }

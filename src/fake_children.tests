@@ -58,6 +58,11 @@ pub FakeChildren is Children {
 
         @buffers.push([])
       }
+      :dup2(from, to) => {
+        end = @end_at(process, from)
+        @close(process, to)
+        @open.push(Open { process, descriptor: to, end })
+      }
     }
 
     :replied(:done)

@@ -67,6 +67,7 @@ spec fn carries_out(call: SystemCall, order: Order, board: Board) -> Bool {
     :exit => call is :exit
     :pipe => board.ends.free_pair(order.process) is some((reading, writing))
       and call == :pipe(reading, writing)
+    :dup2(from, to) => call == :dup2(from, to)
     :transfer(_, _) | :interrupt => false
   }
 }
@@ -133,6 +134,7 @@ pub fn perform(edit board: Board, order: Order) -> List<Event> {
       (reading, writing) = board.ends.free_pair(order.process) else panic("the board would refuse")
       tell(order.process, :pipe(reading, writing))
     }
+    :dup2(from, to) => tell(order.process, :dup2(from, to))
     :transfer(_, _) | :interrupt => {}
   }
 

@@ -4,7 +4,7 @@ import ./orders { Order }
 
 // Sizes reach well past the capacity of a fake pipe.
 pub type Amount = Int where 1 <= it <= 200
-pub type Action = transfer(Amount) | transfer_a_little | close | exit | pipe
+pub type Action = transfer(Amount) | transfer_a_little | close | exit | pipe | dup2(to: u8)
 pub data Move { process: u8, end: u8, action: Action }
 
 // Returns an order that the board allows, or none once every process has exited.
@@ -25,6 +25,9 @@ pub fn Move.order(self, board: Board) -> Order? {
     :transfer_a_little | :pipe => 3
     :close => return orders.close(name, number)
     :exit => return orders.exit(name)
+
+    // Most copies go to a low number, where they're likely to replace something.
+    :dup2(to) => return orders.dup2(name, number, Int(to) % if to < 192 { 8 } else { 64 })
   }
 
   match end.side {

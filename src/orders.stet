@@ -66,6 +66,7 @@ pub type Call =
   | exit
   | interrupt  // gives up a blocked call, as a signal would make it
   | pipe
+  | dup2(from: Number, to: Number)
 
 pub data Order { process: Text, call: Call }
 
@@ -84,6 +85,10 @@ pub fn exit(process: Str) -> Order { Order { process, call: :exit } }
 pub fn interrupt(process: Str) -> Order { Order { process, call: :interrupt } }
 
 pub fn make_pipe(process: Str) -> Order { Order { process, call: :pipe } }
+
+pub fn dup2(process: Str, from: Number, to: Number) -> Order {
+  Order { process, call: :dup2(from, to) }
+}
 
 expect all_ends(2).map(end => end.first_number()) == [3, 4, 5, 6]
 expect filler(13).piece(8, 100) == "89012".bytes

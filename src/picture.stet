@@ -6,6 +6,7 @@ import ./pipe { Pipe }
 
 const inner_width = 70
 const visible_bytes = 48
+const ends_width = 51  // the room for a list of ends, between its label and the corner of the frame
 
 type Contents = end_of_input | bytes(first: List<u8>, more: Int)
 
@@ -53,22 +54,33 @@ fn draw_pipe(index: Size, pipe: Pipe, ends: Descriptors, capacity: Int) -> List<
     :bytes(first, more) => "{cells(first)} and {more.with_commas()} more"
   }
 
-  writers = "writing ends: {open_ends(ends.holders(writing_end(index)))} "
+  var writers = open_ends("     writing ends: ", ends.holders(writing_end(index)))
+  last_writers = writers.pop() else panic("a list of ends has a line")
   title = " {pipe_name(index)}, which holds up to {byte_count(capacity)} "
   sum = " {pipe.written.with_commas()} written - {pipe.consumed.with_commas()} read"
     + " = {pipe.queued.size.with_commas()} queued "
-  [
-    "     {padded(writers, "─", inner_width - 3)}┐",
+  frame: List<Text> = [
+    "{padded("{last_writers} ", "─", inner_width + 2)}┐",
     "┌──{padded(title, "─", inner_width - 1)}▼┐",
     "│ {padded(inside, " ", inner_width)} │",
     "└─┬{padded(sum, "─", inner_width)}┘",
-    "  └▶ reading ends: {open_ends(ends.holders(reading_end(index)))}",
   ]
+
+  writers + frame + open_ends("  └▶ reading ends: ", ends.holders(reading_end(index)))
 }
 
-fn open_ends(holders: [Holder]) -> Text {
-  if holders.is_empty() { return "all closed" }
-  holders.map(holder => "{holder.process}:{holder.number}").join("  ")
+// Lists the ends after the label, on as many lines as they need.
+fn open_ends(label: Str, holders: [Holder]) -> List<Text> {
+  var lines = List<Text>(), line = ""
+  for holder in holders {
+    word = "{holder.process}:{holder.number}"
+    if line.size + 2 + word.size > ends_width { lines.push(replace(edit line, "")) }
+    line += if line.is_empty() { word } else { "  {word}" }
+  }
+
+  lines.push(if holders.is_empty() { "all closed" } else { line })
+  indent = " ".repeat(label.char_count())
+  List.filled_by(lines.size, at => "{if at == 0 { label } else { indent }}{lines[at]}")
 }
 
 fn padded(text: Str, fill: Str, width: Int) -> Text {

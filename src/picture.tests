@@ -51,12 +51,32 @@ test "a write that's broken partway is told apart from one that put nothing in" 
   ]
 }
 
+test "every copy is drawn, and a long list of them wraps" {
+  var given = List<orders.Order>()
+  for number in 0..12 { given.push(orders.dup2("cat", 4, 5 + number)) }
+  for number in 0..6 { given.push(orders.dup2("wc", 3, 5 + number)) }
+  expect drawn_after(given + [orders.dup2("cat", 4, 1)]).lines()[..8] == [
+    "       writing ends: cat:1  cat:4  cat:5  cat:6  cat:7  cat:8  cat:9",
+    "                     cat:10  cat:11  cat:12  cat:13  cat:14  cat:15",
+    "                     cat:16  wc:4  sh:4 ──────────────────────────────────┐",
+    "  ┌── pipe a, which holds up to 64 bytes ─────────────────────────────────▼┐",
+    "  │ (empty)                                                                │",
+    "  └─┬ 0 written - 0 read = 0 queued ───────────────────────────────────────┘",
+    "    └▶ reading ends: cat:3  wc:3  wc:5  wc:6  wc:7  wc:8  wc:9  wc:10",
+    "                     sh:3",
+  ]
+}
+
+fn words_inside(picture: Str) -> List<Str> {
+  (picture.lines().first_where(line => line.contains("│")) else panic("no pipe")).words().list()
+}
+
 test "the picture agrees with the model's pipe" (moves: List<Move>) {
   var board = lab.start(["ann", "bob"], 1)
   for move in moves {
     _ = perform(edit board, move.order(board) else return)
     picture = copy draw(board).cut_text("\n\n").0  // This is pipe a's part.
-    shown = match picture.lines()[2].words().list() {
+    shown = match words_inside(picture) {
       [_, "(empty)", _] | [_, "(end", "of", "input)", _] => 0
       [_, first, _] => first.size
       [_, first, "and", more, "more", _] => first.size + (more.to_int() else panic("no count"))
@@ -69,10 +89,10 @@ test "the picture agrees with the model's pipe" (moves: List<Move>) {
   }
 }
 
-// Returns the words of each line of one pipe's picture, without its frame.
-fn words_of_pipe(picture: Str, index: Size) -> List<Text> {
-  picture.lines()[6 * index..6 * index + 5]
-    .map(line => { line.words().filter(word => word.bytes.is_ascii()).join(" ") })
+// Returns the words of one pipe's picture, without its frame.
+fn words_of_pipe(picture: Str, index: Size) -> Text {
+  part = picture.split_text("\n\n").get(index) else panic("a pipe isn't drawn")
+  part.words().filter(word => word.bytes.is_ascii()).join(" ")
 }
 
 fn model_ends(end: orders.End) -> Text {
@@ -101,14 +121,16 @@ test "each pipe's picture has its own bytes and ends" (pipe_count: PipeCount, mo
   for move in moves { _ = perform(edit board, move.order(board) else break) }
 
   picture = draw(board)
+  expect picture.lines().all(line => line.char_count() <= 80)
   for index, pipe in board.pipes {
-    expect words_of_pipe(picture, index) == [
-      "writing ends: {model_ends(writing_end(index))}",
-      "{pipe_name(index)}, which holds up to 64 bytes",
-      model_contents(index),
-      "{pipe.written.with_commas()} written - {pipe.consumed.with_commas()} read"
-        + " = {Children.buffers[index].size} queued",
-      "reading ends: {model_ends(reading_end(index))}",
-    ]
+    expect words_of_pipe(picture, index)
+      == [
+        "writing ends: {model_ends(writing_end(index))}",
+        "{pipe_name(index)}, which holds up to 64 bytes",
+        model_contents(index),
+        "{pipe.written.with_commas()} written - {pipe.consumed.with_commas()} read"
+          + " = {Children.buffers[index].size} queued",
+        "reading ends: {model_ends(reading_end(index))}",
+      ].join(" ")
   }
 }

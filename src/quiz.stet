@@ -20,6 +20,9 @@ pub fn questions(order: Order, board: Board) -> List<Question> {
     :close(number) => about_closing([board.end_used(order.process, number)], board)
     :exit => about_closing(board.ends.held_by(order.process).map(held => held.1), board)
     :interrupt | :pipe => []
+    :dup2(from, to) if from != to and board.ends.end_at(order.process, to) is some(replaced) =>
+      about_closing([replaced], board)
+    :dup2(_, _) => []
   }
 }
 
@@ -45,7 +48,7 @@ fn about_closing(ends: [End], board: Board) -> List<Question> {
     for question in blocked { asked.push_unique(question) }
     if blocked.is_empty() {
       subject: Subject = if end.side is :writing { :is_at_end } else { :is_broken }
-      asked.push(Question { pipe: end.pipe, subject })
+      asked.push_unique(Question { pipe: end.pipe, subject })
     }
   }
 
@@ -183,7 +186,7 @@ pub fn Question.mark(self, guess: Answer, order: Order, board: Board) -> Mark? u
       if could_finish(order, name) and seems_to_fit(name, pipe, board) => return none
     (_, :broken, _) | (:is_broken, :yes, _) => :broken_pipe
     (_, _, :broken) | (:is_broken, _, _) => :spare_reader
-    (:write(_), _, :blocks) if order.call is :close(_) | :exit => :spare_reader
+    (:write(_), _, :blocks) if order.call is :close(_) | :exit | :dup2(_, _) => :spare_reader
     (:write(_), _, _) => :full_pipe
     (_, :end_of_input | :yes, _) => :end_of_input
     (_, _, :bytes(_)) if guess != answer => :byte_stream

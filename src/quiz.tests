@@ -42,6 +42,22 @@ test "each mistake is put down to its own topic, and explained" {
   expect outcome(mistake.lines, mistake.answer).1 == topic
 }
 
+test "a dup2 that closes a spare reading end is marked as its close would be" {
+  lines = "cat close 3; cat fill 4 65; wc dup2 4 3"
+  expect outcome(lines, each(Answer.blocks, :broken)).1 == :spare_reader
+}
+
+test "a process with several copies is named once" {
+  expect outcome("cat dup2 4 1; wc exit; sh exit", :no).2.contains("still open in cat, so")
+}
+
+test "an exit asks from the lowest number up, and nothing twice" {
+  var board = lab.start(["cat"], 2)
+  for line in ["cat dup2 6 0", "cat dup2 3 9"] { _ = perform(edit board, parse_order(line, board)) }
+  expect questions(orders.exit("cat"), board).map(question => (question.pipe, question.subject))
+    == [(1, :is_at_end), (0, :is_broken), (0, :is_at_end), (1, :is_broken)]
+}
+
 test "an ordinary write earns no credit for full pipes" {
   expect outcome("cat write 4 hi", :finishes).1 is none
 }
@@ -118,10 +134,12 @@ test "long lessons agree with the model, and reach every kind of answer" {
   var rng = random.new(1), seen = List<Answer>()
   for _ in 0..100 {
     seen += checked_answers(List.filled_by(60, _ => {
-      action: moves.Action = match rng.below(40) {
+      action: moves.Action = match rng.below(44) {
         0 => :exit
         1..=10 => :close
         11..=20 => :transfer_a_little
+        21 => :pipe
+        22..=24 => :dup2(u8(rng.below(256)))
         else => :transfer(rng.between(1, 200))
       }
 

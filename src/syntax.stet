@@ -28,10 +28,12 @@ fn parse(line: Str) -> Order {
     [name, "exit"] => orders.exit(name)
     [name, "interrupt"] => orders.interrupt(name)
     [name, "pipe"] => orders.make_pipe(name)
+    [name, "dup2", from, to] => orders.dup2(name, parse_end(from), parse_end(to))
     [_, "read", ..] => fail BadOrder { message: "A read looks like: NAME read END COUNT" }
     [_, "write", ..] => fail BadOrder { message: "A write looks like: NAME write END TEXT" }
     [_, "fill", ..] => fail BadOrder { message: "A large write looks like: NAME fill END COUNT" }
     [_, "close", ..] => fail BadOrder { message: "A close looks like: NAME close END" }
+    [_, "dup2", ..] => fail BadOrder { message: "A dup2 looks like: NAME dup2 OLD NEW" }
     else => fail BadOrder {
       message: "An order is a process's name and then a call. Type help to see them.",
     }
@@ -64,7 +66,7 @@ fn explain(refusal: Refusal, name: Str, board: Board) -> Text {
     :is_blocked => "{name} is blocked. Free it with another process, or type: {name} interrupt"
     :is_not_blocked => "{name} isn't blocked, so there's nothing to interrupt."
     :not_open(number) => match board.ends.slot(name, number) {
-      :terminal => "{name}:{number} is the terminal, and not an end of a pipe."
+      :terminal => "{name}:{number} is the terminal. All that you can do is replace it with a dup2."
       :closed(end) => "{name} has already closed {number}, {describe(end)}."
       else => "An end is a number from the picture, and {name}:{number} isn't open."
     }
@@ -88,6 +90,7 @@ pub fn spell(order: Order) -> Text {
     :exit => "exit"
     :interrupt => "interrupt"
     :pipe => "pipe"
+    :dup2(from, to) => "dup2 {from} {to}"
   }
 
   "{order.process} {call}"

@@ -69,6 +69,24 @@ test "a closed end is named, and another process's copy is left alone" {
   expect complaint("wc write 4 x", board) == ""
 }
 
+test "a pipe needs two free numbers" {
+  var board = lab.start(["sh"], 1)
+  for number in 5..63 { _ = lab.perform(edit board, orders.dup2("sh", 3, number)) }
+  expect complaint("sh pipe", board).starts_with("A pipe needs two free numbers")
+  _ = lab.perform(edit board, orders.close("sh", 40))
+  _ = lab.perform(edit board, parse_order("sh pipe", board))
+  expect picture.narrate_new_pipe("sh", board).contains("40 for reading and 63 for writing")
+}
+
+test "a dup2 needs an open end, and a number up to 63" {
+  board = lab.start(["sh"], 1)
+  expect parse_order("sh dup2 4 63", board) == orders.dup2("sh", 4, 63)
+  expect complaint("sh dup2 1 {each(1, 4)}", board).starts_with("sh:1 is the terminal")
+  expect complaint("sh dup2 7 1", board).ends_with("sh:7 isn't open.")
+  expect complaint("sh dup2 4 {each("64", "-1", "x")}", board).contains("from 0 to 63")
+  expect complaint("sh dup2 4", board).starts_with("A dup2 looks like")
+}
+
 test "any text can be written" (text: Text) {
   board = lab.start(["cat"], 1)
   if text.trim().is_empty() { return }
