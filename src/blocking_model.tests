@@ -60,6 +60,11 @@ pub fn Model.quiz(edit self, order: Order) -> List<(Question, Answer)> {
       @add_pipe([process])
       []
     }
+    :fork(child) => {
+      inherited = @entries.filter(entry => entry.process == process)
+      @entries += inherited.map(entry => Entry { ..entry, process: child })
+      []
+    }
     :dup2(from, to) => {
       copied = copy (@entry(process, from) else panic("EBADF"))
       if from == to { return [] }

@@ -2,7 +2,9 @@
 // only because the kernel said that it would block, and never because a child has been quiet.
 import json { Json }
 import ./descriptors { Descriptors }
-import ./orders { End, Number, Order, PipeCount, Transfer, max_pipes, reading_end, writing_end }
+import ./orders {
+  End, Number, Order, PipeCount, Transfer, max_pipes, max_processes, reading_end, writing_end,
+}
 import ./pipe { Contradiction, Count, Pipe, Reply }
 
 pub data Process { name: Text, pid: Int, has_exited: Bool = false }
@@ -30,6 +32,9 @@ pub type Refusal =
   | wrong_side(Number, End)
   | too_many_pipes
   | no_free_numbers
+  | bad_name
+  | name_taken(Text)
+  | too_many_processes
 
 pub type Board {
   pub readonly capacity: Count,  // how many bytes an empty pipe takes
@@ -93,6 +98,9 @@ pub fn Board.is_at_end(self, pipe: Size) -> Bool {
 
 pub fn Board.is_broken(self, pipe: Size) -> Bool { not @ends.is_open(reading_end(pipe)) }
 
+// Whether a process has this name, even if it has exited.
+pub fn Board.has_process(self, name: Str) -> Bool { @processes.any(each => each.name == name) }
+
 pub fn Board.blocked_call(self, process: Str) -> Pending? {
   @pending.first_where(call => call.process == process)
 }
@@ -131,6 +139,10 @@ pub fn Board.refusal(self, order: Order) -> Refusal? {
           @ends.end_at(order.process, number) is some(end) and end.side == transfer.side()
         :close(number) | :dup2(number, _) => @ends.end_at(order.process, number) is not none
         :pipe => @pipes.size < 26 and @ends.free_pair(order.process) is not none
+        :fork(child) => 1 <= child.size <= 7
+          and (every letter in child.bytes { 'a' <= letter <= 'z' })
+          and (every process in @processes { process.name != child })
+          and @processes.size < 8
         :exit | :interrupt => true
       })
 
@@ -154,6 +166,9 @@ pub fn Board.refusal(self, order: Order) -> Refusal? {
     :interrupt => :is_not_blocked
     :pipe if @pipes.size >= max_pipes => :too_many_pipes
     :pipe => if @ends.free_pair(order.process) is none { :no_free_numbers } else { none }
+    :fork(child) if not orders.is_process_name(child) => :bad_name
+    :fork(child) if @has_process(child) => :name_taken(child)
+    :fork(_) => if @processes.size >= max_processes { :too_many_processes } else { none }
   }
 }
 
@@ -163,6 +178,7 @@ pub spec fn Board.end_after(self, order: Order, name: Str, number: Number) -> En
   match order.call {
     :close(closed) if is_own and number == closed => none
     :exit if is_own => none
+    :fork(child) if name == child => @ends.end_at(order.process, number)
     :dup2(from, to) if is_own and number == to => @ends.end_at(name, from)
     :pipe if is_own and @ends.free_pair(name)?.0 == number => End {
       pipe: @pipes.size,
@@ -177,7 +193,8 @@ pub spec fn Board.end_after(self, order: Order, name: Str, number: Number) -> En
 }
 
 // Records an order that wasn't refused. A read or write is pending until `record_attempt` ends it.
-pub fn Board.record_order(edit self, order: Order) {
+// `new_pid` is that of the child, if the order was a fork.
+pub fn Board.record_order(edit self, order: Order, new_pid: Int? = none) {
   require @refusal(order) is none
 
   // An order moves no bytes by itself. Only the kernel's replies do.
@@ -189,9 +206,17 @@ pub fn Board.record_order(edit self, order: Order) {
     @ends.end_at(name, number) == (old self).end_after(order, name, number)
   }
 
+  // Only a fork adds a process.
+  claim @processes.size == (old @processes).size + if order.call is :fork(_) { 1 } else { 0 }
+  claim if order.call is :fork(child) {
+    @processes.last() is some(born)
+      and born.name == child
+      and born.pid == new_pid
+      and not born.has_exited
+  }
+
   // Only its own exit ends a process.
-  claim @processes.size == (old @processes).size
-  claim every i in 0..@processes.size {
+  claim every i in 0..(old @processes).size {
     was = (old @processes)[i]
     is_leaving = order.call is :exit and was.name == order.process
     @processes[i] == Process { ..was, has_exited: was.has_exited or is_leaving }
@@ -203,7 +228,7 @@ pub fn Board.record_order(edit self, order: Order) {
       and @pending
         == old @pending + [Pending { process: order.process, number, pipe: end.pipe, transfer }]
     :interrupt => @pending == (old @pending).filter(call => call.process != order.process)
-    :close(_) | :exit | :pipe | :dup2(_, _) => @pending == old @pending
+    :close(_) | :exit | :pipe | :fork(_) | :dup2(_, _) => @pending == old @pending
   }
 
   match order.call {
@@ -223,6 +248,10 @@ pub fn Board.record_order(edit self, order: Order) {
       @ends.open_pipe(order.process, @pipes.size)
       @pipes.push(Pipe.new())
     }
+    :fork(child) => {
+      @ends.fork(order.process, child)
+      @processes.push(Process { name: child, pid: new_pid else panic("a forked child has a pid") })
+    }
     :dup2(from, to) => @ends.dup2(order.process, from, to)
   }
 }
@@ -236,6 +265,9 @@ pub type SystemCall =
   | exit
   | pipe(reading: Int, writing: Int)  // makes a pipe, and keeps its ends under these numbers
   | dup2(from: Int, to: Int)
+  // starts a stand-in, which has copies of these as its 3, 4 and so on
+  | fork(descriptors: List<Int>)
+  | end_stand_in
 
 SystemCall is Json
 
@@ -380,7 +412,7 @@ pub fn Board.record_attempt(edit self, at: Size, reply: Reply) {
       :wrote(sent)
     }
     :would_block => return
-    :done | :failed(_) => fail Contradiction {}
+    :done | :forked(_) | :failed(_) => fail Contradiction {}
   }
 
   _ = @pending.remove(at)

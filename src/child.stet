@@ -1,4 +1,4 @@
-// What runs in each child. It inherits its pipe ends, and makes one system call for each line of
+// What runs in each child. It takes up its pipe ends, and makes one system call for each line of
 // JSON on standard input. Its ends are non-blocking, so the kernel itself says when a call would
 // block.
 import cli
@@ -6,6 +6,7 @@ import exec
 import io
 import json
 import net
+import system
 import unix
 import ./board { SystemCall }
 import ./pipe { Reply }
@@ -15,14 +16,26 @@ pub type Failure = not_started_by_the_tutor | closed_descriptor | unexpected_res
 // The ends that a child begins with.
 pub data Ends {
   inherited: List<cli.Setting>,  // the number of an end that it has inherited
+  copies: List<Int>,             // the number for each end that it's to open, reading ends first
+  reading: List<cli.File>,       // where to open a reading end
+  writing: List<cli.File>,       // where to open a writing end
+} where copies.size == reading.size + writing.size, "each end needs a --copy"
+
+pub Ends is cli.Cli { copies as "--copy" }
+
+type Held {
+  end: net.Conn,
+  numbers: List<Int>,
+  twin: net.Conn? = none,  // what a stand-in is given, if `end` would be moved to it and not copied
 }
 
-pub Ends is cli.Cli
+fn Held.to_pass_on(self) -> net.ConnId {
+  if @twin is some(twin) { twin.id() } else { @end.id() }
+}
 
 // Stet can't choose a descriptor's number, so the child keeps its own table of the student's
 // numbers. The copies that dup2 makes share one real end, which closes with the last of them.
-type Held { end: net.Conn, numbers: List<Int> }
-type Table { held: List<Held> = [] }
+type Table { held: List<Held> = [], stand_in: exec.Child? = none }
 
 fn Table.add(edit self, number: Int, take end: net.Conn) {
   @held.push(Held { end, numbers: [number] })
@@ -37,7 +50,7 @@ fn Table.end(self, number: Int) -> net.ConnId { @held[@find(number)].end.id() }
 fn Table.close(edit self, number: Int) {
   at = @find(number)
   @held[at].numbers.retain(each => each != number)
-  if @held[at].numbers.is_empty() { Net.close(@held.remove(at).end) }
+  if @held[at].numbers.is_empty() { _ = @held.remove(at) }  // Dropping it closes it.
 }
 
 fn Table.dup2(edit self, from: Int, to: Int) {
@@ -58,7 +71,42 @@ fn Table.open_pipe(edit self, reading: Int, writing: Int) -> Reply {
   }
 }
 
-pub fn serve(given: Ends) {
+// Starts a process that does nothing but hold copies of these ends.
+fn Table.start_stand_in(edit self, numbers: [Int]) -> Reply {
+  options = exec.Start {
+    input: :pipe,
+    extra_fds: numbers.map(number => @held[@find(number)].to_pass_on()),
+    input_permit: exec.any_input(),
+  }
+
+  match exec.start("/proc/self/exe child", options) {
+    :started(child) => {
+      pid = Exec.pid(child)
+      @stand_in = child
+      :forked(pid)
+    }
+    :not_runnable => :failed("this program's file can't be run")
+    :failed(reason) => :failed("{reason}")
+  }
+}
+
+// Its ends are only sure to be closed once it has been reaped.
+fn Table.end_stand_in(edit self) {
+  child = @stand_in.take() else fail Failure.unexpected_result
+  _ = Exec.signal(child, :kill, false)
+  if exec.wait_for_end(child) is :timed_out { fail Failure.unexpected_result }
+}
+
+// Opens an end twice. Only a stream's reads and writes are single calls that never block, and only
+// a file can be copied to a stand-in.
+fn open_end(number: Int, path: Path, way: exec.Direction, mode: system.OpenMode) -> Held {
+  :ok(end) = Exec.open_stream(path, way) else fail Failure.not_started_by_the_tutor
+  :ok(file) = Disk.open(:path(path), mode, :private) else fail Failure.not_started_by_the_tutor
+  :ok(twin) = Exec.from_file(file, 0) else fail Failure.unexpected_result
+  Held { end, numbers: [number], twin }
+}
+
+fn take_up(given: Ends) -> Table {
   var ends = Table {}
   for option in given.inherited {
     descriptor = option.setting()
@@ -67,6 +115,21 @@ pub fn serve(given: Ends) {
     ends.add(number, end)
   }
 
+  for at, file in given.reading {
+    ends.held.push(open_end(given.copies[at], file.path(), :reads, :read))
+  }
+
+  for at, file in given.writing {
+    ends.held.push(
+      open_end(given.copies[given.reading.size + at], file.path(), :writes, :to_stream)
+    )
+  }
+
+  ends
+}
+
+pub fn serve(given: Ends) {
+  var ends = take_up(given)
   send(:done)
   var input = io.stdin()
   while input.read_line() is some(line) {
@@ -82,6 +145,11 @@ pub fn serve(given: Ends) {
       :pipe(reading, writing) => send(ends.open_pipe(reading, writing))
       :dup2(from, to) => {
         ends.dup2(from, to)
+        send(:done)
+      }
+      :fork(numbers) => send(ends.start_stand_in(numbers))
+      :end_stand_in => {
+        ends.end_stand_in()
         send(:done)
       }
     }

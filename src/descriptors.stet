@@ -1,4 +1,5 @@
 // What each process has open, under its own numbers.
+import arrays
 import ./orders { End, Number, PipeCount, all_ends, number_count, reading_end, writing_end }
 
 // `closed` remembers what the process last had there, so that an order on it can be explained.
@@ -108,6 +109,12 @@ pub fn Descriptors.open_pipe(edit self, process: Str, pipe: Size) {
   (reading, writing) = @free_pair(process) else panic("a pipe without two free numbers is refused")
   @tables[process][reading] = :open(reading_end(pipe))
   @tables[process][writing] = :open(writing_end(pipe))
+}
+
+pub fn Descriptors.fork(edit self, parent: Str, child: Str) {
+  // What the parent has closed, the child never had.
+  @tables[child] =
+    arrays.map(@tables[parent], slot => if slot is :closed(_) { Slot.unused } else { slot })
 }
 
 pub fn Descriptors.dup2(edit self, process: Str, from: Number, to: Number) {

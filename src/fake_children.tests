@@ -2,7 +2,7 @@
 import tasks
 import ./board { Process, SystemCall }
 import ./lab { Children }
-import ./orders { End, PipeCount }
+import ./orders { End, Number, PipeCount }
 import ./pipe { Reply, Side }
 
 pub const fake_capacity = 64
@@ -63,9 +63,20 @@ pub FakeChildren is Children {
         @close(process, to)
         @open.push(Open { process, descriptor: to, end })
       }
+      :fork(_) | :end_stand_in => panic("only real children need a stand-in")
     }
 
     :replied(:done)
+  }
+
+  fn fork(edit self, parent: Str, child: Str, ends: [(Number, End)]) -> Children.fork {
+    if @delays.pop() is some(delay) { _ = tasks.sleep(delay) }
+    inherited = @open.filter(held => held.process == parent)
+    expect ends.size == inherited.size
+      and ends.all(((number, end)) => @end_at(parent, number) == end)
+    @names.push(child)
+    @open += inherited.map(held => Open { ..held, process: child })
+    :forked(100)
   }
 
   fn find_dead(self) -> Text? { none }

@@ -1,6 +1,6 @@
 // Carries out orders in slow motion: one system call at a time, each answered before the next.
 import ./board { Board, Event, Pending, Process, SystemCall }
-import ./orders { Number, Order, PipeCount }
+import ./orders { End, Number, Order, PipeCount }
 import ./pipe { Contradiction, Count, Reply }
 
 // Something outside the lesson went wrong, and the board no longer describes the real pipes.
@@ -28,6 +28,10 @@ pub port Children {
     -> started(List<Process>, capacity: Count) | failed(Trouble)
 
   ask(process: Str, call: SystemCall) within forever -> replied(Reply) | failed(Trouble)
+
+  // Starts a child with a copy of each of the parent's ends, which are these.
+  fork(parent: Str, child: Str, ends: [(Number, End)]) within forever
+    -> forked(pid: Int) | failed(Trouble)
 
   // Returns the name of a child that has ended without being told to.
   find_dead() -> Text?
@@ -68,7 +72,7 @@ spec fn carries_out(call: SystemCall, order: Order, board: Board) -> Bool {
     :pipe => board.ends.free_pair(order.process) is some((reading, writing))
       and call == :pipe(reading, writing)
     :dup2(from, to) => call == :dup2(from, to)
-    :transfer(_, _) | :interrupt => false
+    :transfer(_, _) | :interrupt | :fork(_) => false
   }
 }
 
@@ -84,12 +88,18 @@ pub fn perform(edit board: Board, order: Order) -> List<Event> {
     }
   }
 
-  claim before Board.record_order(now, recorded) {
-    recorded == order
-      and (order.call is :transfer(_, _) | :interrupt
-        or (last Children.ask(process, call) returned :replied(:done)
-          and process == order.process
-          and carries_out(call, order, now)))
+  claim before Board.record_order(now, recorded, pid) {
+    recorded == order and match order.call {
+      :transfer(_, _) | :interrupt => true
+      :fork(child) => last Children.fork(parent, name, ends) returned :forked(given)
+        and parent == order.process
+        and name == child
+        and ends == now.ends.held_by(parent)
+        and pid == given
+      else => last Children.ask(process, call) returned :replied(:done)
+        and process == order.process
+        and carries_out(call, order, now)
+    }
   }
 
   // The record gets each reply just as its own child gave it, for its own call.
@@ -123,10 +133,11 @@ pub fn perform(edit board: Board, order: Order) -> List<Event> {
 
   // It gives up only on a child that fails, or on a reply that can't be true.
   claim if fails {
-    ask failed _ or tell failed _ or Board.record_attempt failed _
+    ask failed _ or tell failed _ or fork failed _ or Board.record_attempt failed _
   }
 
   earlier = board.history.size
+  var new_pid: Int? = none
   match order.call {
     :close(number) => tell(order.process, :close(number))
     :exit => tell(order.process, :exit)
@@ -134,11 +145,12 @@ pub fn perform(edit board: Board, order: Order) -> List<Event> {
       (reading, writing) = board.ends.free_pair(order.process) else panic("the board would refuse")
       tell(order.process, :pipe(reading, writing))
     }
+    :fork(child) => new_pid = fork(order.process, child, board.ends.held_by(order.process))
     :dup2(from, to) => tell(order.process, :dup2(from, to))
     :transfer(_, _) | :interrupt => {}
   }
 
-  board.record_order(order)
+  board.record_order(order, new_pid)
   settle(edit board)
   copy board.history[earlier..]
 }
@@ -180,6 +192,17 @@ fn ask(process: Str, call: SystemCall) -> Reply {
 
   check_alive()
   answer
+}
+
+fn fork(parent: Str, child: Str, ends: [(Number, End)]) -> Int {
+  pid = match Children.fork(parent, child, ends) {
+    :forked(started) => started
+    :failed(trouble) => fail trouble
+    :timed_out | :canceled | :malformed => fail Trouble.no_answer
+  }
+
+  check_alive()
+  pid
 }
 
 fn tell(process: Str, call: SystemCall) {

@@ -4,25 +4,39 @@ import ./orders { Order }
 
 // Sizes reach well past the capacity of a fake pipe.
 pub type Amount = Int where 1 <= it <= 200
-pub type Action = transfer(Amount) | transfer_a_little | close | exit | pipe | dup2(to: u8)
+
+pub type Action =
+  | transfer(Amount)
+  | transfer_a_little
+  | close
+  | exit
+  | pipe
+  | fork(child: u8)
+  | dup2(to: u8)
+
 pub data Move { process: u8, end: u8, action: Action }
 
+const bystanders: List<Text> = ["a", "kid", "job", "xargs", "longest", "quit", "pipe"]
+
 // Returns an order that the board allows, or none once every process has exited.
-pub fn Move.order(self, board: Board) -> Order? {
+pub fn Move.order(self, board: Board, children: [Text] = bystanders) -> Order? {
   alive = board.processes.filter(process => not process.has_exited)
   if alive.is_empty() { return none }
   name = alive[Int(@process) % alive.size].name
   if board.blocked_call(name) is not none { return orders.interrupt(name) }
-  if @action is :pipe and board.refusal(orders.make_pipe(name)) is none {
-    return orders.make_pipe(name)
+  making: Order? = match @action {
+    :pipe => orders.make_pipe(name)
+    :fork(child) => orders.fork(name, children[Int(child) % children.size])
+    else => none
   }
 
+  if making is some(order) and board.refusal(order) is none { return order }
   ends = board.ends.held_by(name)
   if ends.is_empty() { return orders.exit(name) }
   (number, end) = ends[Int(@end) % ends.size]
   size = match @action {
     :transfer(amount) => amount
-    :transfer_a_little | :pipe => 3
+    :transfer_a_little | :pipe | :fork(_) => 3
     :close => return orders.close(name, number)
     :exit => return orders.exit(name)
 

@@ -5,6 +5,13 @@ import ./pipe { Count, Side }
 pub const max_pipes = 26
 pub type PipeCount = Int where 0 <= it <= max_pipes
 
+// Processes that have exited count too.
+pub const max_processes = 8
+
+pub fn is_process_name(name: Str) -> Bool {
+  1 <= name.size <= 7 and name.bytes.all(letter => letter is 'a'..='z')
+}
+
 pub fn pipe_name(pipe: Size) -> Text { "pipe {Char('a' + u8(pipe))}" }
 
 // A number of bytes may be typed with commas, as the tutor prints it.
@@ -66,6 +73,7 @@ pub type Call =
   | exit
   | interrupt  // gives up a blocked call, as a signal would make it
   | pipe
+  | fork(child: Text)
   | dup2(from: Number, to: Number)
 
 pub data Order { process: Text, call: Call }
@@ -85,6 +93,8 @@ pub fn exit(process: Str) -> Order { Order { process, call: :exit } }
 pub fn interrupt(process: Str) -> Order { Order { process, call: :interrupt } }
 
 pub fn make_pipe(process: Str) -> Order { Order { process, call: :pipe } }
+
+pub fn fork(process: Str, child: Str) -> Order { Order { process, call: :fork(child) } }
 
 pub fn dup2(process: Str, from: Number, to: Number) -> Order {
   Order { process, call: :dup2(from, to) }

@@ -19,7 +19,7 @@ pub fn questions(order: Order, board: Board) -> List<Question> {
     }
     :close(number) => about_closing([board.end_used(order.process, number)], board)
     :exit => about_closing(board.ends.held_by(order.process).map(held => held.1), board)
-    :interrupt | :pipe => []
+    :interrupt | :pipe | :fork(_) => []
     :dup2(from, to) if from != to and board.ends.end_at(order.process, to) is some(replaced) =>
       about_closing([replaced], board)
     :dup2(_, _) => []

@@ -134,12 +134,13 @@ test "long lessons agree with the model, and reach every kind of answer" {
   var rng = random.new(1), seen = List<Answer>()
   for _ in 0..100 {
     seen += checked_answers(List.filled_by(60, _ => {
-      action: moves.Action = match rng.below(44) {
+      action: moves.Action = match rng.below(45) {
         0 => :exit
         1..=10 => :close
         11..=20 => :transfer_a_little
         21 => :pipe
         22..=24 => :dup2(u8(rng.below(256)))
+        25 => :fork(u8(rng.below(256)))
         else => :transfer(rng.between(1, 200))
       }
 

@@ -1,11 +1,11 @@
 // Starts copies of this program on real pipes, and passes them their system calls.
-import exec
+import exec { any_argument }
 import json
 import net
 import tasks
 import ./board { Process, SystemCall }
 import ./lab { Children, Trouble }
-import ./orders { PipeCount, all_ends }
+import ./orders { End, Number, PipeCount, all_ends }
 import ./pipe { Reply }
 
 // After this long the student is told about a slow child. The wait for it goes on regardless.
@@ -41,6 +41,11 @@ pub RealChildren is Children {
     :replied(reply)
   }
 
+  fn fork(edit self, parent: Str, child: Str, ends: [(Number, End)]) -> Children.fork {
+    pid = @start_copy(parent, child, ends) catch e { return :failed(e) }
+    :forked(pid)
+  }
+
   fn find_dead(self) -> Text? {
     for name, running in @by_name {
       if Exec.has_ended(running.child) { return name }
@@ -60,31 +65,68 @@ fn RealChildren.start_all(edit self, names: [Text], pipe_count: PipeCount) -> Li
   }
 
   descriptors = all_ends(pipe_count).map(end => "{end.first_number()}")
+  command: Command = "/proc/self/exe child --inherited={any_argument(descriptors)}"
   var processes = List<Process>()
   for name in names {
-    running = spawn(ends, descriptors)
-
-    // Its first line says that it has taken up its ends.
-    _ = with_notice_if_slow(name, () => running.receive(name))
-    processes.push(Process { name, pid: Exec.pid(running.child) })
-    @by_name[name] = running
+    pid = @start_one(name, command, ends.map(end => end.id()))
+    processes.push(Process { name, pid })
   }
 
   processes
 }
 
-fn spawn(ends: [net.Conn], descriptors: [Text]) -> Running {
+// The tutor starts every process itself, so that it can watch each, and each dies with it. Only the
+// parent can copy its own ends, so it starts a stand-in that has them under known numbers, and the
+// new process opens them there. The stand-in is gone before any pipe is touched again.
+fn RealChildren.start_copy(edit self, parent: Str, child: Str, ends: [(Number, End)]) -> Int {
+  // The stand-in has ended, or its ends would be spare ones that nobody can see.
+  claim if succeeds {
+    last RealChildren.exchange(_, name, call) returned :done
+      and name == parent
+      and call is :end_stand_in
+  }
+
+  reading = ends.filter(held => held.1.side is :reading).map(held => held.0)
+  writing = ends.filter(held => held.1.side is :writing).map(held => held.0)
+  numbers = (reading + writing).map(number => Int(number))
+  stand_in = match with_notice_if_slow(parent, () => @exchange(parent, :fork(numbers))) {
+    :forked(pid) => pid
+    :failed(reason) => fail Trouble.cannot_start(reason)
+    else => fail Trouble.no_answer
+  }
+
+  paths = List.filled_by(numbers.size, at => "/proc/{stand_in}/fd/{3 + at}")
+  copies = any_argument(numbers.map(number => "{number}"))
+  readable = any_argument(paths[..reading.size])
+  writable = any_argument(paths[reading.size..])
+  command: Command =
+    "/proc/self/exe child --copy={copies} --reading={readable} --writing={writable}"
+  pid = @start_one(child, command, [])
+  :done =
+    with_notice_if_slow(parent, () => @exchange(parent, :end_stand_in)) else fail Trouble.no_answer
+  pid
+}
+
+// Returns its pid.
+fn RealChildren.start_one(edit self, name: Str, command: Command, inherited: [net.ConnId]) -> Int {
+  running = spawn(command, inherited)
+
+  // Its first line says that it has taken up its ends.
+  _ = with_notice_if_slow(name, () => running.receive(name))
+  pid = Exec.pid(running.child)
+  @by_name[name] = running
+  pid
+}
+
+fn spawn(command: Command, inherited: [net.ConnId]) -> Running {
   options = exec.Start {
     input: :pipe,
     output: :pipe,
-    extra_fds: ends.map(end => end.id()),
+    extra_fds: inherited,
     input_permit: exec.any_input(),
   }
 
-  child = match exec.start(
-    "/proc/self/exe child --inherited={exec.any_argument(descriptors)}",
-    options,
-  ) {
+  child = match exec.start(command, options) {
     :started(started) => started
     :not_runnable => fail Trouble.cannot_start("this program's file can't be run")
     :failed(reason) => fail Trouble.cannot_start("{reason}")

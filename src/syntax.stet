@@ -28,11 +28,13 @@ fn parse(line: Str) -> Order {
     [name, "exit"] => orders.exit(name)
     [name, "interrupt"] => orders.interrupt(name)
     [name, "pipe"] => orders.make_pipe(name)
+    [name, "fork", child] => orders.fork(name, child)
     [name, "dup2", from, to] => orders.dup2(name, parse_end(from), parse_end(to))
     [_, "read", ..] => fail BadOrder { message: "A read looks like: NAME read END COUNT" }
     [_, "write", ..] => fail BadOrder { message: "A write looks like: NAME write END TEXT" }
     [_, "fill", ..] => fail BadOrder { message: "A large write looks like: NAME fill END COUNT" }
     [_, "close", ..] => fail BadOrder { message: "A close looks like: NAME close END" }
+    [_, "fork", ..] => fail BadOrder { message: "A fork looks like: NAME fork CHILD" }
     [_, "dup2", ..] => fail BadOrder { message: "A dup2 looks like: NAME dup2 OLD NEW" }
     else => fail BadOrder {
       message: "An order is a process's name and then a call. Type help to see them.",
@@ -76,6 +78,11 @@ fn explain(refusal: Refusal, name: Str, board: Board) -> Text {
     }
     :too_many_pipes => "There can be only {orders.max_pipes} pipes, one for each letter."
     :no_free_numbers => "A pipe needs two free numbers from 0 to 63, and {name} doesn't have two."
+    :bad_name => "A child's name is one to seven lowercase letters."
+    :name_taken(child) =>
+      "The name {child} is taken. Even a process that has exited keeps its name."
+    :too_many_processes =>
+      "There can be only {orders.max_processes} processes, counting those that have exited."
   }
 }
 
@@ -90,6 +97,7 @@ pub fn spell(order: Order) -> Text {
     :exit => "exit"
     :interrupt => "interrupt"
     :pipe => "pipe"
+    :fork(child) => "fork {child}"
     :dup2(from, to) => "dup2 {from} {to}"
   }
 

@@ -87,6 +87,15 @@ test "a dup2 needs an open end, and a number up to 63" {
   expect complaint("sh dup2 4", board).starts_with("A dup2 looks like")
 }
 
+test "a child needs a new name of one to seven lowercase letters" {
+  board = lab.start(["sh"], 1)
+  expect complaint("sh fork {each("a", "zzzzzzz")}", board) == ""
+  name = each("Cat", "abcdefgh", "cat2", "é", "a-b", "`", "\{")
+  expect complaint("sh fork {name}", board).starts_with("A child's name is")
+  expect complaint("sh fork sh", board).starts_with("The name sh is taken")
+  expect complaint(each("sh fork", "sh fork a b"), board).starts_with("A fork looks like")
+}
+
 test "any text can be written" (text: Text) {
   board = lab.start(["cat"], 1)
   if text.trim().is_empty() { return }

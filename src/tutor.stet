@@ -22,6 +22,7 @@ const help = """
     NAME exit             exit, which closes every end   cat exit
     NAME interrupt        give up a blocked call         wc interrupt
     NAME pipe             make a new pipe                sh pipe
+    NAME fork CHILD       start a child with every end   sh fork cat
     NAME dup2 OLD NEW     close NEW, and copy OLD to it  cat dup2 4 1
   Each process has its own numbers, 0 to 63. At first, 0 to 2 are the terminal.
   When several processes are blocked on one pipe, the first to block goes first.

@@ -77,3 +77,26 @@ test "a pipe that the system refuses starts the sandbox again" {
   expect alone("sh pipe;").contains("The pipe couldn't be made: too many open files.")
   expect Children.start.calls.size == 2
 }
+
+test "a pipe that's made after a fork isn't shared" {
+  screen =
+    alone("sh fork kid; sh pipe; kid pipe; sh write 4 hi; ok; kid read 3 5; blocks; kid fork x")
+  expect screen.contains("sh made pipe a, and got 3 for reading and 4 for writing.")
+  expect screen.contains("kid made pipe b, and got 3 for reading and 4 for writing.")
+  expect screen.count("✓") == 2 and Children.buffers == [copy "hi".bytes, []]
+  expect screen.contains("kid fork x\nkid is blocked.") and Children.names == ["sh", "kid"]
+}
+
+test "there are eight processes at most, counting those that have exited" {
+  forks = ["a", "b", "c", "d", "e", "f", "g", "h"].map(name => "sh fork {name}").join(";")
+  screen = alone("{forks}; a exit; sh fork h; sh fork a")
+  expect Children.names.size == 8 and screen.count("There can be only 8 processes") == 2
+  expect screen.contains("The name a is taken.")
+}
+
+test "a child that can't be started marks nothing, and starts the sandbox again" {
+  Children.fork.answer_next(each(:failed(:cannot_start("no room")), :timed_out, :malformed))
+  screen = alone("sh fork kid;")
+  expect screen.contains("Your prediction wasn't marked.") and not screen.contains("kid  ")
+  expect Children.start.calls.size == 2 and progress.load("progress").recent.is_empty()
+}

@@ -37,8 +37,20 @@ def compare(tutor, reference, line):
     return output
 
 
+def forked_sandbox():
+    """Is like the usual one, but ann made its pipe, forked bob, and bob forked eve."""
+    tutor = Tutor("sandbox", "--alone")
+    for line in "sh fork ann", "sh exit", "ann pipe", "ann fork bob", "bob fork eve":
+        tutor.order(line)
+    return tutor
+
+
 def play(lines):
-    tutor = Tutor("sandbox")
+    play_with(forked_sandbox(), lines)
+    return play_with(Tutor("sandbox"), lines)
+
+
+def play_with(tutor, lines):
     with Reference() as reference:
         for line in lines.split("; "):
             output = compare(tutor, reference, line)
@@ -56,7 +68,8 @@ def random_order(rng):
 
 
 def play_at_random(seed):
-    rng, tutor, transcript = random.Random(seed), Tutor("sandbox"), ""
+    rng, transcript = random.Random(seed), ""
+    tutor = Tutor("sandbox") if seed < 60 else forked_sandbox()
     with Reference() as reference:
         for _ in range(80):
             line = random_order(rng)
@@ -99,6 +112,6 @@ for lines, finishing in [
     assert re.findall(r"(\w+)'s write finished, with 2 bytes", output) == finishing, output
     tutor.quit()
 
-transcript = "".join(map(play_at_random, range(60)))
+transcript = "".join(map(play_at_random, range(90)))
 for seen in "returned 0", "(EPIPE).", "(EPIPE) after", "blocked reading", "blocked writing":
     assert seen in transcript, seen
