@@ -80,6 +80,11 @@ pub FakeChildren is Children {
   }
 
   fn find_dead(self) -> Text? { none }
+
+  fn stop(edit self) -> Children.stop {
+    @open = []
+    :stopped
+  }
 }
 
 // Returns each copy of the end as it should be drawn, in the order of the processes and numbers.

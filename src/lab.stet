@@ -35,6 +35,9 @@ pub port Children {
 
   // Returns the name of a child that has ended without being told to.
   find_dead() -> Text?
+
+  // Kills every child, and waits until they're gone.
+  stop() within forever -> stopped
 }
 
 pub fn start(names: [Text], pipe_count: PipeCount) -> Board {
@@ -43,6 +46,10 @@ pub fn start(names: [Text], pipe_count: PipeCount) -> Board {
     :failed(trouble) => fail trouble
     :timed_out | :canceled | :malformed => fail Trouble.no_answer
   }
+}
+
+pub fn stop() {
+  if Children.stop() is not :stopped { fail Trouble.no_answer }
 }
 
 // How many bytes fill a pipe on this machine. This ends any children that are running.

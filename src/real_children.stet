@@ -19,7 +19,7 @@ pub fn RealChildren.new() -> RealChildren { RealChildren { by_name: Map() } }
 
 pub RealChildren is Children {
   fn start(edit self, names: [Text], pipe_count: PipeCount) -> Children.start {
-    @by_name.clear()  // Dropping a child kills it.
+    @kill_all()
     capacity = measure_capacity() catch e { return :failed(e) }
     processes = @start_all(names, pipe_count) catch e { return :failed(e) }
     :started(processes, capacity)
@@ -53,6 +53,21 @@ pub RealChildren is Children {
 
     none
   }
+
+  fn stop(edit self) -> Children.stop {
+    @kill_all()
+    :stopped
+  }
+}
+
+// Dropping a child would kill it too, but wouldn't wait for it to go.
+fn RealChildren.kill_all(edit self) {
+  for _, running in @by_name {
+    _ = Exec.signal(running.child, :kill, false)
+    _ = exec.wait_for_end(running.child)
+  }
+
+  @by_name.clear()
 }
 
 fn RealChildren.start_all(edit self, names: [Text], pipe_count: PipeCount) -> List<Process> {

@@ -178,7 +178,9 @@ fn judge(state: Standing, topic: Topic, progress_file: Path) -> Ending? {
   }
 }
 
+// Comes between two attempts. The student may stay away for long, so no child is left waiting.
 fn pause(coming: Str) {
+  lab.stop()
   say("Press Enter for {coming}, or type quit.")
   _ = student.ask("next> ")
 }

@@ -30,6 +30,13 @@ def lesson_ends(tutor, name):
     return {end for end in real_ends(tutor.pids[name]) if end[0] not in own}
 
 
+def holds(path, ends):
+    try:
+        return real_ends(path.name) & ends
+    except OSError:  # It has just ended, or it's another user's.
+        return False
+
+
 def drawn_ends(picture):
     lists = re.findall(r"(?s)writing ends:(.*?)┐.*?reading ends:(.*?)\n\n", picture)
     return [[re.findall(r"\w+:\d+", side) for side in (readers, writers)] for writers, readers in lists]
@@ -127,17 +134,30 @@ tables.order("ggggggg write 63 hi")
 assert "returned 2 bytes: hi" in tables.order("sh read 53 9")
 tables.tutor.quit()
 
+# No process outlives its puzzle, however that ends, and even if it's stopped.
+for ending in ("restart", "skip", "head exit", "head read 3 20; head exit; bob exit"):
+    tutor = Tutor("--topic", "broken-pipe", "--seed", "1")
+    for line in "head fork bob", "bob fork kid", "kid close 3":
+        tutor.order(line)
+    stop(tutor.pids["kid"])
+    pids = list(tutor.pids.values())
+    for line in ending.split("; "):
+        tutor.order(line)
+    assert not any(Path(f"/proc/{pid}").exists() for pid in pids), ending
+    tutor.quit()
+
 # If the parent or the tutor has no descriptor to spare, no child can start.
 for is_parent in True, False:
     tutor = Tutor("sandbox", "--alone")
     tutor.order("sh pipe")
-    first, pid = tutor.pids["sh"], tutor.pids["sh"] if is_parent else tutor.process.pid
+    ends = lesson_ends(tutor, "sh")
+    pid = tutor.pids["sh"] if is_parent else tutor.process.pid
     limits = resource.prlimit(pid, resource.RLIMIT_NOFILE)
     resource.prlimit(pid, resource.RLIMIT_NOFILE, (3, limits[1]))
     output = tutor.order("sh fork kid")
     assert "couldn't be started" in output and "wasn't marked" in output, output
-    left = children(first) | {first}
-    resource.prlimit(pid, resource.RLIMIT_NOFILE, limits)
+    wait_until_gone([int(path.name) for path in Path("/proc").glob("[0-9]*") if holds(path, ends)])
+    if not is_parent:
+        resource.prlimit(pid, resource.RLIMIT_NOFILE, limits)
     assert "sh is alone" in tutor.type("") and "kid" not in tutor.pids
-    wait_until_gone(left)
     tutor.quit()
