@@ -21,6 +21,11 @@ pub data Pending {
 
 // How a read or write returned.
 pub type Outcome = got(List<u8>, asked: Count) | end_of_input | wrote(Int) | broken(sent: Int)
+
+pub fn Outcome.bytes_read(self) -> Int {
+  if self is :got(bytes, _) { bytes.size } else { 0 }
+}
+
 pub data Event { process: Text, number: Number, pipe: Size, outcome: Outcome }
 
 pub type Refusal =
@@ -43,6 +48,7 @@ pub type Board {
   pub readonly ends: Descriptors,
   pub readonly pending: List<Pending> = [],  // the oldest comes first
   pub readonly history: List<Event> = [],
+  written: Map<(Text, Number, Size), Int> = Map(),  // by process, number and pipe
 }
   // No pipe holds more than its picture says that it can.
   claim every pipe in @pipes { pipe.queued.size <= @capacity }
@@ -87,6 +93,11 @@ pub fn Board.new(processes: [Process], pipe_count: PipeCount, capacity: Count) -
 // Returns the end that an order uses, if the board allows that order.
 pub fn Board.end_used(self, process: Str, number: Number) -> End {
   @ends.end_at(process, number) else panic("an order on a number that isn't open is refused")
+}
+
+// How many bytes the process has put in the pipe through this number, even by unfinished writes.
+pub fn Board.written_through(self, process: Str, number: Number, pipe: Size) -> Int {
+  @written.get((process, number, pipe)) else 0
 }
 
 pub fn Board.is_at_end(self, pipe: Size) -> Bool {
@@ -198,7 +209,7 @@ pub fn Board.record_order(edit self, order: Order, new_pid: Int? = none) {
   require @refusal(order) is none
 
   // An order moves no bytes by itself. Only the kernel's replies do.
-  claim @history == old @history
+  claim @history == old @history and identical(@written, old @written)
   claim @pipes == if order.call is :pipe { old @pipes + [Pipe.new()] } else { old @pipes }
 
   // The order opens and closes just the ends that it should.
@@ -354,6 +365,15 @@ pub fn Board.record_attempt(edit self, at: Size, reply: Reply) {
       and @pipes[i].consumed == (old @pipes)[i].consumed + taken_out
   }
 
+  // The bytes are put down to the process and the number that wrote them, and to no other.
+  claim every name: Text, number: Number, pipe: Size {
+    tried = (old @pending)[at]
+    is_own = succeeds and name == tried.process and number == tried.number and pipe == tried.pipe
+    @written_through(name, number, pipe)
+      == (old self).written_through(name, number, pipe)
+        + if is_own and reply is :accepted(count) { count } else { 0 }
+  }
+
   // A read or write opens and closes nothing.
   claim identical(@ends, old @ends)
 
@@ -406,6 +426,7 @@ pub fn Board.record_attempt(edit self, at: Size, reply: Reply) {
     :end_of_input => :end_of_input
     :broken => :broken(call.sent)
     :accepted(count) => {
+      @written.get_or_insert((call.process, call.number, call.pipe), 0) += count
       sent = call.sent + count
       @pending[at].sent = sent
       if call.transfer is :write(payload) and sent < payload.size { return }

@@ -87,6 +87,8 @@ pub FakeChildren is Children {
   }
 }
 
+pub fn FakeChildren.duplicate(self) -> FakeChildren { self }
+
 // Returns each copy of the end as it should be drawn, in the order of the processes and numbers.
 pub fn FakeChildren.copies(self, end: End) -> List<Text> {
   @open

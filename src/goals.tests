@@ -7,7 +7,7 @@ with Children = FakeChildren {}
 fn standing_after(process: Str, aim: Aim, lines: Str) -> Standing {
   var board = lab.start(["cat", "wc"], 1)
   for line in lines.split(';') { _ = lab.perform(edit board, parse_order(line, board)) }
-  standing([Goal { process, pipe: 0, aim }], board)
+  standing([:task(Task { process, pipe: 0, aim })], board)
 }
 
 fn reading_five(lines: Str) -> Standing { standing_after("wc", :read_to_end(5), lines) }
@@ -40,4 +40,12 @@ test "a broken pipe counts once a write has met it" {
   expect standing_after("cat", :meet_broken_pipe, broken) is :open(_)
   expect standing_after("cat", :meet_broken_pipe, "{broken}; cat write 4 x") == :solved
   expect standing_after("cat", :meet_broken_pipe, "{broken}; cat close 4") is :lost(_)
+}
+
+test "a goal is in reach for as long as any copy of its end is" {
+  moved = "wc dup2 3 0; wc close 3; cat write 4 hello"
+  expect reading_five(moved) == :open(orders.read("wc", 0, 5))
+  expect reading_five("{moved}; wc fork kid; wc dup2 4 0") is :lost(_)
+  expect reading_five("cat fork kid; cat exit; wc close 4")
+    == :open(orders.write("kid", 4, filler(5)))
 }

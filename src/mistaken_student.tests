@@ -11,7 +11,9 @@ pub fn guess(weakness: Topic, question: Question, puzzle: Puzzle, board: Board) 
   pipe = board.pipes[question.pipe]
   readers = board.ends.processes_with(reading_end(question.pipe))
   writers = board.ends.processes_with(writing_end(question.pipe))
-  goal = puzzle.goals.first_where(each => each.pipe == question.pipe)
+  goal = puzzle.goals
+      .filter_map(each => if each is :task(task) { task } else { none })
+      .first_where(each => each.pipe == question.pipe)
     else panic("every pipe has a reader with a goal")
   is_about_input = question.subject is :read(_) | :is_at_end
   is_empty = is_about_input and pipe.queued.is_empty() and answer is not :bytes(_)

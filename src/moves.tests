@@ -1,4 +1,5 @@
 // Generated orders, for tests that play at random.
+import random
 import ./board { Board }
 import ./orders { Order }
 
@@ -15,6 +16,21 @@ pub type Action =
   | dup2(to: u8)
 
 pub data Move { process: u8, end: u8, action: Action }
+
+// Exits far less often than a generated move does, so that a lesson goes on for longer.
+pub fn draw(edit rng: random.Rng) -> Move {
+  action: Action = match rng.below(48) {
+    0 => :exit
+    1..=10 => :close
+    11..=20 => :transfer_a_little
+    21 => :pipe
+    22..=25 => :dup2(u8(rng.below(256)))
+    26..=28 => :fork(u8(rng.below(256)))
+    else => :transfer(rng.between(1, 200))
+  }
+
+  Move { process: u8(rng.below(256)), end: u8(rng.below(256)), action }
+}
 
 const bystanders: List<Text> = ["a", "kid", "job", "xargs", "longest", "quit", "pipe"]
 

@@ -1,7 +1,7 @@
 // Generates stuck pipelines. Each begins as a correct one, and is given the fault of its topic.
 import random { Rng }
 import ./board { Board }
-import ./goals { Goal }
+import ./goals { Goal, Task }
 import ./lab
 import ./orders { End, Order, Payload, PipeCount, all_ends, exit, filler, text_payload }
 import ./pipe { Side }
@@ -79,7 +79,7 @@ fn Puzzle.keep(edit self, name: Str, pipe: Size, side: Side) {
 fn Puzzle.connect(edit self, writer: Str, pipe: Size, reader: Str, size: Int) {
   @keep(writer, pipe, :writing)
   @keep(reader, pipe, :reading)
-  @goals.push(Goal { process: reader, pipe, aim: :read_to_end(size) })
+  @goals.push(:task(Task { process: reader, pipe, aim: :read_to_end(size) }))
 }
 
 // Returns a sound pipeline, whose first stage has made `writes` writes. Its names are its stages.
@@ -210,8 +210,8 @@ fn early_reader(size: Int, spare_readers: [Text], edit rng: Rng) -> Puzzle {
     pipe_count: 1,
     opening: [write("seq", 0, filler(1000 * size))],
     goals: [
-      Goal { process: "head", pipe: 0, aim: :read(wanted) },
-      Goal { process: "seq", pipe: 0, aim: :meet_broken_pipe },
+      :task(Task { process: "head", pipe: 0, aim: :read(wanted) }),
+      :task(Task { process: "seq", pipe: 0, aim: :meet_broken_pipe }),
     ],
   }
 

@@ -133,19 +133,7 @@ test "the questions and answers are those of a model of blocking calls" (moves: 
 test "long lessons agree with the model, and reach every kind of answer" {
   var rng = random.new(1), seen = List<Answer>()
   for _ in 0..100 {
-    seen += checked_answers(List.filled_by(60, _ => {
-      action: moves.Action = match rng.below(45) {
-        0 => :exit
-        1..=10 => :close
-        11..=20 => :transfer_a_little
-        21 => :pipe
-        22..=24 => :dup2(u8(rng.below(256)))
-        25 => :fork(u8(rng.below(256)))
-        else => :transfer(rng.between(1, 200))
-      }
-
-      Move { process: u8(rng.below(256)), end: u8(rng.below(256)), action }
-    }))
+    seen += checked_answers(List.filled_by(60, _ => moves.draw(edit rng)))
   }
 
   for answer in [Answer.bytes(3), :end_of_input, :blocks, :finishes, :broken, :yes, :no] {

@@ -143,9 +143,9 @@ fn show(puzzle: Puzzle, board: Board) {
   say("\n{picture.draw(board)}\n")
   for goal in puzzle.goals {
     box = if goal.is_met(board) { "[x]" } else { "[ ]" }
-    to_go = goal.bytes_to_go(board)
+    to_go = if goal is :task(task) { task.bytes_to_go(board) } else { 0 }
     note = if to_go > 0 { " ({to_go.with_commas()} to go)" } else { "" }
-    say("  Goal {box} {goal.wording()}{note}")
+    say("  Goal {box} {goal.wording().replace("\n", "\n           ")}{note}")
   }
 
   if not puzzle.goals.is_empty() { say("") }

@@ -1,0 +1,133 @@
+import random
+import ./fake_children { FakeChildren }
+import ./goals { Standing, standing }
+import ./lab { Children, perform }
+import ./moves
+import ./syntax { parse_order }
+
+with Children = FakeChildren {}
+
+fn state(board: Board, size: Count = 5) -> Standing {
+  standing([:wiring(Wiring { writer: "cat", reader: "wc", size })], board)
+}
+
+// The goal has to stay open until the last of the orders.
+fn after(lines: Str) -> Board {
+  var board = lab.start(["sh"], 0)
+  for line in lines.split(';') {
+    expect state(board) is :open(_)
+    _ = perform(edit board, parse_order(line, board))
+  }
+
+  board
+}
+
+fn follow_hints(take start: Board, size: Count = 5) {
+  var board = start
+  for _ in 0..600 {
+    :open(order) = state(board, size) else break
+    _ = perform(edit board, order)
+  }
+
+  expect state(board, size) == :solved
+}
+
+fn why_lost(lines: Str) -> Text {
+  :lost(why) = state(after(lines)) else return "it isn't lost"
+  why
+}
+
+const forked = "sh pipe; sh fork cat; sh fork wc; sh exit"
+const wired = "{forked}; cat dup2 4 1; wc dup2 3 0; cat close 4; wc close 4"
+
+test "the goal takes the bytes and then end of input" {
+  expect state(
+    after("{wired}; cat write 1 hello!; cat exit; wc read 0 5; wc read 3 5; wc read 0 1")
+  ) == :solved
+}
+
+test "bytes and end of input count only through the writer's 1 and the reader's 0" {
+  expect why_lost("{forked}; wc close 4; cat write 4 hello; cat exit").ends_with("cat has exited.")
+  written = "{wired}; cat write 1 hello; cat exit"
+  expect why_lost("{written}; wc read 3 1").ends_with("cat has exited.")
+  expect state(after("{written}; wc read 0 5; wc read 3 1")) == :open(orders.read("wc", 0, 1))
+}
+
+test "bytes on two pipes don't add up" {
+  first = "sh pipe; {wired}; cat write 1 hey; wc read 0 3; cat dup2 6 1; wc dup2 5 0; wc close 6"
+  expect state(after("{first}; cat write 1 ho; cat exit")) is :lost(_)
+}
+
+test "a write that didn't finish counts for what it put in" {
+  follow_hints(after("{wired}; cat fill 1 99; cat interrupt; cat exit"))
+}
+
+test "it's lost when the two can never share a pipe" {
+  lines = each("sh fork cat; sh fork wc", "sh pipe; sh fork cat; sh close 3; sh fork wc")
+  expect why_lost(lines).ends_with("both have been forked, so they can't share a new one.")
+}
+
+test "it's lost when the processes or the pipes run out" {
+  expect why_lost("sh exit").ends_with("no process is left to make one.")
+  expect why_lost("sh fork wc; wc exit").ends_with("wc has exited.")
+  five = "sh fork a; sh fork b; sh fork c; sh fork d; sh fork e; e exit"
+  expect why_lost("{five}; sh fork f").ends_with("no room for cat and wc.")
+  expect why_lost("{five}; sh fork cat; sh fork f").ends_with("no room for wc.")
+  expect why_lost("sh pipe; sh close 3; sh close 4;".repeat(25) + "sh pipe; sh close 3")
+    .ends_with("only 26 pipes.")
+}
+
+const detours: List<Text> = [
+  // One of the two has to make the pipe, and fork the other.
+  "sh fork cat; sh pipe; sh exit",
+  "sh fork wc; sh exit; wc pipe; wc read 3 1",
+
+  // The ends are in different processes, or under each other's numbers.
+  "sh pipe; sh fork a; sh close 3; a close 4",
+  "sh pipe; sh dup2 3 1; sh dup2 4 0; sh close 3; sh close 4",
+
+  // The writer has come and gone. In the second, its bytes have too, and wc:0 is the last writer.
+  "sh pipe; sh dup2 4 1; sh fork cat; cat write 1 hello; cat exit",
+  "sh pipe; sh dup2 4 1; sh fork cat; cat write 1 hello; cat exit; sh read 3 5; sh dup2 4 0;"
+    + "sh close 1; sh close 4; sh fork wc; sh exit",
+
+  // A bystander keeps the pipe full.
+  "sh pipe; sh fork a; a fill 4 999,999,999",
+]
+
+test "the hints solve it after a detour" { follow_hints(after(each(detours))) }
+
+test "the hints free two numbers for a pipe" {
+  var board = after("sh pipe; sh close 3")
+  for number in 0..64 { _ = perform(edit board, orders.dup2("sh", 4, number)) }
+  follow_hints(board)
+}
+
+test "the hints go on with the pipe that the student has wired" {
+  expect state(after("sh pipe; sh pipe; sh fork cat; sh fork wc; cat dup2 6 1"))
+    == :open(orders.dup2("wc", 5, 0))
+}
+
+// Mixes hints with random orders, since those alone seldom get near the goal. Whenever the goal is
+// said to be open the hints solve it, and once it's said to be lost it stays so, whatever is tried.
+test "a goal is lost just when it's out of reach" {
+  var rng = random.new(each(0..300))
+  size = if rng.chance(0.8) { 5 } else { 100 }
+  var board = lab.start(["sh"], 0), was_lost = false
+  for _ in 0..60 {
+    now = state(board, size)
+    expect now is :lost(_) or not was_lost
+    was_lost = now is :lost(_)
+    if now is :open(hint) {
+      with Children = Children.duplicate() { follow_hints(board, size) }
+      if rng.chance(0.4) {
+        _ = perform(edit board, hint)
+        continue
+      }
+    }
+
+    order =
+      moves.draw(edit rng).order(board, ["cat", "wc", "a", "b", "c", "d", "e", "f"]) else break
+    _ = perform(edit board, order)
+  }
+}
