@@ -63,16 +63,27 @@ pub fn Model.quiz(edit self, order: Order) -> List<(Question, Answer)> {
     :fork(child) => {
       inherited = @entries.filter(entry => entry.process == process)
       @entries += inherited.map(entry => Entry { ..entry, process: child })
-      []
+      shared_pipes = @pipes.filter(pipe => inherited.any(entry => entry.pipe == pipe.number))
+      shared_pipes.map(pipe => @how_many(pipe.number, false))
     }
     :dup2(from, to) => {
       copied = copy (@entry(process, from) else panic("EBADF"))
-      if from == to { return [] }
+      pipe = copied.pipe else panic("the terminal isn't copied")
+      if from == to { return [@how_many(pipe, copied.is_reading)] }
       closed = @remove(entry => entry.process == process and entry.number == to)
       @entries.push(Entry { ..copied, number: to })
-      @after_losing(closed)
+      counted = @how_many(pipe, copied.is_reading)
+      [counted] + @after_losing(closed)
     }
   }
+}
+
+fn Model.how_many(self, pipe: Size, is_reading: Bool) -> (Question, Answer) {
+  count = @entries.count(entry => entry.pipe == pipe and entry.is_reading == is_reading)
+  (
+    Question { pipe, subject: :open_ends(if is_reading { :reading } else { :writing }) },
+    :ends(count),
+  )
 }
 
 fn Model.remove(edit self, is_closing: fn(Entry) -> Bool) -> List<Entry> {

@@ -5,8 +5,10 @@ import ./orders { End, Number, PipeCount, all_ends, number_count, reading_end, w
 // `closed` remembers what the process last had there, so that an order on it can be explained.
 pub type Slot = unused | terminal | open(End) | closed(End)
 
-// One copy of an end, which is drawn as cat:4.
+// One copy of an end.
 pub data Holder { process: Text, number: Number }
+
+pub fn Holder.label(self) -> Text { "{@process}:{@number}" }
 
 pub type Descriptors { tables: Map<Text, [Slot; number_count]> }
 

@@ -73,7 +73,7 @@ fn draw_pipe(index: Size, pipe: Pipe, ends: Descriptors, capacity: Int) -> List<
 fn open_ends(label: Str, holders: [Holder]) -> List<Text> {
   var lines = List<Text>(), line = ""
   for holder in holders {
-    word = "{holder.process}:{holder.number}"
+    word = holder.label()
     if line.size + 2 + word.size > ends_width { lines.push(replace(edit line, "")) }
     line += if line.is_empty() { word } else { "  {word}" }
   }

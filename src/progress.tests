@@ -56,13 +56,19 @@ test "a student with one wrong belief gets mostly puzzles about it" {
 test "the report begins with the weakest topic" {
   save("progress", marks(:full_pipe, true, 1) + marks(:full_pipe, false, 2))
   expect load("progress").report().lines()[1]
-    == "full-pipe     Full pipes                   ✓✗✗       44.7%"
+    == "full-pipe     Full pipes                   ✓✗✗       41.5%"
 }
 
 test "only the last eight answers count, even if the file has more" {
   answers = "false,false,false,true,true,true,true,true,true,true,true"
   io.save("progress", `{"recent":[["leftovers",[` + answers + "]]]}")
   expect load("progress").misses(:leftovers) == 0 and not load("progress").report().contains("✗")
+}
+
+test "a file from before the wiring topic opens, and keeps its marks" {
+  io.save("progress", `{"recent":[["spare_reader",[true,false]]]}`)
+  save("progress", marks(:wiring, false, 2))
+  expect load("progress").misses(:spare_reader) == 1 and load("progress").misses(:wiring) == 2
 }
 
 test "a damaged file is reported, and left as it is" {

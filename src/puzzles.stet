@@ -1,11 +1,14 @@
 // Generates stuck pipelines. Each begins as a correct one, and is given the fault of its topic.
+// A wiring puzzle may leave the student to build one.
 import random { Rng }
 import ./board { Board }
 import ./goals { Goal, Task }
 import ./lab
 import ./orders { End, Order, Payload, PipeCount, all_ends, exit, filler, text_payload }
 import ./pipe { Side }
+import ./syntax
 import ./topics { Topic }
+import ./wiring { Wiring }
 
 pub data Puzzle {
   story: Text = "",
@@ -48,6 +51,7 @@ pub fn generate(topic: Topic, capacity: Int, edit rng: Rng) -> Puzzle {
     }
     :broken_pipe => early_reader(too_many, [], edit rng)
     :spare_reader => early_reader(too_many, some_of(["sh", "seq", "sleep"], edit rng), edit rng)
+    :wiring => wiring(edit rng)
   }
 }
 
@@ -219,4 +223,50 @@ fn early_reader(size: Int, spare_readers: [Text], edit rng: Rng) -> Puzzle {
   puzzle.keep("head", 0, :reading)
   for name in spare_readers { puzzle.keep(name, 0, :reading) }
   puzzle
+}
+
+fn wiring(edit rng: Rng) -> Puzzle {
+  writer = rng.sample(sources, 1)[0]
+  reader = rng.sample(sinks, 1)[0]
+  message = rng.sample(words, 1)[0]
+  var puzzle = Puzzle {
+    story: "The pipeline is {writer} | {reader}",
+    names: ["sh"],
+    pipe_count: 0,
+    goals: [:wiring(Wiring { writer, reader, size: message.size })],
+  }
+
+  if rng.chance(0.5) {
+    puzzle.story += ", and sh has yet to wire it up."
+    return puzzle
+  }
+
+  puzzle.opening =
+    careless_calls(writer, reader, message, some_of(["sh", writer, reader], edit rng))
+  puzzle.story += ", and it hangs. These calls built it:"
+  for order in puzzle.opening { puzzle.story += "\n  {syntax.spell(order)}" }
+  puzzle
+}
+
+// Returns the usual calls for a pipeline, except that the careless processes don't close their 4.
+fn careless_calls(writer: Str, reader: Str, message: Str, careless: [Text]) -> List<Order> {
+  usual: List<Order> = [
+    orders.make_pipe("sh"),
+    orders.fork("sh", writer),
+    orders.fork("sh", reader),
+    orders.close("sh", 3),
+    orders.close("sh", 4),
+    orders.dup2(writer, 4, 1),
+    orders.close(writer, 3),
+    orders.close(writer, 4),
+    orders.dup2(reader, 3, 0),
+    orders.close(reader, 3),
+    orders.close(reader, 4),
+    orders.write(writer, 1, text_payload(message)),
+    orders.close(writer, 1),
+    orders.read(reader, 0, 100),
+    orders.read(reader, 0, 100),
+  ]
+
+  usual.filter(order => not (order.call is :close(4) and careless.has(order.process)))
 }

@@ -35,7 +35,11 @@ test "a puzzle starts unsolved, can be solved, and asks about its own topic" {
   puzzle = puzzle_for(topic, each(0..60))
   var board = puzzle.set_up()
   expect standing(puzzle.goals, board) is :open(_)
-  expect solve(puzzle, edit board).has(topic)
+  practiced = solve(puzzle, edit board)
+
+  // A pipeline that has been wired already needs only closes.
+  is_wired = topic is :wiring and not puzzle.opening.is_empty()
+  expect practiced.has(if is_wired { :end_of_input } else { topic })
   expect puzzle.story.lines().all(line => line.size <= 80)
 }
 
@@ -47,7 +51,10 @@ test "after any orders, a puzzle is declared lost or the hints solve it" (
   puzzle = puzzle_for(topic, seed)
   var board = puzzle.set_up(), was_lost = false
   for move in moves {
-    _ = perform(edit board, move.order(board) else break)
+    _ = perform(
+      edit board,
+      move.order(board, ["kid", "job", "cat", "echo", "wc", "tail"]) else break,
+    )
 
     // A puzzle is only declared lost when nothing can save it.
     is_lost = standing(puzzle.goals, board) is :lost(_)
@@ -63,6 +70,34 @@ test "a topic's puzzles vary, and a seed repeats one" {
   var different = List<Puzzle>()
   for seed in 0..60 { different.push_unique(puzzle_for(topic, seed)) }
   expect different.size >= 8 and different[0] == puzzle_for(topic, 0)
+}
+
+test "wiring puzzles begin with sh alone, or hang on each mix of forgotten closes" {
+  var spares = Set<Text>(), alone = 0
+  for seed in 0..200 {
+    puzzle = puzzle_for(:wiring, seed)
+    [:wiring(goal)] = puzzle.goals else panic("a wiring puzzle has one goal")
+    board = puzzle.set_up()
+    if board.pipes.is_empty() {
+      expect board.processes.map(process => process.name) == ["sh"]
+      alone += 1
+      continue
+    }
+
+    expect board.blocked_call(goal.reader)?.number == 0
+    holders = board.ends.processes_with(orders.writing_end(0))
+    spares.add("{["sh", goal.writer, goal.reader].map(name => holders.has(name))}")
+
+    // The calls that the story lists build the same pipeline.
+    var rebuilt = lab.start(["sh"], 0)
+    for line in puzzle.story.lines()[1..] {
+      _ = perform(edit rebuilt, syntax.parse_order(line, rebuilt))
+    }
+
+    expect picture.draw(rebuilt) == picture.draw(board)
+  }
+
+  expect 70 < alone < 130 and spares.size == 7 and not spares.has("[false, false, false]")
 }
 
 // Teachers hand out seeds, so a later release has to set the same puzzles for them.

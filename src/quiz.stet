@@ -2,14 +2,20 @@
 import ./board { Board, Outcome }
 import ./orders { End, Order, Transfer, pipe_name, reading_end, writing_end }
 import ./picture { byte_count }
-import ./pipe { Pipe }
+import ./pipe { Pipe, Side }
 import ./topics { Topic }
 
 // What is asked about a pipe: how a process's read or write ends, or what state it is left in.
-pub type Subject = read(process: Text) | write(process: Text) | is_at_end | is_broken
+pub type Subject =
+  | read(process: Text)
+  | write(process: Text)
+  | is_at_end
+  | is_broken
+  | open_ends(Side)
+
 pub data Question { pipe: Size, subject: Subject }
 
-pub type Answer = bytes(Int) | end_of_input | blocks | finishes | broken | yes | no
+pub type Answer = bytes(Int) | end_of_input | blocks | finishes | broken | yes | no | ends(Int)
 
 pub fn questions(order: Order, board: Board) -> List<Question> {
   match order.call {
@@ -19,10 +25,21 @@ pub fn questions(order: Order, board: Board) -> List<Question> {
     }
     :close(number) => about_closing([board.end_used(order.process, number)], board)
     :exit => about_closing(board.ends.held_by(order.process).map(held => held.1), board)
-    :interrupt | :pipe | :fork(_) => []
-    :dup2(from, to) if from != to and board.ends.end_at(order.process, to) is some(replaced) =>
-      about_closing([replaced], board)
-    :dup2(_, _) => []
+    :interrupt | :pipe => []
+    :fork(_) => {
+      var pipes = board.ends.held_by(order.process).map(held => held.1.pipe).sorted()
+      pipes.dedup()
+      pipes.map(pipe => Question { pipe, subject: :open_ends(:writing) })
+    }
+    :dup2(from, to) => {
+      copied = board.end_used(order.process, from)
+      var asked: List<Question> = [Question { pipe: copied.pipe, subject: :open_ends(copied.side) }]
+      if from != to and board.ends.end_at(order.process, to) is some(replaced) {
+        asked += about_closing([replaced], board)
+      }
+
+      asked
+    }
   }
 }
 
@@ -64,6 +81,7 @@ pub fn Question.wording(self, board: Board) -> Text {
     :write(name) => "What will {name}'s write do?"
     :is_at_end => "After this, will {pipe_name(@pipe)} be at end of input?"
     :is_broken => "After this, will {pipe_name(@pipe)} be broken, so that a write would fail?"
+    :open_ends(side) => "After this, how many {side.name} ends of {pipe_name(@pipe)} will be open?"
   }
 }
 
@@ -71,6 +89,7 @@ pub table Subject.choices(self) -> Str {
   :read(_)                 => "blocks, eof, or the number of bytes that it gets"
   :write(_)                => "ok, blocks or epipe"
   :is_at_end or :is_broken => "yes or no"
+  :open_ends(_)            => "with a number, counting every copy"
 }
 
 pub fn Subject.parse_answer(self, line: Str) -> Answer? {
@@ -86,6 +105,7 @@ pub fn Subject.parse_answer(self, line: Str) -> Answer? {
     :write(_) if word is "e" | "epipe" => :broken
     :is_at_end | :is_broken if word is "y" | "yes" => :yes
     :is_at_end | :is_broken if word is "n" | "no" => :no
+    :open_ends(_) if orders.parse_number(word) is some(count) and count >= 0 => :ends(count)
     else => none
   }
 }
@@ -100,7 +120,7 @@ spec fn Answer.describes(self, process: Str, pipe: Size, board: Board) -> Bool {
     :end_of_input => latest.outcome is :end_of_input
     :finishes => latest.outcome is :wrote(_)
     :broken => latest.outcome is :broken(_)
-    :blocks | :yes | :no => false
+    :blocks | :yes | :no | :ends(_) => false
   }
 }
 
@@ -124,6 +144,7 @@ pub fn Question.answer(self, board: Board) -> Answer uses nothing {
         }
     }
     :is_broken => result == if board.ends.is_closed(reading_end(@pipe)) { :yes } else { :no }
+    :open_ends(side) => result == :ends(board.ends.holders(End { pipe: @pipe, side }).size)
   }
 
   // A student is never told that a pipe broke while it has a reader, or that a read got no bytes.
@@ -134,6 +155,7 @@ pub fn Question.answer(self, board: Board) -> Answer uses nothing {
     :read(process) | :write(process) => process
     :is_at_end => return if board.is_at_end(@pipe) { :yes } else { :no }
     :is_broken => return if board.is_broken(@pipe) { :yes } else { :no }
+    :open_ends(side) => return :ends(board.ends.holders(End { pipe: @pipe, side }).size)
   }
 
   if board.blocked_call(name) is not none { return :blocks }
@@ -181,6 +203,7 @@ pub fn Question.mark(self, guess: Answer, order: Order, board: Board) -> Mark? u
   answer = @answer(board)
   pipe = board.pipes[@pipe]
   topic: Topic = match (@subject, answer, guess) {
+    (:open_ends(_), _, _) => :wiring
     (:write(name), :finishes, :finishes) if name == order.process => return none
     (:write(name), :blocks, :finishes)
       if could_finish(order, name) and seems_to_fit(name, pipe, board) => return none
@@ -222,6 +245,12 @@ pub fn Question.reason(self, board: Board) -> Text {
   readers = board.ends.processes_with(reading_end(@pipe))
   writers = board.ends.processes_with(writing_end(@pipe))
   match (@subject, @answer(board)) {
+    (:open_ends(side), _) => match board.ends.holders(End { pipe: @pipe, side })
+        .map(each => each.label()) {
+      [] => "No {side.name} end is open."
+      [only] => "1 {side.name} end is open: {only}."
+      all => "{all.size} {side.name} ends are open: {all.join(", ")}."
+    }
     (:read(name), :bytes(count))
       if latest_outcome(name, @pipe, board) is :got(_, asked) and count < asked =>
         "The read found {byte_count(count)}, and didn't wait for more."

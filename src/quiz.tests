@@ -30,6 +30,7 @@ table Mistake  | lines: Str                                      | guess: Answer
   full_pipe    | "cat fill 4 65"                                 | :finishes     | :blocks        | "no room"
   broken_pipe  | "sh exit; cat close 3; cat fill 4 65; wc exit"  | :blocks       | :broken        | "SIGPIPE"
   spare_reader | "cat close 3; cat fill 4 65; wc exit"           | :broken       | :blocks        | "open in sh."
+  wiring       | "cat exit; wc exit; sh dup2 4 1; sh fork kid"   | :ends(2)      | :ends(4)       | "sh:1, sh:4, kid:1, kid:4."
 }
 
 test "each mistake is put down to its own topic, and explained" {
@@ -79,6 +80,8 @@ test "an answer has to suit its question" {
   expect Subject.write("cat").parse_answer("e") == :broken
   expect Subject.write("cat").parse_answer(each("5", "eof")) is none
   expect Subject.is_at_end.parse_answer("blocks") is none
+  expect Subject.open_ends(:writing).parse_answer("0") == :ends(0)
+  expect Subject.open_ends(:writing).parse_answer(each("", "-1", "no", "eof")) is none
 }
 
 fn right_answers(moves: [Move]) -> List<Answer> {
@@ -112,6 +115,7 @@ fn checked_answers(moves: [Move]) -> List<Answer> {
     _ = perform(edit board, order)
     found = asked.map(question => (question, question.answer(board)))
     expect found.size == expected.size and expected.all(pair => found.has(pair))
+    expect found.map(pair => pair.0.pipe) == expected.map(pair => pair.0.pipe)
     answers += found.map(pair => pair.1)
 
     // A read is said to have run out of bytes just when it got fewer than it asked for.
@@ -136,7 +140,17 @@ test "long lessons agree with the model, and reach every kind of answer" {
     seen += checked_answers(List.filled_by(60, _ => moves.draw(edit rng)))
   }
 
-  for answer in [Answer.bytes(3), :end_of_input, :blocks, :finishes, :broken, :yes, :no] {
+  for answer in [
+    Answer.bytes(3),
+    :end_of_input,
+    :blocks,
+    :finishes,
+    :broken,
+    :yes,
+    :no,
+    :ends(0),
+    :ends(4),
+  ] {
     expect seen.has(answer)
   }
 }

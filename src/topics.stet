@@ -9,6 +9,7 @@ pub table Topic | title: Str                   | rule: Str {
   full_pipe     | "Full pipes"                 | "A write blocks until all of its bytes fit, and only a read makes room."
   broken_pipe   | "Broken pipes"               | "Once every reading end is closed, a write fails, even one that was blocked."
   spare_reader  | "Spare reading ends"         | "A pipe isn't broken while any reading end is open, even an unused one."
+  wiring        | "Copies from fork and dup2"  | "A fork copies every open end, a dup2 copies one, and each copy needs a close."
 }
 
 // The name that --topic takes.

@@ -90,7 +90,7 @@ fn give_feedback(question: Question, guess: Answer, order: Order, board: Board) 
 
   about = match question.subject {
     :read(name) | :write(name) => copy name
-    :is_at_end | :is_broken => orders.pipe_name(question.pipe)
+    :is_at_end | :is_broken | :open_ends(_) => orders.pipe_name(question.pipe)
   }
 
   mark = question.mark(guess, order, board)

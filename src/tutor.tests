@@ -96,7 +96,7 @@ test "there are eight processes at most, counting those that have exited" {
 
 test "a child that can't be started marks nothing, and starts the sandbox again" {
   Children.fork.answer_next(each(:failed(:cannot_start("no room")), :timed_out, :malformed))
-  screen = alone("sh fork kid;")
-  expect screen.contains("Your prediction wasn't marked.") and not screen.contains("kid  ")
+  screen = alone("sh pipe; sh fork kid; 2;")
+  expect screen.contains("Your prediction wasn't marked.") and not screen.contains("kid:4")
   expect Children.start.calls.size == 2 and progress.load("progress").recent.is_empty()
 }

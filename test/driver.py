@@ -43,7 +43,8 @@ class Tutor:
         """Gives an order, with arbitrary predictions."""
         output = reply = self.type(line)
         while reply.endswith("predict> "):
-            reply = self.type("no" if "yes or no" in reply else "blocks")
+            reply = self.type(
+                "no" if "yes or no" in reply else "1" if "how many" in reply else "blocks")
             output += reply
         return output
 

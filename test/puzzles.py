@@ -28,13 +28,13 @@ def solve_puzzles(topic):
 
 
 topics = [line.split()[0] for line in run("progress").stdout.splitlines()[1:]]
-assert len(topics) == 8
+assert len(topics) == 9
 with ThreadPoolExecutor(4) as pool:
     list(pool.map(solve_puzzles, topics))
 
 # The lessons shared one progress file, and each left its marks there.
 report = run("progress").stdout
-assert len(re.findall("[✓✗]{8}", report)) == 8, report
+assert len(re.findall("[✓✗]{8}", report)) == 9, report
 
 assert run().returncode == 0
 assert run("sandbox", "--alone").returncode == 0
