@@ -22,7 +22,7 @@ const takes_call = ScriptStep.read_until("\n")
 fn opening() -> List<ScriptStep> { [says(:done), takes_call, says(:accepted(10)), takes_call] }
 
 fn expect_all_right(steps: [ScriptStep], order: Order, predictions: [Text]) {
-  Exec.register("/proc/self/exe", Script { steps })
+  Exec.register_once("/proc/self/exe", Script { steps })
   Student.lines = predictions
   with Children = RealChildren.new() {
     var board = lab.start(["ann"], 1)
@@ -39,6 +39,7 @@ table Lesson | order: Order                           | prediction: Str | reply:
   write      | orders.write("ann", 4, filler(5))      | "ok"            | :accepted(5)
   long_write | orders.write("ann", 4, filler(60_000)) | "ok"            | :accepted(60_000)
   read       | orders.read("ann", 3, 3)               | "3"             | :got(copy "012".bytes)
+  dup2       | orders.dup2("ann", 4, 1)               | "2"             | :done
   close      | orders.close("ann", 3)                 | "yes"           | :done
 }
 
@@ -49,6 +50,15 @@ test "a right prediction gets its ✓, wherever the child stops and for however 
   // Stet takes a limit of `forever` or more for none at all.
   steps.insert(each(0..=opening().size), :sleep(each(12s, forever * 2)))
   expect_all_right(steps, lesson.order, [lesson.prediction])
+}
+
+test "a fork gets its ✓, wherever the parent or the child stops and for however long" {
+  var parent = opening() + [says(:forked(7)), takes_call, says(:done), :read_to_end]
+  var child: List<ScriptStep> = [says(:done), ScriptStep.read_to_end]
+  pause = ScriptStep.sleep(each(12s, forever * 2))
+  if each(true, false) { parent.insert(each(3..=6), pause) } else { child.insert(0, pause) }
+  Exec.register("/proc/self/exe", Script { steps: child }, ["--writing=/proc/7/fd/4"])
+  expect_all_right(parent, orders.fork("ann", "kid"), ["2"])
 }
 
 // FakeExec's own wait for an exit gives up after a day, unlike the real one.
