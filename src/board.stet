@@ -74,7 +74,9 @@ pub type Board {
 
   // A call that's waiting keeps the end that it began on.
   claim every call in @pending {
-    @ends.end_at(call.process, call.number) == End { pipe: call.pipe, side: call.transfer.side() }
+    @processes.any(process => process.name == call.process)
+      and @ends.end_at(call.process, call.number)
+        == End { pipe: call.pipe, side: call.transfer.side() }
   }
 
 pub fn Board.new(processes: [Process], pipe_count: PipeCount, capacity: Count) -> Board {

@@ -1,6 +1,6 @@
 // What each process has open, under its own numbers.
 import arrays
-import ./orders { End, Number, PipeCount, all_ends, number_count, reading_end, writing_end }
+import ./orders { End, Number, PipeCount, number_count, reading_end, writing_end }
 
 // `closed` remembers what the process last had there, so that an order on it can be explained.
 pub type Slot = unused | terminal | open(End) | closed(End)
@@ -19,9 +19,13 @@ pub fn Descriptors.new(names: [Text], pipe_count: PipeCount) -> Descriptors {
       == (names.has(name) and end.pipe < pipe_count and number == end.first_number())
   }
 
-  var slots = [Slot.unused; number_count]
-  for number in 0..3 { slots[number] = :terminal }
-  for end in all_ends(pipe_count) { slots[end.first_number()] = :open(end) }
+  var slots = [Slot.terminal; number_count]
+  for number in 3..number_count {
+    pipe = (number - 3) / 2
+    end = if number % 2 == 1 { reading_end(pipe) } else { writing_end(pipe) }
+    slots[number] = if pipe < pipe_count { :open(end) } else { :unused }
+  }
+
   Descriptors { tables: Map.of(names, name => (copy name, slots)) }
 }
 
@@ -35,8 +39,18 @@ pub fn Descriptors.end_at(self, process: Str, number: Number) -> End? {
 
 // Returns the process's open ends, from its lowest number up.
 pub fn Descriptors.held_by(self, process: Str) -> List<(Number, End)> {
+  claim every number: Number, end: End {
+    result.has((number, end)) == (@end_at(process, number) == end)
+  }
+
+  claim every i in 1..result.size { result[i - 1].0 < result[i].0 }
+
   var held = List<(Number, End)>()
   for number in 0..number_count {
+    invariant every below: Number, end: End {
+      held.has((below, end)) == (below < number and @end_at(process, below) == end)
+    }
+
     if @end_at(process, number) is some(end) { held.push((number, end)) }
   }
 
@@ -57,7 +71,29 @@ pub fn Descriptors.holders(self, end: End) -> List<Holder> {
 
   var found = List<Holder>()
   for process, slots in @tables {
+    invariant every holder: Holder {
+      found.count(each => each == holder)
+        == if not _rest.has(holder.process) and @end_at(holder.process, holder.number) == end {
+          1
+        } else {
+          0
+        }
+    }
+
+    spec before = found
     for number in 0..number_count {
+      invariant every holder: Holder {
+        found.count(each => each == holder)
+          == before.count(each => each == holder)
+            + if holder.process == process
+                and holder.number < number
+                and slots[holder.number] == :open(end) {
+                  1
+                } else {
+                  0
+                }
+      }
+
       if slots[number] == :open(end) { found.push(Holder { process, number }) }
     }
   }
@@ -99,6 +135,10 @@ pub fn Descriptors.free_pair(self, process: Str) -> (Number, Number)? {
 
   var lowest: Number? = none
   for number in 0..number_count {
+    invariant every below: Number {
+      (below < number and @is_free(process, below)) == (lowest == below)
+    }
+
     if @slot(process, number) is :terminal | :open(_) { continue }
     if lowest is some(first) { return (first, number) }
     lowest = number
@@ -114,6 +154,10 @@ pub fn Descriptors.open_pipe(edit self, process: Str, pipe: Size) {
 }
 
 pub fn Descriptors.fork(edit self, parent: Str, child: Str) {
+  claim every name: Text, number: Number {
+    @end_at(name, number) == (old self).end_at(if name == child { parent } else { name }, number)
+  }
+
   // What the parent has closed, the child never had.
   @tables[child] =
     arrays.map(@tables[parent], slot => if slot is :closed(_) { Slot.unused } else { slot })

@@ -34,6 +34,16 @@ fn Wiring.left_to_read(self, pipe: Size, board: Board) -> Int {
 
 // No read gets bytes after end of input, so that needs no check of the order that they came in.
 pub fn Wiring.is_met(self, board: Board) -> Bool {
+  // It's never met before the writer has written enough through its 1, or while the pipe has a byte
+  // or a writing end left.
+  claim if result {
+    any pipe in 0..board.pipes.size {
+      board.written_through(@writer, 1, pipe) >= @size
+        and board.pipes[pipe].queued.size == 0
+        and board.ends.is_closed(writing_end(pipe))
+    }
+  }
+
   for pipe in 0..board.pipes.size {
     if @left_to_write(pipe, board) == 0
         and @left_to_read(pipe, board) == 0
