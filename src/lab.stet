@@ -180,6 +180,7 @@ fn settle(edit board: Board) {
     invariant were_just_refused(board.pending[..at], board.capacity)
 
     reply = ask(board.pending[at].process, board.pending[at].attempt(board.capacity))
+    prove if reply is :would_block { were_just_refused(board.pending[..at + 1], board.capacity) }
     board.record_attempt(at, reply) catch Contradiction(_) { fail Trouble.contradiction }
     at = if reply is :would_block { at + 1 } else { 0 }
   }
