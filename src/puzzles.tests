@@ -65,6 +65,22 @@ test "after any orders, a puzzle is declared lost or the hints solve it" (
   if not was_lost { _ = solve(puzzle, edit board) }
 }
 
+// Generated moves exit so often that they seldom leave a puzzle open with many copies of its ends.
+test "the hints solve a puzzle from every point of a long detour that hasn't lost it" {
+  seed = each(0..40)
+  puzzle = puzzle_for(each(Topic.all), seed)
+  var board = puzzle.set_up(), rng = random.new(seed), was_lost = false
+  for _ in 0..40 {
+    _ = perform(edit board, moves.draw(edit rng).order(board) else break)
+    is_lost = standing(puzzle.goals, board) is :lost(_)
+    expect is_lost or not was_lost
+    was_lost = is_lost
+    if is_lost { continue }
+    var trial = copy board
+    with Children = Children.duplicate() { _ = solve(puzzle, edit trial) }
+  }
+}
+
 test "a topic's puzzles vary, and a seed repeats one" {
   topic = each(Topic.all)
   var different = List<Puzzle>()
