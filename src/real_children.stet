@@ -42,6 +42,10 @@ pub RealChildren is Children {
   }
 
   fn fork(edit self, parent: Str, child: Str, ends: [(Number, End)]) -> Children.fork {
+    claim if result is :forked(given) {
+      last RealChildren.start_copy returned started and started == given
+    }
+
     pid = @start_copy(parent, child, ends) catch e { return :failed(e) }
     :forked(pid)
   }
@@ -94,6 +98,10 @@ fn RealChildren.start_all(edit self, names: [Text], pipe_count: PipeCount) -> Li
 // parent can copy its own ends, so it starts a stand-in that has them under known numbers, and the
 // new process opens them there. The stand-in is gone before any pipe is touched again.
 fn RealChildren.start_copy(edit self, parent: Str, child: Str, ends: [(Number, End)]) -> Int {
+  claim if succeeds {
+    last RealChildren.start_one returned started and started == result
+  }
+
   // The stand-in has ended, or its ends would be spare ones that nobody can see.
   claim if succeeds {
     last RealChildren.exchange(_, name, call) returned :done
@@ -124,6 +132,8 @@ fn RealChildren.start_copy(edit self, parent: Str, child: Str, ends: [(Number, E
 
 // Returns its pid.
 fn RealChildren.start_one(edit self, name: Str, command: Command, inherited: [net.ConnId]) -> Int {
+  claim if succeeds { Running.receive returned _ }
+
   running = spawn(command, inherited)
 
   // Its first line says that it has taken up its ends.
