@@ -1,8 +1,9 @@
 # Pipes in Slow Motion
 
 A Linux tutor for students who can't see why a pipeline hangs. It starts real processes on real
-pipes. You order each read, write and close, predict what will happen, and then see what did. Its
-puzzles are stuck pipelines, generated around the mistakes that you keep making.
+pipes. You order each pipe, fork, dup2, read, write and close, predict what will happen, and then
+see what did. Its puzzles are pipelines to free or to wire up, generated around the mistakes that
+you keep making.
 
          writing ends: cat:4  sleep:4 ──────────────────────────────────────┐
     ┌── pipe a, which holds up to 65,536 bytes ─────────────────────────────▼┐
@@ -16,7 +17,8 @@ Build it with `stet build`, and run it in a UTF-8 terminal.
     tmp/main                                 # puzzles, chosen by your mistakes
     tmp/main --topic broken-pipe --seed 1    # the same puzzle for a whole class
     tmp/main sandbox --pipes 2               # three processes, 1 to 26 pipes and no goal
-    tmp/main progress                        # the eight topics, and how you're doing in each
+    tmp/main sandbox --alone                 # just sh, for you to wire up a pipeline
+    tmp/main progress                        # the nine topics, and how you're doing in each
 
 | Type | To |
 |-|-|
@@ -25,10 +27,17 @@ Build it with `stet build`, and run it in a UTF-8 terminal.
 | `cat fill 4 70000` | write that many bytes |
 | `cat close 4`, `cat exit` | close one end, or exit and so close them all |
 | `wc interrupt` | give up a blocked call, as a signal would make it |
+| `sh pipe` | make a pipe, whose ends get sh's two lowest free numbers |
+| `sh fork cat` | start cat, with a copy of all that sh has open |
+| `cat dup2 4 1` | make cat's 1 another copy of its end 4, and close whatever 1 was |
 | `hint`, `show`, `restart`, `skip`, `progress`, `help`, `quit` | steer the lesson |
 | `back` | take an order back, in place of a prediction |
 
 A count may have commas, as in `wc read 3 65,536`, in an order or a prediction.
+
+Each process has its own numbers, from 0 to 63. At first 0, 1 and 2 are the terminal, which isn't
+drawn, and which only a dup2 can replace. There can be 26 pipes and 8 processes, counting those that
+have exited. A child's name is one to seven lowercase letters.
 
 To solve the broken-pipe puzzle above, type `head read 3 20` and predict `20` and `blocks`. Then
 type `head exit` and predict `epipe`.
@@ -45,19 +54,30 @@ Your recent answers are kept in pipes-in-slow-motion/progress.json, under `$XDG_
     XDG_STATE_HOME="$HOME/students/maria" tmp/main
 
 ## How it works
-Each child is a copy of this program, which inherits its ends under the numbers in the picture. It
-uses them without blocking, so "blocked" means that the kernel has just answered EAGAIN, and never
-that a timer ran out. After each order, every blocked call is tried again, oldest first. The tutor
-waits as long as a child takes, and checks each reply against its own record of the pipe. The
-picture and the yes-or-no answers come from that record.
+Each child is a copy of this program, which holds real ends of the pipes in the picture. It uses
+them without blocking, so "blocked" means that the kernel has just answered EAGAIN, and never that a
+timer ran out. After each order, every blocked call is tried again, oldest first. The tutor waits as
+long as a child takes, and checks each reply against its own record of the pipe. The picture, the
+yes-or-no answers and the numbers of ends come from that record.
+
+For a fork, the parent starts a stand-in that inherits its ends. The tutor then starts the new
+process, which opens those ends through /proc, and the stand-in is gone before the next picture.
 
 A retried write fills the pipe's pages as one blocking write() would. When two writes are blocked on
 one pipe, the tutor can differ from blocking calls in two ways. The older goes first until it's done,
 where real writers tend to take turns. And they may share a page, where a sleeping write() would
 wait for one of its own.
 
-You can check the picture with `ls -l /proc/PID/fd`. There each open end also has a non-blocking
-twin with a higher number, which closes with it, and a closed end points at /dev/null.
+You can check the picture with `ls -l /proc/PID/fd`, which has the same ends of the same pipes. But
+its numbers and parents can differ from the tutor's:
+- Only the ends that the sandbox's or a puzzle's first processes began with have the picture's
+  numbers. Such a number points at /dev/null once every copy of its end is closed in that process.
+  An end that came from `pipe` or `fork` has whatever number was free.
+- A copy from `dup2` is an entry in the process's own table, and adds no descriptor. The real one
+  stays open, under its old number, until the process has closed its last copy.
+- Each real end has a twin under another number, which closes with it.
+- The real 0 and 1, and a twin of 1, are pipes to the tutor, and the real 2 is /dev/null.
+- Every process's real parent is the tutor, even after a `fork`.
 
 **Look, but don't open an end there,** as `cat /proc/PID/fd/3` would. The picture and the marks
 cover only the tutor's own processes, so that can make them wrong until the tutor notices, which is
@@ -72,9 +92,14 @@ Proved:
   Those totals grow by just what the children report, and bytes leave in the order that they came.
   No pipe has more bytes on record than its capacity. Each pipe is drawn once, from its own record.
 - End of input goes into the picture, is recorded for a read or is the right answer only when the
-  tutor's record has the pipe empty with every writing end closed.
-- The record begins with every end open. A close takes off just that process's one end, and an exit
-  just that process's ends, once the child is reported to have done it. No other order changes them.
+  tutor's record has the pipe empty with every copy of every writing end closed.
+- The first processes begin with one copy of every end. After that, the ends on record change only
+  once an order is reported done, and just as it says. A `pipe` gives its process the two ends of a
+  new pipe, under the lowest numbers that the record has free. A `fork` gives the child just the
+  parent's ends, under the same numbers. A `dup2` changes just its new number, a close takes off
+  just one number, and an exit just that process's ends.
+- A fork goes on record only after the new process has answered, and its parent has reported that
+  the stand-in is gone.
 - An order ends with the children answering EAGAIN for each call that's left blocked, and nothing is
   asked of them after that. In the record, a blocked read then has an empty pipe and an open writing
   end, and a blocked write has some bytes ahead of it and an open reading end. A write that fits in
@@ -82,7 +107,7 @@ Proved:
 - The right answer is `blocks` just when the process's call is still blocked. Otherwise it's the
   byte count, `eof`, `ok` or `epipe` of the reply that ended its latest call on that pipe. `ok` needs
   every byte in, and `epipe` every reading end closed. Only `interrupt` ends a call with no outcome.
-  A yes or a no is what the record says.
+  A yes or a no is what the record says, and a number of ends counts each copy in it once.
 - A prediction is marked and saved only after its order has been carried out, and by the record as
   the order left it. It gets a ✓ just when it's the right answer. An `ok` gets no mark if its write
   is left blocked, the record has room for the rest of it, and the order was that write or a read.
@@ -90,8 +115,11 @@ Proved:
   one acceptable reply, however long it takes.
 - A wait for a real child that's cut short, by a time limit of any length, is never taken for the
   child's reply or its exit.
-- A live process may use or close any end that it holds, unless it's blocked. A reply that agrees
+- A live process may use, copy or close any end that it holds, unless it's blocked. A `pipe` or a
+  `fork` is then refused just when it breaks a limit, or has a bad or used name. A reply that agrees
   with the record is never refused.
+- A wiring goal is met only if the writer has put enough bytes in a pipe through its 1, and that
+  pipe is empty with no writing end. The reader's part of the goal is only tested.
 - A mark joins its own topic's last eight. A topic with more recent mistakes has more tickets in the
   draw for the next puzzle, and every topic has at least one.
 
@@ -99,11 +127,14 @@ Checked on every read and write: that the kernel's reply agrees with the record.
 before every picture: that no child has died. If either check fails, the turn goes unmarked and the
 puzzle starts again. An outsider who uses a pipe isn't always noticed at once.
 
-Assumed: that every pipe has the capacity of one that the tutor makes and fills just before them.
+Assumed: that every pipe has the capacity of one that the tutor makes and fills as the puzzle starts.
 
 Only tested:
 - That the printed picture matches the real pipes, by /proc and FIONREAD after random orders. That
   with 1 to 26 pipes, each one's printed bytes and ends are its own, against a plain model.
+- That after random pipes, forks and dup2s, every copy is printed within 80 columns, and each real
+  process holds just the ends that it's shown with. That the terminal's numbers aren't free.
+- That no process outlives its puzzle or the tutor, even if it's stopped or the tutor is killed.
 - That the retried calls end as real blocking ones do, and leave as many bytes queued. The orders
   are random with one call blocked at a time, and chosen by hand with two.
 - That on real pipes, `ok` for a write is marked and saved as the printed picture says it should be.
@@ -111,10 +142,12 @@ Only tested:
 - That the wait for a real child outlasts its being stopped, whatever the call, and that the student
   is told of it. The longest stop is 12 seconds in real time. In simulated time it's 63 years, which
   outlasts any limit that Stet can set, or 23 hours during an exit.
-- That a killed child is noticed, and costs no mark.
+- That a killed child is noticed, and costs no mark, and nor does one that can't be started.
 - The tutor on a pseudo-terminal: editing, history, pasting, colors, Ctrl-C, Ctrl-D, Ctrl-Z and a
   closed window. How a half-typed line looks isn't tested.
-- That every puzzle can be solved by its hints, after any detour that hasn't lost it.
+- That every puzzle can be solved by its hints, after any detour that hasn't lost it, and that no
+  orders save one that has been declared lost. The detours are random, or chosen by hand.
+- That the first eight topics' seeds give the puzzles that they did before there was a ninth.
 - That a simulated student with one wrong belief gets mostly puzzles about it.
 - Which topic a mistake is put down to, reading orders and predictions, the wording of the feedback,
   drawing a ticket, and saving progress.
