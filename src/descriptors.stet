@@ -1,5 +1,4 @@
 // What each process has open, under its own numbers.
-import arrays
 import ./orders { End, Number, PipeCount, number_count, reading_end, writing_end }
 
 // `closed` remembers what the process last had there, so that an order on it can be explained.
@@ -159,8 +158,12 @@ pub fn Descriptors.fork(edit self, parent: Str, child: Str) {
   }
 
   // What the parent has closed, the child never had.
-  @tables[child] =
-    arrays.map(@tables[parent], slot => if slot is :closed(_) { Slot.unused } else { slot })
+  var slots = @tables[parent]
+  for edit slot in slots {
+    if slot is :closed(_) { slot = :unused }
+  }
+
+  @tables[child] = slots
 }
 
 pub fn Descriptors.dup2(edit self, process: Str, from: Number, to: Number) {

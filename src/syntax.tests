@@ -67,6 +67,8 @@ test "a closed end is named, and another process's copy is left alone" {
   _ = lab.perform(edit board, orders.close("cat", 4))
   expect complaint("cat write 4 x", board) == "cat has already closed 4, the writing end of pipe a."
   expect complaint("wc write 4 x", board) == ""
+  _ = lab.perform(edit board, orders.fork("cat", "kid"))
+  expect complaint("kid write 4 x", board).ends_with("kid:4 isn't open.")
 }
 
 test "a pipe needs two free numbers" {
