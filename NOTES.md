@@ -17,6 +17,8 @@ None.
 9. A process has an end only if it began with it, made it, copied it or got it at its fork, and
    hasn't closed it since. The real process holds just the pipe ends that I'm shown.
 10. No process outlives its puzzle or the tutor.
+11. An undo takes back just one order, and only one of mine.
+12. An undo never adds, removes or changes a mark.
 
 ## Other rules
 - A write with no reader fails with EPIPE, and its process lives on. The tutor says that SIGPIPE
@@ -43,7 +45,12 @@ None.
 - A wiring goal counts what a blocked, interrupted or broken write has put in. Its writer and reader
   are whichever processes get those names, whoever forks them.
 - A puzzle's processes end as soon as it's solved, lost or left, before the tutor waits for Enter.
-- Losing a puzzle counts as one mistake in its topic. Hints, restarts and skips cost nothing.
+- Losing a puzzle counts as one mistake in its topic. Hints, undos, restarts and skips cost nothing.
+  Losing it again after an undo is another mistake.
+- Only a line that's just `undo` is an undo. It names the order as I typed it, with U+FFFD for each
+  control character. It doesn't take back a hint, so my next hint is still an order to try.
+- If an undo's new processes can't start or die, or their pipes have another capacity or take other
+  amounts than the old ones did, the tutor says so and restarts the puzzle.
 - Each topic's last 8 answers count, including those in the sandbox. A topic has 1 + 4 × misses²
   tickets in the draw, or 3 while it's untried. Rightly expecting a write to finish at once isn't
   recorded.
