@@ -10,6 +10,7 @@ pub type Trouble =
   | died(process: Text)
   | contradiction
   | no_answer
+  | not_repeatable
 
 pub fn Trouble.message(self) -> Text {
   match self {
@@ -18,6 +19,7 @@ pub fn Trouble.message(self) -> Text {
     :died(process) => "{process} ended without being told to."
     :contradiction => "Something outside the tutor has used or held one of its pipes."
     :no_answer => "The tutor lost touch with its children."
+    :not_repeatable => "The new pipes didn't behave as the old ones had."
   }
 }
 

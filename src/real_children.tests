@@ -27,7 +27,7 @@ fn expect_all_right(steps: [ScriptStep], order: Order, predictions: [Text]) {
   with Children = RealChildren.new() {
     var board = lab.start(["ann"], 1)
     _ = lab.perform(edit board, orders.write("ann", 4, filler(10)))
-    turn.take_turn(edit board, order, "progress", _ => {})
+    expect turn.take_turn(edit board, order, "progress", _ => {})
   }
 
   expect Student.screen.count("✓") == predictions.size

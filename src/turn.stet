@@ -11,13 +11,13 @@ import ./student { Tone, say }
 const hidden_pages =
   "The bytes would fit, but Linux gives out room in whole pages, and can leave them part empty."
 
-// Does nothing if the student takes the order back.
+// Returns whether the order was carried out. Does nothing if the student withdraws it.
 pub fn take_turn(
   edit board: Board,
   order: Order,
   progress_file: Path,
   redraw: fn(Board) fails lab.Trouble,
-) {
+) -> Bool {
   // Nothing is marked or saved unless every child that was asked has answered.
   claim before give_feedback(_, _, _, _) { lab.perform returned _ }
   claim before progress.save(_, _) { lab.perform returned _ }
@@ -44,7 +44,7 @@ pub fn take_turn(
 
   var predictions = List<(Question, Answer)>()
   for question in quiz.questions(order, board) {
-    predictions.push((question, ask_prediction(question, board) else return))
+    predictions.push((question, ask_prediction(question, board) else return false))
   }
 
   events = lab.perform(edit board, order)  // allow(slow-guard): a board has only a few processes
@@ -62,6 +62,7 @@ pub fn take_turn(
   marks =
     predictions.filter_map(((question, guess)) => give_feedback(question, guess, order, board))
   progress.save(progress_file, marks)
+  true
 }
 
 fn ask_prediction(question: Question, board: Board) -> Answer? {

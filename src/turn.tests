@@ -18,7 +18,7 @@ fn with_wc_blocked() -> Board {
 test "a wrong prediction is explained and remembered, and a typo is asked again" {
   var board = with_wc_blocked()
   Student.lines = ["oef", "eof"]
-  take_turn(edit board, orders.exit("cat"), "progress", _ => {})
+  expect take_turn(edit board, orders.exit("cat"), "progress", _ => {})
   expect Student.screen.lines() == [
     "wc is blocked reading up to 9 bytes from pipe a. What next?",
     "Answer blocks, eof, or the number of bytes that it gets.",
@@ -35,7 +35,7 @@ test "a wrong prediction is explained and remembered, and a typo is asked again"
 test "an order that's taken back does nothing" {
   var board = with_wc_blocked()
   Student.lines = ["blocks", "back"]
-  take_turn(edit board, orders.write("cat", 4, orders.filler(3)), "progress", _ => {})
+  expect not take_turn(edit board, orders.write("cat", 4, orders.filler(3)), "progress", _ => {})
   expect board.pipes[0].written == 0 and progress.load("progress").recent.is_empty()
 }
 
@@ -43,15 +43,16 @@ test "a right prediction stays right when each reply takes an hour" {
   var board = with_wc_blocked()
   Children.delays = [1h, 1h, 1h]
   Student.lines = ["ok", "3"]
-  take_turn(edit board, orders.write("cat", 4, orders.filler(3)), "progress", _ => {})
+  expect take_turn(edit board, orders.write("cat", 4, orders.filler(3)), "progress", _ => {})
   expect Student.screen.count("✓") == 2 and Children.delays.is_empty()
 }
 
 test "late and lost replies never make a right prediction wrong" {
   var board = with_wc_blocked()
   Student.lines = ["ok", "3"]
+  order = orders.write("cat", 4, orders.filler(3))
   simulate(() => {
-    take_turn(edit board, orders.write("cat", 4, orders.filler(3)), "progress", _ => {}) catch _ {}
+    _ = take_turn(edit board, order, "progress", _ => {}) catch _ {}
   })
 
   expect not Student.screen.contains("✗")

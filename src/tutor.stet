@@ -1,7 +1,9 @@
 // The lesson: sets puzzles, and takes the student's orders until each is solved.
+import printf
 import random
 import ./board { Board }
 import ./goals { Standing, standing }
+import ./journal { Journal }
 import ./lab
 import ./orders { Order, PipeCount, all_ends }
 import ./picture
@@ -27,6 +29,7 @@ const help = """
   Each process has its own numbers, 0 to 63. At first, 0 to 2 are the terminal.
   When several processes are blocked on one pipe, the first to block goes first.
   A full pipe gets its room back a page at a time, which is usually 4,096 bytes.
+  Type undo to take back your last order, and again for the one before.
   You can also type hint, show, restart, skip, progress, help or quit.
   """
 
@@ -88,7 +91,7 @@ type Ending = again | move_on
 
 // Plays one attempt, with new children. The sandbox is a puzzle with no topic and no goals.
 fn play(puzzle: Puzzle, topic: Topic?, progress_file: Path) -> Ending {
-  var board = puzzle.set_up(), has_had_hint = false
+  var board = puzzle.set_up(), journal = Journal.new(), has_had_hint = false
   say(puzzle.story)
   show(puzzle, board)
   say("Type an order, or else help, hint or quit.")
@@ -101,13 +104,16 @@ fn play(puzzle: Puzzle, topic: Topic?, progress_file: Path) -> Ending {
       "progress" => say(progress.load(progress_file).report())
       "restart" => return :again
       "skip" => return :move_on
+      "undo" => undo(puzzle, edit journal, edit board) catch lab.Trouble(trouble) {
+        return give_up(trouble.message())
+      }
       "hint" => {
         say(hint(puzzle, topic, board, has_had_hint))
         has_had_hint = true
       }
       else => {
         order = understand(line, board) else continue
-        turn.take_turn(
+        was_carried_out = turn.take_turn(
           edit board,
           order,
           progress_file,
@@ -116,6 +122,8 @@ fn play(puzzle: Puzzle, topic: Topic?, progress_file: Path) -> Ending {
           return give_up("{trouble.message()} Your prediction wasn't marked.")
         }
 
+        if not was_carried_out { continue }
+        journal.record(line, order, board)
         about = topic else continue
         if judge(standing(puzzle.goals, board), about, progress_file) is some(ending) {
           return ending
@@ -123,6 +131,14 @@ fn play(puzzle: Puzzle, topic: Topic?, progress_file: Path) -> Ending {
       }
     }
   }
+}
+
+const nothing_to_undo = "Nothing to undo."
+
+fn undo(puzzle: Puzzle, edit journal: Journal, edit board: Board) {
+  line = journal.undo(puzzle, edit board) else return say(nothing_to_undo)
+  say("Took back: {printf.replace_control_chars(line)}")
+  show(puzzle, board)
 }
 
 fn give_up(why: Str) -> Ending {

@@ -1,5 +1,6 @@
 import system { FakeDisk }
-import ./fake_children { FakeChildren }
+import ./board { Process }
+import ./fake_children { FakeChildren, fake_capacity }
 import ./fake_student { FakeStudent }
 import ./lab { Children }
 import ./student { Student }
@@ -9,7 +10,7 @@ with Children = FakeChildren {},
   Fs, Disk, FileInfo, FileControl = FakeDisk.new()
 
 fn lesson(topic: Topic?, lines: Str) -> Text {
-  Student.lines = lines.split(';').map(line => copy line)
+  Student.lines = lines.split(';').map(line => copy line.trim())
   expect run_puzzles(topic, 1, "progress") fails student.Left {}
   Student.screen
 }
@@ -99,4 +100,78 @@ test "a child that can't be started marks nothing, and starts the sandbox again"
   screen = alone("sh pipe; sh fork kid; 2;")
   expect screen.contains("Your prediction wasn't marked.") and not screen.contains("kid:4")
   expect Children.start.calls.size == 2 and progress.load("progress").recent.is_empty()
+}
+
+fn in_sandbox(lines: Str) -> Text {
+  Student.lines = lines.split(';').map(line => copy line.trim())
+  expect run_sandbox(1, "progress") fails student.Left {}
+  Student.screen
+}
+
+// Returns what the tutor said to each line that was typed at `order>`, up to its next prompt.
+fn replies(screen: Str, line: Str) -> List<Text> {
+  parts = screen.split_text("order> {line}\n").list()
+  parts[1..].map(part => copy part.cut_text("order> ").0)
+}
+
+test "an undo takes back the last order, and then there's nothing to undo" {
+  screen = in_sandbox("show; undo; ann read 3 5; blocks; undo; undo")
+  first_picture = replies(screen, "show")[0]
+  expect replies(screen, "undo")
+    == ["Nothing to undo.\n", "Took back: ann read 3 5\n{first_picture}", "Nothing to undo.\n"]
+  expect Children.start.calls.size == 2
+}
+
+test "undoing an interrupt gives the call back its place in the line" {
+  screen = in_sandbox(
+    "ann read 3 5; blocks; bob read 3 2; blocks; blocks; ann interrupt; undo;"
+      + "eve write 4 hello; ok; 5; blocks"
+  )
+  expect screen.count("✓") == 6 and screen.contains("ann's read returned 5 bytes: hello")
+}
+
+test "an undo passes over refused and withdrawn orders, and other words" {
+  screen = in_sandbox(
+    "ann read 3 5; blocks; ann close 4; bob close 4; back; hint; show; help; progress;; oops; undo"
+  )
+  expect replies(screen, "undo")[0].starts_with("Took back: ann read 3 5\n")
+}
+
+test "a mark outlasts its order's undo, and the order is marked again" {
+  screen = in_sandbox("ann read 3 5; eof; progress; undo; progress; ann read 3 5; blocks")
+  reports = replies(screen, "progress")
+  expect reports[0] == reports[1] and reports[1].count("✗") == 1
+  recent = progress.load("progress").recent
+  expect recent.keys() == [:own_writer] and recent[:own_writer] == [false, true]
+}
+
+test "neither a puzzle's opening nor an order from before a restart can be undone" {
+  screen = lesson(:wiring, "undo; sh fork kid; 2; restart; undo")
+  expect screen.contains("These calls built it") and screen.contains("kid:4")
+  expect replies(screen, "undo") == ["Nothing to undo.\n", "Nothing to undo.\n"]
+}
+
+test "a process can be named undo" {
+  screen = alone("sh fork undo; undo pipe; undo")
+  expect screen.contains("undo made pipe a") and screen.contains("Took back: undo pipe\n")
+}
+
+test "undo isn't a prediction" {
+  screen = in_sandbox("ann write 4 hi; ok; bob read 3 5; undo; 2")
+  expect screen.contains("or type back.") and screen.count("✓") == 2
+  expect not screen.contains("Took back") and not screen.contains("Nothing to undo")
+}
+
+test "an undo names the order as it was typed, but prints no control character" {
+  screen = in_sandbox("ann fill 4 10; ok; ann write 4 a\u{1b}b; ok; undo; undo")
+  expect replies(screen, "undo").map(reply => copy reply.cut('\n').0)
+    == ["Took back: ann write 4 a\u{fffd}b", "Took back: ann fill 4 10"]
+}
+
+test "an undo whose children can't start begins the sandbox again" {
+  Children.start.answer_next(:started([Process { name: "sh", pid: 1 }], fake_capacity))
+  Children.start.answer_next(each(:failed(:cannot_start("no room")), :timed_out, :malformed))
+  screen = alone("sh pipe; undo;; undo")
+  expect screen.contains("Press Enter for a fresh start") and not screen.contains("Took back")
+  expect screen.count("sh is alone") == 2 and screen.contains("Nothing to undo.")
 }
