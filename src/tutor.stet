@@ -2,7 +2,7 @@
 import printf
 import random
 import ./board { Board }
-import ./goals { Standing, standing }
+import ./goals { standing }
 import ./journal { Journal }
 import ./lab
 import ./orders { Order, PipeCount, all_ends }
@@ -125,8 +125,21 @@ fn play(puzzle: Puzzle, topic: Topic?, progress_file: Path) -> Ending {
         if not was_carried_out { continue }
         journal.record(line, order, board)
         about = topic else continue
-        if judge(standing(puzzle.goals, board), about, progress_file) is some(ending) {
-          return ending
+        match standing(puzzle.goals, board) {
+          :open(_) => {}
+          :solved => {
+            say("Solved!", :good)
+            say(about.rule)
+            return :move_on
+          }
+          :lost(why) => {
+            lose(why, about, progress_file)
+            begin_pause("Press Enter for another try, or type undo or quit.")
+            if student.ask("next> ") != "undo" { return :again }
+            undo(puzzle, edit journal, edit board) catch lab.Trouble(trouble) {
+              return give_up(trouble.message())
+            }
+          }
         }
       }
     }
@@ -175,28 +188,21 @@ fn hint(puzzle: Puzzle, topic: Topic?, board: Board, has_had_hint: Bool) -> Text
   "{about.rule}\nType hint again for an order to try."
 }
 
-// Ends the attempt if the puzzle is solved or lost. Losing counts as a mistake in its topic.
-fn judge(state: Standing, topic: Topic, progress_file: Path) -> Ending? {
-  match state {
-    :open(_) => none
-    :solved => {
-      say("Solved!", :good)
-      say(topic.rule)
-      :move_on
-    }
-    :lost(why) => {
-      say("This can't be finished now.", :bad)
-      say(why)
-      progress.save(progress_file, [Mark { topic, is_right: false }])
-      pause("another try")
-      :again
-    }
-  }
+// Losing counts as a mistake in the puzzle's topic, even if the order is then taken back.
+fn lose(why: Str, topic: Topic, progress_file: Path) {
+  say("This can't be finished now.", :bad)
+  say(why)
+  progress.save(progress_file, [Mark { topic, is_right: false }])
 }
 
-// Comes between two attempts. The student may stay away for long, so no child is left waiting.
+// Comes between two attempts.
 fn pause(coming: Str) {
+  begin_pause("Press Enter for {coming}, or type quit.")
+  while student.ask("next> ") == "undo" { say(nothing_to_undo) }
+}
+
+// The student may stay away for long, so no child is left waiting.
+fn begin_pause(offer: Str) {
   lab.stop()
-  say("Press Enter for {coming}, or type quit.")
-  _ = student.ask("next> ")
+  say(offer)
 }

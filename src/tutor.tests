@@ -175,3 +175,35 @@ test "an undo whose children can't start begins the sandbox again" {
   expect screen.contains("Press Enter for a fresh start") and not screen.contains("Took back")
   expect screen.count("sh is alone") == 2 and screen.contains("Nothing to undo.")
 }
+
+test "an undo takes back the order that lost a puzzle, and the mistake stays" {
+  screen = lesson(:broken_pipe, "head read 3 1; 1; blocks; show; head exit; epipe; undo; undo")
+  expect screen.contains(
+    "Press Enter for another try, or type undo or quit.\nnext> undo\n"
+      + "Took back: head exit\n{replies(screen, "show")[0]}order> "
+  )
+  expect replies(screen, "undo")[0].starts_with("Took back: head read 3 1\n")
+  expect not screen.contains("afresh") and not screen.contains("✗")
+  expect progress.load("progress").misses(:broken_pipe) == 1
+}
+
+test "losing again after an undo is another mistake, and Enter leaves nothing to undo" {
+  screen = lesson(:broken_pipe, "head exit; epipe; undo; head exit; epipe;; undo")
+  expect screen.contains("afresh") and replies(screen, "undo") == ["Nothing to undo.\n"]
+  expect progress.load("progress").recent[:broken_pipe] == [true, false, true, false]
+}
+
+test "there's nothing to undo once a puzzle is solved or skipped, and the pause goes on" {
+  ending = each("head read 3 20; 20; blocks; head exit; epipe", "head read 3 1; 1; blocks; skip")
+  screen = lesson(:broken_pipe, "{ending}; undo; undo;")
+  refusals = "next> undo\nNothing to undo.\n".repeat(2)
+  expect screen.contains("another puzzle, or type quit.\n{refusals}next> \n\nPuzzle 2")
+}
+
+test "there's nothing to undo at the pause after a child's death" {
+  Children.ask.answer_next(:replied(:done))
+  Children.ask.answer_next(:failed(:died("sh")))
+  screen = alone("sh pipe; sh pipe;undo;")
+  expect screen.contains("fresh start, or type quit.\nnext> undo\nNothing to undo.\nnext> \n")
+  expect Children.start.calls.size == 2
+}
