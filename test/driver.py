@@ -4,6 +4,7 @@ import fcntl
 import os
 import re
 import select
+import shutil
 import signal
 import subprocess
 import termios
@@ -51,6 +52,44 @@ class Tutor:
     def quit(self):
         self.send("quit")
         assert self.process.wait(60) == 0
+
+
+def new_student(*arguments):
+    shutil.rmtree("state", ignore_errors=True)
+    return Tutor(*arguments or ("sandbox", "--alone"))
+
+
+def play(tutor, turns):
+    """Each turn is an order, and then its predictions in brackets. Returns the last one's output."""
+    for turn in turns.split("; "):
+        line, _, bracket = turn.partition(" [")
+        predictions = re.findall(r"\w+", bracket)
+        output = tutor.type(line)
+        for prediction in predictions:
+            assert output.endswith("predict> "), (turn, output)
+            output = tutor.type(prediction)
+        assert " pid " in output and output.count("✓ Right") == len(predictions), (turn, output)
+    return output
+
+
+def real_ends(pid):
+    """Returns the pipes that a process has open, as (inode, whether it's the writing end)."""
+    found = set()
+    for path in Path(f"/proc/{pid}/fd").glob("*"):
+        if os.readlink(path).startswith("pipe:"):
+            found.add((os.readlink(path), bool(os.lstat(path).st_mode & 0o200)))
+    return found
+
+
+def children(pid):
+    return {int(child) for path in Path(f"/proc/{pid}/task").glob("*/children")
+            for child in path.read_text().split()}
+
+
+def lesson_ends(tutor, name):
+    """Leaves out the pipes by which the tutor talks to its children."""
+    own = {inode for inode, _ in real_ends(tutor.process.pid)}
+    return {end for end in real_ends(tutor.pids[name]) if end[0] not in own}
 
 
 def queued_bytes(pid, descriptor):

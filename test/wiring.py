@@ -7,27 +7,7 @@ import resource
 import signal
 from pathlib import Path
 
-from driver import Tutor, stop, wait_until_gone
-
-
-def real_ends(pid):
-    """Returns the pipes that a process has open, as (inode, whether it's the writing end)."""
-    found = set()
-    for path in Path(f"/proc/{pid}/fd").glob("*"):
-        if os.readlink(path).startswith("pipe:"):
-            found.add((os.readlink(path), bool(os.lstat(path).st_mode & 0o200)))
-    return found
-
-
-def children(pid):
-    return {int(child) for path in Path(f"/proc/{pid}/task").glob("*/children")
-            for child in path.read_text().split()}
-
-
-def lesson_ends(tutor, name):
-    """Leaves out the pipes by which the tutor talks to its children."""
-    own = {inode for inode, _ in real_ends(tutor.process.pid)}
-    return {end for end in real_ends(tutor.pids[name]) if end[0] not in own}
+from driver import Tutor, children, lesson_ends, real_ends, stop, wait_until_gone
 
 
 def holds(path, ends):

@@ -2,30 +2,11 @@
 """Plays worked lessons about pipe, fork and dup2 on real processes, predicting rightly each time."""
 import os
 import re
-import shutil
 import signal
 import time
 from pathlib import Path
 
-from driver import Tutor, stop, wait_until_gone
-
-
-def new_student(*arguments):
-    shutil.rmtree("state", ignore_errors=True)
-    return Tutor(*arguments or ("sandbox", "--alone"))
-
-
-def play(tutor, turns):
-    """Each turn is an order, and then its predictions in brackets. Returns the last one's output."""
-    for turn in turns.split("; "):
-        line, _, bracket = turn.partition(" [")
-        predictions = re.findall(r"\w+", bracket)
-        output = tutor.type(line)
-        for prediction in predictions:
-            assert output.endswith("predict> "), (turn, output)
-            output = tutor.type(prediction)
-        assert " pid " in output and output.count("✓ Right") == len(predictions), (turn, output)
-    return output
+from driver import new_student, play, stop, wait_until_gone
 
 
 def picture(tutor):
