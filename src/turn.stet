@@ -42,6 +42,9 @@ pub fn take_turn(
     after lab.perform(_, _) returned _ { progress.save returned _ }
   }
 
+  claim if succeeds { result == (lab.perform returned _) }
+  claim before lab.perform(_, done) { done == order }
+
   var predictions = List<(Question, Answer)>()
   for question in quiz.questions(order, board) {
     predictions.push((question, ask_prediction(question, board) else return false))

@@ -91,6 +91,26 @@ type Ending = again | move_on
 
 // Plays one attempt, with new children. The sandbox is a puzzle with no topic and no goals.
 fn play(puzzle: Puzzle, topic: Topic?, progress_file: Path) -> Ending {
+  // Only an order that the student typed in this attempt, and that was carried out, can be undone.
+  claim before Journal.record(_, line, order, _) {
+    last understand(typed, _) returned some(understood)
+      and typed == line
+      and understood == order
+      and last turn.take_turn(_, taken, _, _) returned true
+      and taken == order
+  }
+
+  // No such order is left out, or an undo would take it back along with the one before.
+  claim before undo(_, _, _) {
+    Journal.record.calls.size == turn.take_turn.calls.count(call => call.result == true)
+  }
+
+  // Nothing is taken back unless the student has just asked for it, and then only once.
+  claim before undo(_, _, _) {
+    last student.ask returned "undo"
+      and undo.calls.size < student.ask.calls.count(call => call.result == "undo")
+  }
+
   var board = puzzle.set_up(), journal = Journal.new(), has_had_hint = false
   say(puzzle.story)
   show(puzzle, board)
@@ -149,6 +169,12 @@ fn play(puzzle: Puzzle, topic: Topic?, progress_file: Path) -> Ending {
 const nothing_to_undo = "Nothing to undo."
 
 fn undo(puzzle: Puzzle, edit journal: Journal, edit board: Board) {
+  claim Journal.undo.calls.size == 1
+
+  // No mark is saved, and no file is used in any other way, except to start the children.
+  claim never uses progress.save
+  claim never uses files except [lab.Children]
+
   line = journal.undo(puzzle, edit board) else return say(nothing_to_undo)
   say("Took back: {printf.replace_control_chars(line)}")
   show(puzzle, board)
