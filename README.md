@@ -31,7 +31,8 @@ Build it with `stet build`, and run it in a UTF-8 terminal.
 | `sh fork cat` | start cat, with a copy of all that sh has open |
 | `cat dup2 4 1` | make cat's 1 another copy of its end 4, and close whatever 1 was |
 | `hint`, `show`, `restart`, `skip`, `progress`, `help`, `quit` | steer the lesson |
-| `back` | take an order back, in place of a prediction |
+| `back` | withdraw an order, in place of a prediction |
+| `undo` | take back the last order that was carried out |
 
 A count may have commas, as in `wc read 3 65,536`, in an order or a prediction.
 
@@ -41,6 +42,12 @@ have exited. A child's name is one to seven lowercase letters.
 
 To solve the broken-pipe puzzle above, type `head read 3 20` and predict `20` and `blocks`. Then
 type `head exit` and predict `epipe`.
+
+`undo` works at `order>` in every puzzle and sandbox, and at the pause after you've lost a puzzle.
+It shows the picture as it was before your last order, but with new pids. Each further `undo` takes
+back the order before, as far as this attempt's first picture, and there's no redo. It costs nothing,
+and your marks stay, including the mistake for a loss. An order that you give again is predicted and
+marked like any other.
 
 Linux gives out a pipe's room in whole pages, which the picture doesn't show. So a write can be left
 blocked although the picture after your order has room for the rest of it. If you predicted `ok`,
@@ -62,6 +69,10 @@ yes-or-no answers and the numbers of ends come from that record.
 
 For a fork, the parent starts a stand-in that inherits its ends. The tutor then starts the new
 process, which opens those ends through /proc, and the stand-in is gone before the next picture.
+
+A real read, close or exit can't be reversed. So an undo ends the processes, sets the puzzle up on new
+ones and silently repeats your earlier orders. That takes about as long as carrying them out did: a
+blink in a puzzle, but some seconds after hundreds of orders that each move a pipeful.
 
 A retried write fills the pipe's pages as one blocking write() would. When two writes are blocked on
 one pipe, the tutor can differ from blocking calls in two ways. The older goes first until it's done,
@@ -120,12 +131,20 @@ Proved:
   with the record is never refused.
 - A wiring goal is met only if the writer has put enough bytes in a pipe through its 1, and that
   pipe is empty with no writing end. The reader's part of the goal is only tested.
+- An order can be undone just if you typed it in this attempt and it was carried out. Each `undo`
+  that you type takes back at most one, the latest. It sets the puzzle up again, and carries out
+  each of the others once, in order. With nothing to undo, it touches no child. That this brings
+  back the same picture is only tested.
+- An undo saves no mark, and uses no file except to start its children.
 - A mark joins its own topic's last eight. A topic with more recent mistakes has more tickets in the
   draw for the next puzzle, and every topic has at least one.
 
 Checked on every read and write: that the kernel's reply agrees with the record. Checked then and
 before every picture: that no child has died. If either check fails, the turn goes unmarked and the
 puzzle starts again. An outsider who uses a pipe isn't always noticed at once.
+
+Checked on every undo: that the new pipes have the old ones' capacity, and have taken as many bytes
+as those had after each repeated order. If not, the puzzle starts again.
 
 Assumed: that every pipe has the capacity of one that the tutor makes and fills as the puzzle starts.
 
@@ -134,6 +153,8 @@ Only tested:
   with 1 to 26 pipes, each one's printed bytes and ends are its own, against a plain model.
 - That after random pipes, forks and dup2s, every copy is printed within 80 columns, and each real
   process holds just the ends that it's shown with. That the terminal's numbers aren't free.
+- That an undo brings back the picture, the goals and the real ends and bytes, and that later orders
+  go as if the undone one had never been given. Which prompts and pauses take `undo`.
 - That no process outlives its puzzle or the tutor, even if it's stopped or the tutor is killed.
 - That the retried calls end as real blocking ones do, and leave as many bytes queued. The orders
   are random with one call blocked at a time, and chosen by hand with two.
