@@ -45,9 +45,9 @@ type `head exit` and predict `epipe`.
 
 `undo` works at `order>` in every puzzle and sandbox, and at the pause after you've lost a puzzle.
 It shows the picture as it was before your last order, but with new pids. Each further `undo` takes
-back the order before, as far as this attempt's first picture, and there's no redo. It costs nothing,
-and your marks stay, including the mistake for a loss. An order that you give again is predicted and
-marked like any other.
+back the order before, as far as this attempt's first picture, and there's no redo. It costs
+nothing, and your marks stay, including the mistake for a loss. An order that you give again is
+predicted and marked like any other.
 
 Linux gives out a pipe's room in whole pages, which the picture doesn't show. So a write can be left
 blocked although the picture after your order has room for the rest of it. If you predicted `ok`,
@@ -70,9 +70,9 @@ yes-or-no answers and the numbers of ends come from that record.
 For a fork, the parent starts a stand-in that inherits its ends. The tutor then starts the new
 process, which opens those ends through /proc, and the stand-in is gone before the next picture.
 
-A real read, close or exit can't be reversed. So an undo ends the processes, sets the puzzle up on new
-ones and silently repeats your earlier orders. That takes about as long as carrying them out did: a
-blink in a puzzle, but some seconds after hundreds of orders that each move a pipeful.
+A real read, close or exit can't be reversed. So an undo ends the processes, sets the puzzle up on
+new ones and silently repeats your earlier orders. That takes about as long as carrying them out
+did: a blink in a puzzle, but some seconds after hundreds of orders that each move a pipeful.
 
 A retried write fills the pipe's pages as one blocking write() would. When two writes are blocked on
 one pipe, the tutor can differ from blocking calls in two ways. The older goes first until it's done,
@@ -131,11 +131,11 @@ Proved:
   with the record is never refused.
 - A wiring goal is met only if the writer has put enough bytes in a pipe through its 1, and that
   pipe is empty with no writing end. The reader's part of the goal is only tested.
-- An order can be undone just if you typed it in this attempt and it was carried out. Each `undo`
-  that you type takes back at most one, the latest. It sets the puzzle up again, and carries out
-  each of the others once, in order. With nothing to undo, it touches no child. That this brings
-  back the same picture is only tested.
-- An undo saves no mark, and uses no file except to start its children.
+- Only orders that you typed in this attempt, and that were carried out, are noted for `undo`. Each
+  `undo` that you type takes back at most one, the latest noted. It sets the puzzle up again, and
+  carries out each of the others once, in order. With none noted, it touches no child. That the
+  notes last all through the attempt, and that the same picture comes back, is only tested.
+- An undo saves no mark, and uses no file except to run its children.
 - A mark joins its own topic's last eight. A topic with more recent mistakes has more tickets in the
   draw for the next puzzle, and every topic has at least one.
 
