@@ -95,49 +95,52 @@ cover only the tutor's own processes, so that can make them wrong until the tuto
 when a reply contradicts its record.
 
 ## What's proved, and what's tested
-The proofs are about the tutor's record of the pipes, and its dealings with the children. They stop
-at a child's reply on one side, and at the text that's typed or printed on the other.
+The tutor keeps a record of the pipes, from which it draws the picture and takes the right answers.
+The proofs are about that record, and the tutor's dealings with its children. They don't cover what
+a child really does, the text that's typed or printed, or the writing of the progress file. So a
+"right answer" below is the record's. As described above, it can differ from Linux's when several
+writes are blocked on one pipe, or when an outsider uses it.
 
 Proved:
-- The bytes that go into a pipe's picture, drawn or counted, number those written minus those read.
-  Those totals grow by just what the children report, and bytes leave in the order that they came.
-  No pipe has more bytes on record than its capacity. Each pipe is drawn once, from its own record.
-- End of input goes into the picture, is recorded for a read or is the right answer only when the
-  tutor's record has the pipe empty with every copy of every writing end closed.
-- The first processes begin with one copy of every end. After that, the ends on record change only
-  once an order is reported done, and just as it says. A `pipe` gives its process the two ends of a
-  new pipe, under the lowest numbers that the record has free. A `fork` gives the child just the
-  parent's ends, under the same numbers. A `dup2` changes just its new number, a close takes off
-  just one number, and an exit just that process's ends.
-- A fork goes on record only after the new process has answered, and its parent has reported that
-  the stand-in is gone.
-- An order ends with the children answering EAGAIN for each call that's left blocked, and nothing is
-  asked of them after that. In the record, a blocked read then has an empty pipe and an open writing
-  end, and a blocked write has some bytes ahead of it and an open reading end. A write that fits in
-  an empty pipe is never left waiting. That any other pipe has no room is the kernel's word alone.
-- The right answer is `blocks` just when the process's call is still blocked. Otherwise it's the
-  byte count, `eof`, `ok` or `epipe` of the reply that ended its latest call on that pipe. `ok` needs
-  every byte in, and `epipe` every reading end closed. Only `interrupt` ends a call with no outcome.
-  A yes or a no is what the record says, and a number of ends counts each copy in it once.
-- A prediction is marked and saved only after its order has been carried out, and by the record as
-  the order left it. It gets a ✓ just when it's the right answer. An `ok` gets no mark if its write
-  is left blocked, the record has room for the rest of it, and the order was that write or a read.
-  Any other prediction gets a ✗. The marks that were given are saved, and no others. A read has just
-  one acceptable reply, however long it takes.
-- A wait for a real child that's cut short, by a time limit of any length, is never taken for the
-  child's reply or its exit.
-- A live process may use, copy or close any end that it holds, unless it's blocked. A `pipe` or a
-  `fork` is then refused just when it breaks a limit, or has a bad or used name. A reply that agrees
-  with the record is never refused.
-- A wiring goal is met only if the writer has put enough bytes in a pipe through its 1, and that
-  pipe is empty with no writing end. The reader's part of the goal is only tested.
-- Only orders that you typed in this attempt, and that were carried out, are noted for `undo`. Each
-  `undo` that you type takes back at most one, the latest noted. It sets the puzzle up again, and
-  carries out each of the others once, in order. With none noted, it touches no child. That the
-  notes last all through the attempt, and that the same picture comes back, is only tested.
-- An undo saves no mark, and uses no file except to run its children.
-- A mark joins its own topic's last eight. A topic with more recent mistakes has more tickets in the
-  draw for the next puzzle, and every topic has at least one.
+- **Bytes.** Each pipe is drawn once, with as many bytes as were written minus those read, and never
+  more than it can hold. Those totals grow only by what a child has reported. Bytes leave in the
+  order that they came.
+- **End of input** is drawn, given to a read or the right answer only when the pipe is empty and
+  every copy of every writing end is closed.
+- **Ends** change only once an order is reported done, and just as it says:
+  - The first processes begin with one copy of every end, before a puzzle closes any.
+  - A `pipe` gives its process the two ends of a new pipe, under its lowest free numbers.
+  - A `fork` gives the child just its parent's ends, under the same numbers. It counts as done once
+    the child has answered and the stand-in is reported gone.
+  - A `dup2` changes just its new number, a `close` just one number, and an `exit` just that
+    process's ends.
+- **Allowed orders.** A live process that isn't blocked may use, copy or close any end that it
+  holds. Its `pipe` or `fork` is refused only for breaking a limit, or for a bad or used name.
+- **Blocking.** A call is left blocked only if the kernel has just answered EAGAIN for it. A blocked
+  read has an empty pipe and an open writing end. A blocked write has bytes ahead of it and an open
+  reading end. A write that fits in an empty pipe never waits. That any other pipe has no room is
+  the kernel's word alone.
+- **Slow children.** No time limit can stand in for a child's reply or its exit. The record allows a
+  read just one reply, however long it takes. No reply that agrees with the record is refused.
+- **The right answer** is `blocks` just when the call is still blocked. Otherwise it's how the call
+  ended: a byte count, `eof`, `ok` or `epipe`. `ok` needs every byte in, and `epipe` every reading
+  end closed. Only `interrupt` ends a call in any other way. A yes or a no follows the record, and a
+  number of ends counts each copy once.
+- **Marks.** A prediction is marked only after its order has been carried out. The right answer gets
+  a ✓ and any other a ✗, with one exception. An `ok` gets no mark if its write is left blocked, the
+  picture has room for the rest of it, and the order was that write or a read.
+- **Saved mistakes.** An order's predictions save a mistake just when one of them gets a ✗. That each
+  is saved just once, and that a ✓ is saved at all, is only tested. The ✓ for a write that finishes
+  at once isn't saved.
+- **The next puzzle.** A saved mark joins its own topic's last eight. A topic with more mistakes
+  among those has more tickets in the draw, and every topic has at least one.
+- **A wiring goal** is met only if the writer has put enough bytes in a pipe through its 1, and that
+  pipe is empty with no writing end. The reader's part, the other kinds of goal, and when the tutor
+  says "Solved!" are only tested.
+- **Undo.** An order is noted for `undo` only if you typed it and it was carried out. Each `undo`
+  takes back at most one, the latest noted. It sets the puzzle up again, and repeats the others once
+  each, in order. With none noted, it touches no child. It never saves or changes a mark. That the
+  notes hold just this attempt's orders, and that the same picture comes back, is only tested.
 
 Checked on every read and write: that the kernel's reply agrees with the record. Checked then and
 before every picture: that no child has died. If either check fails, the turn goes unmarked and the
@@ -156,8 +159,11 @@ Only tested:
 - That an undo brings back the picture, the goals and the real ends and bytes, and that later orders
   go as if the undone one had never been given. Which prompts and pauses take `undo`.
 - That no process outlives its puzzle or the tutor, even if it's stopped or the tutor is killed.
-- That the retried calls end as real blocking ones do, and leave as many bytes queued. The orders
-  are random with one call blocked at a time, and chosen by hand with two.
+- That the retried calls end as real blocking ones do, and leave as many bytes queued, apart from
+  the two differences above. The orders are random with one call blocked at a time, and chosen by
+  hand with two.
+- That the call that has been blocked longest goes first. With three blocked writes, a small one can
+  pass an older one (REVIEWS.md).
 - That on real pipes, `ok` for a write is marked and saved as the printed picture says it should be.
 - Which questions an order raises, against a plain model of blocking calls.
 - That the wait for a real child outlasts its being stopped, whatever the call, and that the student
@@ -168,6 +174,7 @@ Only tested:
   closed window. How a half-typed line looks isn't tested.
 - That every puzzle can be solved by its hints, after any detour that hasn't lost it, and that no
   orders save one that has been declared lost. The detours are random, or chosen by hand.
+- That losing a puzzle counts as one mistake, which stays after an undo.
 - That the first eight topics' seeds give the puzzles that they did before there was a ninth.
 - That a simulated student with one wrong belief gets mostly puzzles about it.
 - Which topic a mistake is put down to, reading orders and predictions, the wording of the feedback,
