@@ -389,12 +389,15 @@ pub fn Board.record_attempt(edit self, at: Size, reply: Reply) {
   }
 
   // A call goes from pending to the history just when the reply ends it, and with that outcome.
+  // Until then it keeps its place.
   claim if succeeds {
     tried = (old @pending)[at]
     if tried.goes_on_after(reply) {
       @history == old @history
         and @pending.size == (old @pending).size
-        and @pending[at].sent == tried.sent + if reply is :accepted(count) { count } else { 0 }
+        and @pending[at].sent == tried.sent + (if reply is :accepted(count) { count } else { 0 })
+        and @pending[at] == Pending { ..tried, sent: @pending[at].sent, has_begun: true }
+        and every i in 0..@pending.size { i == at or @pending[i] == (old @pending)[i] }
     } else {
       @pending == (old @pending)[..at] + (old @pending)[at + 1..]
         and @history.last() is some(event)

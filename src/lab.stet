@@ -119,6 +119,15 @@ pub fn perform(edit board: Board, order: Order) -> List<Event> {
       and call.tries(now.pending[at], now.capacity)
   }
 
+  // A blocked write never passes an older one on its pipe.
+  claim before Board.record_attempt(now, at, reply) {
+    if reply is :accepted(_) and now.pending[at].has_begun {
+      every older in now.pending[..at] {
+        older.pipe != now.pending[at].pipe or older.transfer is :read(_)
+      }
+    }
+  }
+
   // A call is left blocked only on the kernel's word, given since any pipe last changed.
   claim if succeeds { were_just_refused(board.pending, board.capacity) }
 
