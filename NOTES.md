@@ -19,11 +19,15 @@ None.
 10. No process outlives its puzzle or the tutor.
 11. An undo takes back just one order, and only one of mine.
 12. An undo never adds, removes or changes a mark.
+13. A blocked write never passes an older one on its pipe.
 
 ## Other rules
 - A write with no reader fails with EPIPE, and its process lives on. The tutor says that SIGPIPE
   would normally have killed it.
-- The call that has been blocked longest goes first, until it's done.
+- The call that has been blocked longest goes first, until it's done or interrupted. A newly ordered
+  write still takes any room that Linux gives it, even while an older one is blocked.
+- A blocked write is said to have no room only if the picture has none for the rest of it. Otherwise
+  it's said to wait behind the older writes on its pipe, or with none, for a whole page.
 - Two blocked writes may share a page. One of less than a page uses the room on the page where the
   write before it ended, if it fits, so it or a later write can finish one page sooner.
 - The picture and the marks cover the tutor's own processes, and not an outsider's bytes or ends.

@@ -62,10 +62,11 @@ Your recent answers are kept in pipes-in-slow-motion/progress.json, under `$XDG_
 
 ## How it works
 Each child is a copy of this program, which holds real ends of the pipes in the picture. It uses
-them without blocking, so "blocked" means that the kernel has just answered EAGAIN, and never that a
-timer ran out. After each order, every blocked call is tried again, oldest first. The tutor waits as
-long as a child takes, and checks each reply against its own record of the pipe. The picture, the
-yes-or-no answers and the numbers of ends come from that record.
+them without blocking, so "blocked" means that the kernel had no bytes or no room, and never that a
+timer ran out. After each order, the blocked calls are tried again, oldest first, but a blocked write
+has its turn only once no older one is blocked on its pipe. The tutor waits as long as a child
+takes, and checks each reply against its own record of the pipe. The picture, the yes-or-no answers
+and the numbers of ends come from that record.
 
 For a fork, the parent starts a stand-in that inherits its ends. The tutor then starts the new
 process, which opens those ends through /proc, and the stand-in is gone before the next picture.
@@ -116,10 +117,12 @@ Proved:
     process's ends.
 - **Allowed orders.** A live process that isn't blocked may use, copy or close any end that it
   holds. Its `pipe` or `fork` is refused only for breaking a limit, or for a bad or used name.
-- **Blocking.** A call is left blocked only if the kernel has just answered EAGAIN for it. A blocked
-  read has an empty pipe and an open writing end. A blocked write has bytes ahead of it and an open
-  reading end. A write that fits in an empty pipe never waits. That any other pipe has no room is
-  the kernel's word alone.
+- **Blocking.** A call is left blocked only if the kernel has just answered EAGAIN for it, or it's a
+  write that has been tried and is behind an older blocked write on its pipe. A blocked read has an
+  empty pipe and an open writing end. A blocked write has bytes ahead of it and an open reading end.
+  A write that fits in an empty pipe never waits. That any other pipe has no room is the kernel's
+  word alone.
+- **The order of writes.** A blocked write moves no bytes while an older one on its pipe is blocked.
 - **Slow children.** No time limit can stand in for a child's reply or its exit. The record allows a
   read just one reply, however long it takes. No reply that agrees with the record is refused.
 - **The right answer** is `blocks` just when the call is still blocked. Otherwise it's how the call
@@ -162,8 +165,8 @@ Only tested:
 - That the retried calls end as real blocking ones do, and leave as many bytes queued, apart from
   the two differences above. The orders are random with one call blocked at a time, and chosen by
   hand with two.
-- That the call that has been blocked longest goes first. With three blocked writes, a small one can
-  pass an older one (REVIEWS.md).
+- That the read that has been blocked longest goes first.
+- That with up to six writes blocked on real pipes, each one's reason agrees with the picture.
 - That on real pipes, `ok` for a write is marked and saved as the printed picture says it should be.
 - Which questions an order raises, against a plain model of blocking calls.
 - That the wait for a real child outlasts its being stopped, whatever the call, and that the student

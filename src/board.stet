@@ -118,6 +118,26 @@ pub fn Board.blocked_call(self, process: Str) -> Pending? {
   @pending.first_where(call => call.process == process)
 }
 
+// Returns the processes whose writes this pending call has to wait for, oldest first. A write that
+// has just been ordered waits for nobody, since Linux may have room for it on the last page.
+pub fn Board.writers_ahead(self, at: Size) -> List<Text> {
+  claim result.is_empty() == not @is_behind(at)
+
+  call = @pending[at]
+  if call.transfer is :read(_) or not call.has_begun { return [] }
+  @pending[..at]
+    .filter(older => older.pipe == call.pipe and older.transfer is :write(_))
+    .map(older => older.process)
+}
+
+// Whether this pending call is a write that has blocked, on a pipe with an older pending write.
+pub spec fn Board.is_behind(self, at: Int) -> Bool {
+  call = @pending.get(at) else return false
+  call.has_begun and call.transfer is :write(_) and any older in 0..at {
+    @pending[older].pipe == call.pipe and @pending[older].transfer is :write(_)
+  }
+}
+
 // Whether the call's pipe gives it a reason to wait. Only the kernel knows when one is full.
 pub spec fn Board.can_block(self, call: Pending) -> Bool {
   pipe = @pipes.get(call.pipe) else return false

@@ -62,15 +62,21 @@ pub fn check_alive() {
   if Children.find_dead() is some(name) { fail Trouble.died(name) }
 }
 
-// Whether the latest system calls were a try at each of these, in order, and the kernel answered
-// that each would block. Any other call or reply among them could have changed a pipe.
-spec fn were_just_refused(pending: [Pending], capacity: Int) -> Bool {
+// Whether the kernel has answered a try at this call, and every system call since, with "would
+// block". Any other reply could have changed a pipe.
+spec fn was_just_refused(call: Pending, capacity: Int) -> Bool {
   asked = Children.ask.calls
-  asked.size >= pending.size and every i in 0..pending.size {
-    latest = asked[asked.size - pending.size + i]
-    latest.args.process == pending[i].process
-      and latest.args.call.tries(pending[i], capacity)
-      and latest.result is some(:replied(:would_block))
+  any i in 0..asked.size {
+    asked[i].args.process == call.process
+      and asked[i].args.call.tries(call, capacity)
+      and every later in i..asked.size { asked[later].result is some(:replied(:would_block)) }
+  }
+}
+
+// Whether each of the oldest `count` pending calls has just been refused, or is behind another.
+spec fn have_to_wait(count: Int, board: Board) -> Bool {
+  every at in 0..count {
+    board.is_behind(at) or was_just_refused(board.pending[at], board.capacity)
   }
 }
 
@@ -86,7 +92,7 @@ spec fn carries_out(call: SystemCall, order: Order, board: Board) -> Bool {
 }
 
 // Carries out an order that the board doesn't refuse. Returns the reads and writes that it let
-// finish. The others are still pending, and the kernel has just said that each would block.
+// finish. The others are still pending, and each would block or is waiting its turn.
 pub fn perform(edit board: Board, order: Order) -> List<Event> {
   require board.refusal(order) is none
 
@@ -121,15 +127,18 @@ pub fn perform(edit board: Board, order: Order) -> List<Event> {
 
   // A blocked write never passes an older one on its pipe.
   claim before Board.record_attempt(now, at, reply) {
-    if reply is :accepted(_) and now.pending[at].has_begun {
+    if reply is :accepted(_)
+        and now.pending[at].transfer is :write(_)
+        and now.pending[at].has_begun {
       every older in now.pending[..at] {
         older.pipe != now.pending[at].pipe or older.transfer is :read(_)
       }
     }
   }
 
-  // A call is left blocked only on the kernel's word, given since any pipe last changed.
-  claim if succeeds { were_just_refused(board.pending, board.capacity) }
+  // A call is left blocked only on the kernel's word, given since any pipe last changed, or as a
+  // write that's behind an older one.
+  claim if succeeds { have_to_wait(board.pending.size, board) }
 
   // Nobody is left waiting for bytes that are there, or for a writer or reader that's gone.
   claim if succeeds { board.is_settled() }
@@ -174,9 +183,10 @@ pub fn perform(edit board: Board, order: Order) -> List<Event> {
 }
 
 // Tries the pending calls until all of them block. After any progress it begins again with the
-// oldest, so that two blocked processes never race for the same bytes or room.
+// oldest, so that two blocked processes never race for the same bytes or room. A write that's
+// behind another isn't tried, since it might fit where the older one doesn't.
 fn settle(edit board: Board) {
-  claim if succeeds { were_just_refused(board.pending, board.capacity) }
+  claim if succeeds { have_to_wait(board.pending.size, board) }
   claim if succeeds { board.is_settled() }
   claim if succeeds { board.history.starts_with((old board).history) }
   claim if succeeds {
@@ -188,10 +198,15 @@ fn settle(edit board: Board) {
   var at = 0
   while at < board.pending.size {
     // Only the refusals since the last progress count, which is why `at` goes back to 0.
-    invariant were_just_refused(board.pending[..at], board.capacity)
+    invariant have_to_wait(at, board)
+
+    if not board.writers_ahead(at).is_empty() {
+      at += 1
+      continue
+    }
 
     reply = ask(board.pending[at].process, board.pending[at].attempt(board.capacity))
-    prove if reply is :would_block { were_just_refused(board.pending[..at + 1], board.capacity) }
+    prove if reply is :would_block { was_just_refused(board.pending[at], board.capacity) }
     board.record_attempt(at, reply) catch Contradiction(_) { fail Trouble.contradiction }
     at = if reply is :would_block { at + 1 } else { 0 }
   }

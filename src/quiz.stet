@@ -239,6 +239,14 @@ fn Question.waits_for_itself(self, board: Board) -> Bool {
   board.ends.processes_with(reading_end(@pipe)) is [only] and writers.has(only)
 }
 
+// Says whom a blocked write waits behind, if anyone.
+pub fn Question.older_writes(self, board: Board) -> Text? {
+  :write(name) = @subject else return none
+  ahead = board.writers_ahead(try board.pending.find_where(call => call.process == name))
+  if ahead.is_empty() { return none }
+  "{name} waits behind {ahead.join(" and ")}, who blocked first"
+}
+
 // Says why the right answer is right, by the board after the order.
 pub fn Question.reason(self, board: Board) -> Text {
   pipe = board.pipes[@pipe]
@@ -260,8 +268,12 @@ pub fn Question.reason(self, board: Board) -> Text {
       "No reading end is left. Most programs would be killed by SIGPIPE for writing."
     (_, :end_of_input | :yes) => "The pipe is empty, and its last writing end is closed."
     (:is_broken, _) => "A reading end is still open in {readers.join(" and ")}."
-    (:write(_), _) => {
-      reason = "There's no room, and a reading end is still open in {readers.join(" and ")}."
+    (:write(name), _) => {
+      has_reader = "a reading end is still open in {readers.join(" and ")}"
+      has_room = seems_to_fit(name, pipe, board)
+      if has_room and @older_writes(board) is some(wait) { return "{wait}, and {has_reader}." }
+      cause = if has_room { "{name} waits for a whole page" } else { "There's no room" }
+      reason = "{cause}, and {has_reader}."
       if pipe.queued.size == board.capacity { return reason }
       reason + " Linux stores a pipe in pages, and frees one only when all of it has been read."
     }

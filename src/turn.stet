@@ -104,7 +104,8 @@ fn give_feedback(question: Question, guess: Answer, order: Order, board: Board) 
     say_wrapped("✗ Wrong about {about}. {question.reason(board)}", :bad)
     say("  {miss.topic.rule}")
   } else {
-    say_wrapped("Your prediction about {about} wasn't marked. {hidden_pages}", :plain)
+    behind = if question.older_writes(board) is some(wait) { " {wait}." } else { "" }
+    say_wrapped("Your prediction about {about} wasn't marked. {hidden_pages}{behind}", :plain)
   }
 
   mark

@@ -58,7 +58,7 @@ for seed in range(15):
                 on_pipe = [each for each in after if after[each][0] == pipe]
                 older = " and ".join(on_pipe[:on_pipe.index(name)])
                 expected = ("There's no room" if to_go > room(pipe, output)
-                            else f"{name} waits behind {older} " if older
+                            else f"{name} waits behind {older} who" if older
                             else f"{name} waits for a whole page")
                 assert " ".join(reason.split()).startswith(expected), (seed, line, expected, output)
                 seen.add(expected.split()[2])
