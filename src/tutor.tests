@@ -207,3 +207,10 @@ test "there's nothing to undo at the pause after a child's death" {
   expect screen.contains("fresh start, or type quit.\nnext> undo\nNothing to undo.\nnext> \n")
   expect Children.start.calls.size == 2
 }
+
+test "only Enter brings the next puzzle" {
+  screen = lesson(:broken_pipe, "head read 3 20; 20; blocks; head exit; epipe; progress; skip;")
+  offer = "Press Enter for another puzzle, or type quit.\n"
+  report = progress.load("progress").report()
+  expect screen.contains("{offer}next> progress\n{report}\nnext> skip\n{offer}next> \n\nPuzzle 2")
+}

@@ -100,6 +100,19 @@ nothing_to_undo(tutor, "next> ")
 assert "Puzzle 2" in tutor.type("")
 tutor.quit()
 
+# A slip at the pause after a loss leaves the attempt there to be undone.
+tutor = new_student("--topic", "wiring", "--seed", "3")
+help_text = tutor.type("help").removesuffix("order> ")
+play(tutor, "sh fork printf; sh fork wc")
+for line in "udno", "Undo", "hint":
+    assert tutor.type(line) == f"{line}\nPress Enter for another try, or type undo or quit.\nnext> "
+assert tutor.type("help") == f"{help_text}next> "
+output = tutor.type("progress")
+assert re.findall(r"(?m)^(\S+) .* ([✓✗]+) ", output) == [("wiring", "✗")], output
+assert output.endswith("%\nnext> ") and not children(tutor.process.pid), output
+undo(tutor, "sh fork wc")
+tutor.quit()
+
 # Neither the opening nor an earlier attempt's order is the student's to undo.
 tutor = new_student("--topic", "wiring", "--seed", "1")
 assert "These calls built it" in tutor.opening
