@@ -37,6 +37,11 @@ Sandbox is cli.Cli
 // No picture is drawn without first looking for a child that has died.
 claim before picture.draw(_) inside tutor.show { lab.check_alive returned _ }
 
+// No puzzle or sandbox is set up after a pause whose last line wasn't blank or `undo`.
+claim before lab.start(_, _) {
+  if last student.ask(label) returned line { label != "next> " or line is "" | "undo" }
+}
+
 fn main() -> u8 {
   options = cli.read<Options>("pipes") catch e { return cli.report(e) }
   run(options) catch e {

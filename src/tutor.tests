@@ -214,3 +214,26 @@ test "only Enter brings the next puzzle" {
   report = progress.load("progress").report()
   expect screen.contains("{offer}next> progress\n{report}\nnext> skip\n{offer}next> \n\nPuzzle 2")
 }
+
+table Pause | lines: Str                                     | offer: Str {
+  solved    | "head read 3 20; 20; blocks; head exit; epipe" | "another puzzle, or type quit"
+  skipped   | "skip"                                         | "another puzzle, or type quit"
+  lost      | "head exit; epipe"                             | "another try, or type undo or quit"
+  trouble   | "head fork kid; 1"                             | "a fresh start, or type quit"
+}
+
+const slips: List<Text> = ["udno", "Undo", "undo it", "hint", "show", "skip", "restart", "seq exit"]
+
+test "every pause outlasts help, progress and any stray line" (words: List<Text>) {
+  reached = each(Pause.all)
+  strays = slips + words.map(word => "x{word.replace("\n", "")}x")
+  Student.lines = reached.lines.split(';').map(line => copy line.trim())
+  Student.lines += strays + ["help", "progress", " "]
+  if reached is :trouble { Children.fork.answer_next(:failed(:cannot_start("no room"))) }
+  expect run_puzzles(:broken_pipe, 1, "progress") fails student.Left {}
+
+  offer = "Press Enter for {reached.offer}.\n"
+  refusals = strays.map(line => "next> {line}\n{offer}").join("")
+  answers = "next> help\n{help}\nnext> progress\n{progress.load("progress").report()}\n"
+  expect Student.screen.contains("{offer}{refusals}{answers}next>  \n\nPuzzle ")
+}
