@@ -20,6 +20,7 @@ None.
 11. An undo takes back just one order, and only one of mine.
 12. An undo never adds, removes or changes a mark.
 13. A blocked write never passes an older one on its pipe.
+14. A pause ends for no line but a blank one, `undo` or `quit`.
 
 ## Other rules
 - A write with no reader fails with EPIPE, and its process lives on. The tutor says that SIGPIPE

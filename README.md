@@ -49,6 +49,9 @@ back the order before, as far as this attempt's first picture, and there's no re
 nothing, and your marks stay, including the mistake for a loss. An order that you give again is
 predicted and marked like any other.
 
+Between attempts the tutor pauses at `next>`, and only a blank line goes on. `help`, `progress` and
+`quit` work there too, and any other line just gets the tutor's offer again.
+
 Linux gives out a pipe's room in whole pages, which the picture doesn't show. So a write can be left
 blocked although the picture after your order has room for the rest of it. If you predicted `ok`,
 and the order was that write or a read, the tutor says why and doesn't mark or save that prediction.
@@ -144,6 +147,8 @@ Proved:
   takes back at most one, the latest noted. It sets the puzzle up again, and repeats the others once
   each, in order. With none noted, it touches no child. It never saves or changes a mark. That the
   notes hold just this attempt's orders, and that the same picture comes back, is only tested.
+- **Pauses.** Nothing is set up after a pause unless its last line was blank or `undo`. What a pause
+  prints, and that it stays at `next>` until then, is only tested.
 
 Checked on every read and write: that the kernel's reply agrees with the record. Checked then and
 before every picture: that no child has died. If either check fails, the turn goes unmarked and the

@@ -48,7 +48,7 @@ pub fn run_puzzles(only_topic: Topic?, first_seed: u32, progress_file: Path) {
     }
 
     say("To repeat that puzzle: --topic {topic.word()} --seed {seed}")
-    pause("another puzzle")
+    pause("another puzzle", progress_file)
     number += 1
     seed = u32(lottery.below(short_seeds))
   }
@@ -120,12 +120,14 @@ fn play(puzzle: Puzzle, topic: Topic?, progress_file: Path) -> Ending {
     match line {
       "" => {}
       "help" | "?" => say(help)
-      "show" => show(puzzle, board) catch lab.Trouble(trouble) { return give_up(trouble.message()) }
+      "show" => show(puzzle, board) catch lab.Trouble(trouble) {
+        return give_up(trouble.message(), progress_file)
+      }
       "progress" => say(progress.load(progress_file).report())
       "restart" => return :again
       "skip" => return :move_on
       "undo" => undo(puzzle, edit journal, edit board) catch lab.Trouble(trouble) {
-        return give_up(trouble.message())
+        return give_up(trouble.message(), progress_file)
       }
       "hint" => {
         say(hint(puzzle, topic, board, has_had_hint))
@@ -139,7 +141,7 @@ fn play(puzzle: Puzzle, topic: Topic?, progress_file: Path) -> Ending {
           progress_file,
           now => show(puzzle, now),
         ) catch lab.Trouble(trouble) {
-          return give_up("{trouble.message()} Your prediction wasn't marked.")
+          return give_up("{trouble.message()} Your prediction wasn't marked.", progress_file)
         }
 
         if not was_carried_out { continue }
@@ -154,10 +156,11 @@ fn play(puzzle: Puzzle, topic: Topic?, progress_file: Path) -> Ending {
           }
           :lost(why) => {
             lose(why, about, progress_file)
-            begin_pause("Press Enter for another try, or type undo or quit.")
-            if student.ask("next> ") != "undo" { return :again }
+            offer = "Press Enter for another try, or type undo or quit."
+            begin_pause(offer)
+            if read_choice(offer, progress_file) is :go_on { return :again }
             undo(puzzle, edit journal, edit board) catch lab.Trouble(trouble) {
-              return give_up(trouble.message())
+              return give_up(trouble.message(), progress_file)
             }
           }
         }
@@ -180,9 +183,9 @@ fn undo(puzzle: Puzzle, edit journal: Journal, edit board: Board) {
   show(puzzle, board)
 }
 
-fn give_up(why: Str) -> Ending {
+fn give_up(why: Str, progress_file: Path) -> Ending {
   say(why)
-  pause("a fresh start")
+  pause("a fresh start", progress_file)
   :again
 }
 
@@ -222,13 +225,29 @@ fn lose(why: Str, topic: Topic, progress_file: Path) {
 }
 
 // Comes between two attempts.
-fn pause(coming: Str) {
-  begin_pause("Press Enter for {coming}, or type quit.")
-  while student.ask("next> ") == "undo" { say(nothing_to_undo) }
+fn pause(coming: Str, progress_file: Path) {
+  offer = "Press Enter for {coming}, or type quit."
+  begin_pause(offer)
+  while read_choice(offer, progress_file) is :undo { say(nothing_to_undo) }
 }
 
 // The student may stay away for long, so no child is left waiting.
 fn begin_pause(offer: Str) {
   lab.stop()
   say(offer)
+}
+
+type Choice = go_on | undo
+
+// Keeps a pause going until the student has plainly chosen, since going on can't be taken back.
+fn read_choice(offer: Str, progress_file: Path) -> Choice {
+  loop {
+    match student.ask("next> ") {
+      "" => return :go_on
+      "undo" => return :undo
+      "help" => say(help)
+      "progress" => say(progress.load(progress_file).report())
+      else => say(offer)
+    }
+  }
 }
