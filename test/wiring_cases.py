@@ -126,6 +126,21 @@ for _ in range(20):
 assert "Solved!" in output, output
 tutor.quit()
 
+# The reason for a loss is what the losing order took away, and never an earlier exit.
+needed_end = "cksum still needed a reading end of pipe a, to read end of input.\n"
+for seed, turns, reason in [
+    ("1", "cksum interrupt; cksum close 0 [yes]", needed_end),
+    ("1", "cksum interrupt; printf exit; cksum close 0 [yes]", needed_end),
+    ("1", "cksum interrupt; printf exit; cksum exit [yes]",
+     f"{needed_end}That end is closed because cksum has exited.\n"),
+    ("3", "sh fork printf; printf exit",
+     "No pipe can take the bytes from printf's 1 to wc's 0,\nand printf has exited.\n"),
+]:
+    tutor = new_student("--topic", "wiring", "--seed", seed)
+    output = play(tutor, turns)
+    assert f"This can't be finished now.\n{reason}Press Enter" in output, output
+    tutor.quit()
+
 # A fork is a detour in an older puzzle.
 tutor = new_student("--topic", "broken-pipe", "--seed", "1")
 output = play(tutor, "head read 3 20 [20, blocks]; head fork kid [1]; head exit [blocks]")
