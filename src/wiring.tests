@@ -32,6 +32,12 @@ fn follow_hints(take start: Board, size: Count = 5) {
   expect state(board, size) == :solved
 }
 
+// Carries out the order, and returns the reason that's given if the goal is then lost.
+fn reason_for(order: Order, edit board: Board) -> Text? {
+  _ = perform(edit board, order)
+  if state(board) is :lost(why) { why } else { none }
+}
+
 fn why_lost(lines: Str) -> Text {
   :lost(why) = state(after(lines)) else return "it isn't lost"
   why
@@ -129,5 +135,63 @@ test "a goal is lost just when it's out of reach" {
     order =
       moves.draw(edit rng).order(board, ["cat", "wc", "a", "b", "c", "d", "e", "f"]) else break
     _ = perform(edit board, order)
+  }
+}
+
+// Returns phrases that would name what the order takes away, going just by the order.
+fn namings(order: Order, before: Board) -> List<Text> {
+  closed = match order.call {
+    :close(number) | :dup2(_, number) => before.end_used(order.process, number)
+    :transfer(number, :read(_)) => {
+      pipe = orders.pipe_name(before.end_used(order.process, number).pipe)
+      return ["That read took bytes from {pipe} that wc still needed"]
+    }
+    :exit => return ["{order.process} has exited", "no process is left"]
+    :fork(child) => return ["{child} was forked", "both have been forked", "only 8 processes"]
+    :pipe => return ["only 26 pipes"]
+    :transfer(_, :write(_)) | :interrupt => return []
+  }
+
+  ["{closed.side.name} end of {orders.pipe_name(closed.pipe)}"]
+}
+
+fn have_bytes_arrived(board: Board) -> Bool {
+  received = board.history.filter(event => event.process == "wc" and event.number == 0)
+  received.any(event => {
+    on_pipe = received.filter(each => each.pipe == event.pipe)
+    on_pipe.sum(each => each.outcome.bytes_read()) >= 5
+  })
+}
+
+// Tries random orders from each point on the way to the goal, since a walk would end at one loss.
+test "the reason for a loss names what the losing order took away, and no earlier exit" {
+  var rng = random.new(each(0..40))
+  var board =
+    after(each(detours + ["sh pipe", "sh pipe; sh pipe", "sh pipe;".repeat(24) + "sh pipe"]))
+  while state(board) is :open(hint) {
+    for _ in 0..6 {
+      var trial = copy board
+      with Children = Children.duplicate() {
+        for _ in 0..4 {
+          order = moves.draw(edit rng).order(trial, ["cat", "wc", "a"]) else break
+          before = copy trial
+          why = reason_for(order, edit trial) else continue
+          expect namings(order, before).any(naming => why.contains(naming))
+          expect before.processes.all(
+            each => not why.contains("{each.name} has exited") or not each.has_exited
+          )
+          expect not (why.contains("No pipe can take") and have_bytes_arrived(trial))
+          expect why.lines().all(line => line.size <= 80)
+          break
+        }
+      }
+    }
+
+    // A process that has done its part may leave.
+    leaving = orders.exit(rng.choice(["sh", "cat"]) else panic("there are two"))
+    var without = copy board
+    is_harmless = board.refusal(leaving) is none
+      and with Children = Children.duplicate() { reason_for(leaving, edit without) is none }
+    _ = perform(edit board, if is_harmless and rng.chance(0.3) { leaving } else { hint })
   }
 }
