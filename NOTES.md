@@ -49,6 +49,9 @@ None.
 - A goal counts bytes. It doesn't look at what they are or who wrote them, and extra ones are fine.
 - A wiring goal counts what a blocked, interrupted or broken write has put in. Its writer and reader
   are whichever processes get those names, whoever forks them.
+- A lost wiring puzzle's reason names what the losing order took away: an end, bytes, room for a
+  process, or the last chance of a new pipe. If several pipes would have done, it names the one with
+  which I'd got furthest.
 - A puzzle's processes end as soon as it's solved, lost or left, before the tutor waits for Enter.
 - Losing a puzzle counts as one mistake in its topic. Hints, undos, restarts and skips cost nothing.
   Losing it again after an undo is another mistake.

@@ -182,6 +182,7 @@ Only tested:
   closed window. How a half-typed line looks isn't tested.
 - That every puzzle can be solved by its hints, after any detour that hasn't lost it, and that no
   orders save one that has been declared lost. The detours are random, or chosen by hand.
+- That a lost wiring puzzle's reason names what the losing order took away, and no earlier exit.
 - That losing a puzzle counts as one mistake, which stays after an undo.
 - That the first eight topics' seeds give the puzzles that they did before there was a ninth.
 - That a simulated student with one wrong belief gets mostly puzzles about it.

@@ -23,10 +23,26 @@ pub fn Goal.is_met(self, board: Board) -> Bool {
   }
 }
 
-fn Goal.obstacle(self, board: Board) -> Text? {
+fn Goal.is_lost(self, board: Board) -> Bool {
   match self {
-    :task(task) => task.obstacle(board)
-    :wiring(wiring) => wiring.obstacle(board)
+    :task(task) => task.obstacle(board) is not none
+    :wiring(wiring) => wiring.is_lost(board)
+  }
+}
+
+// Returns the pipe on which an open goal depends, or none while a new one would do.
+pub fn Goal.pipe_needed(self, board: Board) -> Size? {
+  match self {
+    :task(task) => task.pipe
+    :wiring(wiring) => wiring.pipe_needed(board)
+  }
+}
+
+// Says why the order has lost this goal. `needed` is what `pipe_needed` said before that order.
+pub fn Goal.why_lost(self, order: Order, needed: Size?, board: Board) -> Text {
+  match self {
+    :task(task) => task.obstacle(board) else panic("the goal is lost")
+    :wiring(wiring) => wiring.why_lost(order, needed, board)
   }
 }
 
@@ -37,15 +53,17 @@ fn Goal.next_order(self, board: Board) -> Order {
   }
 }
 
-pub type Standing = solved | lost(why: Text) | open(next: Order)
+pub type Standing = solved | lost(goal_at: Size) | open(next: Order)
 
 pub fn standing(goals: [Goal], board: Board) -> Standing {
-  unmet = goals.filter(goal => not goal.is_met(board))
-  for goal in unmet {
-    if goal.obstacle(board) is some(why) { return :lost(why) }
+  var first_unmet: Size? = none
+  for at, goal in goals {
+    if goal.is_met(board) { continue }
+    if goal.is_lost(board) { return :lost(at) }
+    first_unmet = first_unmet else at
   }
 
-  next = (unmet.first() else return :solved).next_order(board)
+  next = goals[first_unmet else return :solved].next_order(board)
   :open(
     if board.blocked_call(next.process) is none { next } else { orders.interrupt(next.process) }
   )

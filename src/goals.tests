@@ -4,10 +4,14 @@ import ./syntax { parse_order }
 
 with Children = FakeChildren {}
 
-fn standing_after(process: Str, aim: Aim, lines: Str) -> Standing {
+fn after(lines: Str) -> Board {
   var board = lab.start(["cat", "wc"], 1)
   for line in lines.split(';') { _ = lab.perform(edit board, parse_order(line, board)) }
-  standing([:task(Task { process, pipe: 0, aim })], board)
+  board
+}
+
+fn standing_after(process: Str, aim: Aim, lines: Str) -> Standing {
+  standing([:task(Task { process, pipe: 0, aim })], after(lines))
 }
 
 fn reading_five(lines: Str) -> Standing { standing_after("wc", :read_to_end(5), lines) }
@@ -19,9 +23,15 @@ test "reading to the end takes all of the bytes, and a read that returns 0" {
 }
 
 test "closing everything doesn't solve a puzzle" {
-  expect reading_five("wc exit") == :lost("wc still needed its reading end of pipe a.")
-  expect reading_five("cat write 4 hi; cat exit; wc close 4")
-    == :lost("wc is 3 bytes short, and pipe a has no writing end left.")
+  (lines, why) = each(
+    ("wc exit", "wc still needed its reading end of pipe a."),
+    (
+      "cat write 4 hi; cat exit; wc close 4",
+      "wc is 3 bytes short, and pipe a has no writing end left.",
+    ),
+  )
+  expect reading_five(lines) == :lost(0)
+  expect Task { process: "wc", pipe: 0, aim: :read_to_end(5) }.obstacle(after(lines)) == why
 }
 
 test "bytes that another process reads are gone" {

@@ -135,6 +135,7 @@ fn play(puzzle: Puzzle, topic: Topic?, progress_file: Path) -> Ending {
       }
       else => {
         order = understand(line, board) else continue
+        needed = puzzle.goals.map(goal => goal.pipe_needed(board))
         was_carried_out = turn.take_turn(
           edit board,
           order,
@@ -154,8 +155,8 @@ fn play(puzzle: Puzzle, topic: Topic?, progress_file: Path) -> Ending {
             say(about.rule)
             return :move_on
           }
-          :lost(why) => {
-            lose(why, about, progress_file)
+          :lost(at) => {
+            lose(puzzle.goals[at].why_lost(order, needed[at], board), about, progress_file)
             offer = "Press Enter for another try, or type undo or quit."
             begin_pause(offer)
             if read_choice(offer, progress_file) is :go_on { return :again }

@@ -1,7 +1,9 @@
 // The goal of a wiring puzzle: to get bytes from one process's 1 to another's 0, on any one pipe.
 // Neither process need have been forked yet, and the pipe need not have been made.
 import ./board { Board, Outcome }
-import ./orders { End, Number, Order, filler, max_pipes, max_processes, reading_end, writing_end }
+import ./orders {
+  End, Number, Order, filler, max_pipes, max_processes, pipe_name, reading_end, writing_end,
+}
 import ./picture { byte_count }
 import ./pipe { Count }
 import ./steps
@@ -94,32 +96,82 @@ fn Wiring.best_pipe(self, board: Board) -> Size? {
   best?.0
 }
 
-// Says why an unmet goal is out of reach. A new pipe can reach both processes only if it's made
-// before at least one of them is forked.
-pub fn Wiring.obstacle(self, board: Board) -> Text? {
-  unborn = @unborn(board)
-  if board.processes.size + unborn.size > max_processes {
-    return "There can be only {max_processes} processes, which leaves no room for {unborn.join(" and ")}."
-  }
+fn Wiring.has_room_to_fork(self, board: Board) -> Bool {
+  board.processes.size + @unborn(board).size <= max_processes
+}
 
-  if @best_pipe(board) is not none { return none }
+// A new pipe can reach both processes only if it's made before at least one of them is forked.
+fn Wiring.why_no_new_pipe(self, board: Board) -> Text? {
   gone = board.processes.filter(process => process.has_exited).map(process => process.name)
-  why = if gone.first_where(name => name == @writer or name == @reader) is some(name) {
+  if gone.first_where(name => name == @writer or name == @reader) is some(name) {
     "{name} has exited"
-  } else if unborn.is_empty() {
+  } else if @unborn(board).is_empty() {
     "both have been forked, so they can't share a new one"
   } else if gone.size == board.processes.size {
     "no process is left to make one"
   } else if board.pipes.size == max_pipes {
     "there can be only {max_pipes} pipes"
   } else {
-    return none
+    none
   }
-
-  "No pipe can take the bytes from {@writer}'s 1 to {@reader}'s 0,\nand {why}."
 }
 
-// Returns a step toward a goal that's unmet and has no obstacle.
+// Whether an unmet goal is out of reach.
+pub fn Wiring.is_lost(self, board: Board) -> Bool {
+  not @has_room_to_fork(board)
+    or (@best_pipe(board) is none and @why_no_new_pipe(board) is not none)
+}
+
+// Returns the pipe on which an open goal depends, or none while a new one would do.
+pub fn Wiring.pipe_needed(self, board: Board) -> Size? {
+  if @why_no_new_pipe(board) is none { none } else { @best_pipe(board) }
+}
+
+// Says what the order that has just lost the goal took away. `needed` is what `pipe_needed` said
+// before it, so whatever that pipe lacks now, or whatever now rules out a new one, is its doing.
+pub fn Wiring.why_lost(self, order: Order, needed: Size?, board: Board) -> Text {
+  unborn = @unborn(board)
+  if not @has_room_to_fork(board) {
+    return "There can be only {max_processes} processes, which leaves no room for {unborn.join(" and ")}."
+  }
+
+  pipe = needed else {
+    why = @why_no_new_pipe(board) else panic("a new pipe would keep the goal open")
+    return "No pipe can take the bytes from {@writer}'s 1 to {@reader}'s 0,\nand {why}."
+  }
+
+  lack = @missing_end(pipe, board)
+  taken = match order.call {
+    :transfer(_, :read(_)) =>
+      "That read took bytes from {pipe_name(pipe)} that {@reader} still needed through its 0,\n"
+        + "and no writing end is left."
+    :exit => "{lack}\nThat end is closed because {order.process} has exited."
+    :dup2(_, to) => "{lack}\nThat end is closed because the dup2 replaced {order.process}'s {to}."
+    :fork(child) => "{lack}\n{child} was forked without one."
+    else => lack
+  }
+
+  if unborn.is_empty() or board.pipes.size < max_pipes { return taken }
+  "{taken}\nThere can be only {max_pipes} pipes."
+}
+
+// Says which end a pipe that can't be used would need.
+fn Wiring.missing_end(self, pipe: Size, board: Board) -> Text {
+  name = pipe_name(pipe)
+  to_read = @left_to_read(pipe, board)
+  to_write = @left_to_write(pipe, board)
+  if not can_have(@reader, reading_end(pipe), board) {
+    bytes = if to_read > 0 { "{byte_count(to_read)} and " } else { "" }
+    "{@reader} still needed a reading end of {name}, to read {bytes}end of input."
+  } else if to_write > 0 {
+    "{@writer} still needed a writing end of {name}, to write {byte_count(to_write)} through its 1."
+  } else {
+    short = byte_count(to_read - board.pipes[pipe].queued.size)
+    "{@reader} is {short} short, and the last writing end of {name} is gone."
+  }
+}
+
+// Returns a step toward a goal that's neither met nor lost.
 pub fn Wiring.next_order(self, board: Board) -> Order {
   pipe = @best_pipe(board) else return @toward_new_pipe(board)
   (input, output) = (reading_end(pipe), writing_end(pipe))

@@ -34,13 +34,17 @@ fn follow_hints(take start: Board, size: Count = 5) {
 
 // Carries out the order, and returns the reason that's given if the goal is then lost.
 fn reason_for(order: Order, edit board: Board) -> Text? {
+  goal = Wiring { writer: "cat", reader: "wc", size: 5 }
+  needed = goal.pipe_needed(board)
   _ = perform(edit board, order)
-  if state(board) is :lost(why) { why } else { none }
+  if state(board) is :lost(_) { goal.why_lost(order, needed, board) } else { none }
 }
 
 fn why_lost(lines: Str) -> Text {
-  :lost(why) = state(after(lines)) else return "it isn't lost"
-  why
+  (earlier, last) = lines.cut_last(';')
+  var board = if last is none { lab.start(["sh"], 0) } else { after(earlier) }
+  expect state(board) is :open(_)
+  reason_for(parse_order(last else lines, board), edit board) else "it isn't lost"
 }
 
 const forked = "sh pipe; sh fork cat; sh fork wc; sh exit"
@@ -55,7 +59,7 @@ test "the goal takes the bytes and then end of input" {
 test "bytes and end of input count only through the writer's 1 and the reader's 0" {
   expect why_lost("{forked}; wc close 4; cat write 4 hello; cat exit").ends_with("cat has exited.")
   written = "{wired}; cat write 1 hello; cat exit"
-  expect why_lost("{written}; wc read 3 1").ends_with("cat has exited.")
+  expect why_lost("{written}; wc read 3 1").starts_with("That read took bytes from pipe a")
   expect state(after("{written}; wc read 0 5; wc read 3 1")) == :open(orders.read("wc", 0, 1))
 }
 
@@ -81,6 +85,19 @@ test "it's lost when the processes or the pipes run out" {
   expect why_lost("{five}; sh fork cat; sh fork f").ends_with("no room for wc.")
   expect why_lost("sh pipe; sh close 3; sh close 4;".repeat(25) + "sh pipe; sh close 3")
     .ends_with("only 26 pipes.")
+}
+
+test "a loss after the writer's harmless exit names the end that went" {
+  left = "sh pipe; sh dup2 4 1; sh fork cat; cat write 1 hello; cat exit"
+  reading = "wc still needed a reading end of pipe a, to read 5 bytes and end of input."
+  expect why_lost("{left}; sh close 3") == reading
+  expect why_lost("{left}; sh exit") == "{reading}\nThat end is closed because sh has exited."
+  expect why_lost("{left}; sh dup2 4 3")
+    == "{reading}\nThat end is closed because the dup2 replaced sh's 3."
+  expect why_lost("{left}; sh fork a; sh close 3; sh fork wc")
+    == "{reading}\nwc was forked without one."
+  expect why_lost("{left}; sh read 3 2; sh close 1; sh close 4")
+    == "wc is 2 bytes short, and the last writing end of pipe a is gone."
 }
 
 const detours: List<Text> = [
