@@ -79,6 +79,10 @@ def take_terminal():
         signal.signal(kind, signal.SIG_DFL)
 
 
+def paste(text):
+    return f"\x1b[200~{text}\x1b[201~"
+
+
 def finished_rows(text):
     return [row.rstrip() for row in re.sub(r"pid \d+ +", "pid ", text).split("\n")[:-1]]
 
@@ -111,10 +115,29 @@ terminal.press("bob read 3 99\r8\rbob read 3 1\rblocks\r")
 output = "".join(terminal.read(EDITOR_OPENS) for _ in range(4))
 assert output.count("✓ Right about bob") == 2, output
 
-# A paste is one entry, even if it's wider than the screen or has a line break.
-output = terminal.type(f"\x1b[200~ann write 4 {'x' * 100}\ny\x1b[201~", "ok", "1")
-assert "with 102 bytes written" in output and "✗" not in output, output
+# A paste is one entry, even if it's wider than the screen.
+output = terminal.type(paste(f"ann write 4 {'x' * 100}"), "ok", "1")
+assert "with 100 bytes written" in output and "✗" not in output, output
 terminal.leave(CTRL_D)
+
+
+def refused(terminal, keys):
+    terminal.type(keys)
+    assert terminal.text().endswith("\nGive one line at a time.\n"), terminal.text()
+
+
+# An entry of two lines is refused, however the terminal sends the break. One line may end in one.
+for line_break in "\n", "\r", "\r\n":
+    terminal = Terminal(PROGRAM, "sandbox")
+    terminal.type("bob read 3 100", "blocks")
+    refused(terminal, paste(f"ann write 4 hello{line_break}ann close 4"))
+    output = terminal.type("show")
+    assert "0 written" in output and "ann:4" in output and "blocked reading" in output, output
+    assert "What will ann's write do?" in terminal.type(paste(f"ann write 4 hello{line_break}"))
+    refused(terminal, paste(f"ok{line_break}5"))
+    output = terminal.type("ok", "5")
+    assert output.count("✓ Right") == 2 and "with 5 bytes written" in output, output
+    terminal.leave(CTRL_D)
 
 # Leaving in place of a prediction marks nothing.
 for keys in CTRL_C, CTRL_D, "quit\r":
