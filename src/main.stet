@@ -42,6 +42,9 @@ claim before lab.start(_, _) {
   if last student.ask(label) returned line { label != "next> " or line is "" | "undo" }
 }
 
+// Every prompt goes through `student.ask`, which gives one line at a time.
+claim never uses Student.ask except [student.ask]
+
 fn main() -> u8 {
   options = cli.read<Options>("pipes") catch e { return cli.report(e) }
   run(options) catch e {

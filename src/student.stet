@@ -25,6 +25,13 @@ pub data Unreadable { reason: Text }
 pub fn say(text: Str, tone: Tone = :plain) { Student.show(text, tone) }
 
 pub fn ask(label: Str) -> Text {
+  // No caller is given two lines, or a part of an entry that had two.
+  claim if succeeds {
+    not result.has('\n')
+      and last Student.ask returned :typed(entry)
+      and entry.lines().count(line => not line.is_blank()) <= 1
+  }
+
   match Student.ask(label) {
     :typed(line) if line.trim() != "quit" => line.trim()
     :typed(_) | :left | :canceled => fail Left {}

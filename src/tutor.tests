@@ -237,3 +237,29 @@ test "every pause outlasts help, progress and any stray line" (words: List<Text>
   answers = "next> help\n{help}\nnext> progress\n{progress.load("progress").report()}\n"
   expect Student.screen.contains("{offer}{refusals}{answers}next>  \n\nPuzzle ")
 }
+
+// Between them, these reach every prompt.
+const entries: List<Text> = ["head read 3 20", "20", "blocks", "head exit", "epipe", "", "quit"]
+
+fn screen_for(lines: [Text], progress_file: Path) -> Text {
+  with Student = FakeStudent { lines } {
+    expect run_puzzles(:broken_pipe, 1, progress_file) fails student.Left {}
+    Student.screen
+  }
+}
+
+test "at every prompt, two lines are refused and change nothing, but blank ones don't count" {
+  at = each(0..entries.size)
+  blank = each("\n", "\n \t\n", "\r\n\u{a0}\n")
+  usable: List<Text> = ["seq write 4 hi", "20", "back", "undo", "quit"]
+  two = "{each(usable)}{blank}{each(usable)}"
+  one = "{blank}{entries[at]}{blank}"
+  screen = screen_for(entries[..at] + [two, one] + entries[at + 1..], "pasted")
+
+  // Apart from the refusal, it's the lesson of a student who pasted nothing.
+  label = ["order> ", "predict> ", "predict> ", "order> ", "predict> ", "next> ", "order> "][at]
+  refusal = "{label}{two}\nGive one line at a time.\n{label}{one}\n"
+  expect screen.contains(refusal)
+  expect screen.replace(refusal, "{label}{entries[at]}\n") == screen_for(entries, "typed")
+  expect progress.load("pasted") == progress.load("typed")
+}
