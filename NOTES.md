@@ -44,8 +44,8 @@ None.
   would return its short count first.
 - `write` adds no newline. A space is drawn as `·`, and any other unprintable or non-ASCII byte as `▒`.
 - `write` drops the spaces around its text. Input that isn't UTF-8 becomes U+FFFD, which is 3 bytes.
-- At a terminal, Ctrl-C and Ctrl-D leave without marking the turn, and a paste is one entry, even
-  if it has line breaks.
+- At a terminal, Ctrl-C and Ctrl-D leave without marking the turn.
+- A line of nothing but spaces is blank, even if they're Unicode's, such as no-break spaces.
 - A goal counts bytes. It doesn't look at what they are or who wrote them, and extra ones are fine.
 - A wiring goal counts what a blocked, interrupted or broken write has put in. Its writer and reader
   are whichever processes get those names, whoever forks them.

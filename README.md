@@ -36,6 +36,9 @@ Build it with `stet build`, and run it in a UTF-8 terminal.
 
 A count may have commas, as in `wc read 3 65,536`, in an order or a prediction.
 
+Give one line at a time. At every prompt, a paste with more than one line that isn't blank is
+refused, and you're asked again.
+
 Each process has its own numbers, from 0 to 63. At first 0, 1 and 2 are the terminal, which isn't
 drawn, and which only a dup2 can replace. There can be 26 pipes and 8 processes, counting those that
 have exited. A child's name is one to seven lowercase letters.
@@ -101,7 +104,7 @@ when a reply contradicts its record.
 ## What's proved, and what's tested
 The tutor keeps a record of the pipes, from which it draws the picture and takes the right answers.
 The proofs are about that record, and the tutor's dealings with its children. They don't cover what
-a child really does, the text that's typed or printed, or the writing of the progress file. So a
+a child really does, how text is typed or printed, or the writing of the progress file. So a
 "right answer" below is the record's. As described above, it can differ from Linux's when several
 writes are blocked on one pipe, or when an outsider uses it.
 
@@ -149,6 +152,8 @@ Proved:
   notes hold just this attempt's orders, and that the same picture comes back, is only tested.
 - **Pauses.** Nothing is set up after a pause unless its last line was blank or `undo`. What a pause
   prints, and that it stays at `next>` until then, is only tested.
+- **One line at a time.** No prompt takes an entry that has more than one line that isn't blank.
+  That it says so and asks again, and that it takes any other entry, is only tested.
 
 Checked on every read and write: that the kernel's reply agrees with the record. Checked then and
 before every picture: that no child has died. If either check fails, the turn goes unmarked and the

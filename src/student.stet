@@ -32,11 +32,21 @@ pub fn ask(label: Str) -> Text {
       and entry.lines().count(line => not line.is_blank()) <= 1
   }
 
-  match Student.ask(label) {
-    :typed(line) if line.trim() != "quit" => line.trim()
-    :typed(_) | :left | :canceled => fail Left {}
-    :failed(reason) => fail Unreadable { reason }
-    :timed_out | :malformed => fail Unreadable { reason: "no line arrived" }
+  loop {
+    entry = match Student.ask(label) {
+      :typed(text) => text
+      :left | :canceled => fail Left {}
+      :failed(reason) => fail Unreadable { reason }
+      :timed_out | :malformed => fail Unreadable { reason: "no line arrived" }
+    }
+
+    // At a terminal, a paste is one entry however many lines it has.
+    match entry.lines().filter(line => not line.is_blank()) {
+      [] => return ""
+      [line] if line.trim() == "quit" => fail Left {}
+      [line] => return line.trim()
+      else => say("Give one line at a time.")
+    }
   }
 }
 

@@ -123,7 +123,7 @@ terminal.leave(CTRL_D)
 
 def refused(terminal, keys):
     terminal.type(keys)
-    assert terminal.text().endswith("\nGive one line at a time.\n"), terminal.text()
+    assert finished_rows(terminal.text())[-1] == "Give one line at a time.", terminal.text()
 
 
 # An entry of two lines is refused, however the terminal sends the break. One line may end in one.
