@@ -458,7 +458,7 @@ pub fn Board.record_attempt(edit self, at: Size, reply: Reply) {
       :wrote(sent)
     }
     :would_block => return
-    :done | :forked(_) | :failed(_) => fail Contradiction {}
+    :done | :made_pipe(_) | :forked(_) | :failed(_) => fail Contradiction {}
   }
 
   _ = @pending.remove(at)

@@ -13,12 +13,16 @@ pub type FakeChildren {
   pub buffers: List<List<u8>> = [],
   pub names: List<Text> = [],
   pub open: List<Open> = [],
-  pub delays: List<Duration> = [],  // how long the coming replies take, from last to first
+  pub delays: List<Duration> = [],   // how long the coming replies take, from last to first
+  pub capacities: List<Int> = [],    // one for each buffer
+  pub coming_sizes: List<Int> = [],  // the coming pipes' capacities, from last to first
 }
 
 pub FakeChildren is Children {
   fn start(edit self, names: [Text], pipe_count: PipeCount) -> Children.start {
     @buffers = List.filled(pipe_count, List<u8>())
+    @capacities = []
+    for _ in 0..pipe_count { @size_next_pipe() }
     @names = names
     @open = []
     for name in names {
@@ -32,7 +36,7 @@ pub FakeChildren is Children {
       }
     }
 
-    :started(names.map(name => Process { name, pid: 100 }), fake_capacity)
+    :started(names.map(name => Process { name, pid: 100 }), fake_capacity, @capacities)
   }
 
   fn ask(edit self, process: Str, call: SystemCall) -> Children.ask {
@@ -57,6 +61,8 @@ pub FakeChildren is Children {
         }
 
         @buffers.push([])
+        @size_next_pipe()
+        return :replied(:made_pipe(@capacities[@buffers.size - 1]))
       }
       :dup2(from, to) => {
         end = @end_at(process, from)
@@ -97,6 +103,10 @@ pub fn FakeChildren.copies(self, end: End) -> List<Text> {
     .map(held => "{held.process}:{held.descriptor}")
 }
 
+fn FakeChildren.size_next_pipe(edit self) {
+  @capacities.push(@coming_sizes.pop() else fake_capacity)
+}
+
 fn FakeChildren.end_at(self, process: Str, descriptor: Int) -> End {
   @open.first_where(held => held.process == process and held.descriptor == descriptor)?.end
     else panic("EBADF")
@@ -121,7 +131,7 @@ fn FakeChildren.read(edit self, pipe: Size, count: Int) -> Reply {
 fn FakeChildren.write(edit self, pipe: Size, bytes: [u8]) -> Reply {
   if @copies(End { pipe, side: :reading }).is_empty() { return :broken }
   edit buffer = @buffers[pipe]
-  fitting = bytes.first_items(fake_capacity - buffer.size)
+  fitting = bytes.first_items(@capacities[pipe] - buffer.size)
   buffer.extend(fitting)
   if fitting.is_empty() { :would_block } else { :accepted(fitting.size) }
 }

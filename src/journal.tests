@@ -49,7 +49,7 @@ fn carry_out(lines: [Text], edit journal: Journal, edit board: Board) {
 test "an undo gives up if the new pipes have another capacity" {
   var board = lone_shell().set_up(), journal = Journal.new()
   carry_out(["sh pipe"], edit journal, edit board)
-  Children.start.answer_next(:started([Process { name: "sh", pid: 100 }], fake_capacity / 2))
+  Children.start.answer_next(:started([Process { name: "sh", pid: 100 }], fake_capacity / 2, []))
   expect journal.undo(lone_shell(), edit board) fails :not_repeatable
 }
 

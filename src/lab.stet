@@ -26,8 +26,9 @@ pub fn Trouble.message(self) -> Text {
 // No operation has a time limit, so a slow child delays its answer but can't change it.
 pub port Children {
   // Replaces any earlier children with new ones, each of which holds both ends of every pipe.
+  // `capacity` is what a new pipe holds just now, and `pipe_sizes` what each of these does.
   start(names: [Text], pipe_count: PipeCount) within forever
-    -> started(List<Process>, capacity: Count) | failed(Trouble)
+    -> started(List<Process>, capacity: Count, pipe_sizes: List<Int>) | failed(Trouble)
 
   ask(process: Str, call: SystemCall) within forever -> replied(Reply) | failed(Trouble)
 
@@ -43,8 +44,15 @@ pub port Children {
 }
 
 pub fn start(names: [Text], pipe_count: PipeCount) -> Board {
+  // Every pipe was measured, and has the capacity that the board will be drawn with.
+  claim if succeeds {
+    last Children.start returned :started(_, _, measured)
+      and measured.size == result.pipes.size
+      and every size in measured { size == result.capacity }
+  }
+
   match Children.start(names, pipe_count) {
-    :started(processes, capacity) => Board.new(processes, pipe_count, capacity)
+    :started(processes, capacity, _) => Board.new(processes, pipe_count, capacity)
     :failed(trouble) => fail trouble
     :timed_out | :canceled | :malformed => fail Trouble.no_answer
   }
@@ -111,9 +119,20 @@ pub fn perform(edit board: Board, order: Order) -> List<Event> {
         and name == child
         and ends == now.ends.held_by(parent)
         and pid == given
+      :pipe => last Children.ask(process, call) returned :replied(:made_pipe(_))
+        and process == order.process
+        and carries_out(call, order, now)
       else => last Children.ask(process, call) returned :replied(:done)
         and process == order.process
         and carries_out(call, order, now)
+    }
+  }
+
+  // A pipe joins the board only if it has the capacity that it will be drawn with.
+  claim board.capacity == (old board).capacity
+  claim before Board.record_order(now, recorded, _) {
+    if recorded.call is :pipe {
+      last Children.ask returned :replied(:made_pipe(measured)) and measured == now.capacity
     }
   }
 
@@ -160,7 +179,11 @@ pub fn perform(edit board: Board, order: Order) -> List<Event> {
 
   // It gives up only on a child that fails, or on a reply that can't be true.
   claim if fails {
-    ask failed _ or tell failed _ or fork failed _ or Board.record_attempt failed _
+    ask failed _
+      or tell failed _
+      or make_pipe failed _
+      or fork failed _
+      or Board.record_attempt failed _
   }
 
   earlier = board.history.size
@@ -170,7 +193,7 @@ pub fn perform(edit board: Board, order: Order) -> List<Event> {
     :exit => tell(order.process, :exit)
     :pipe => {
       (reading, writing) = board.ends.free_pair(order.process) else panic("the board would refuse")
-      tell(order.process, :pipe(reading, writing))
+      make_pipe(order.process, reading, writing)
     }
     :fork(child) => new_pid = fork(order.process, child, board.ends.held_by(order.process))
     :dup2(from, to) => tell(order.process, :dup2(from, to))
@@ -239,10 +262,14 @@ fn fork(parent: Str, child: Str, ends: [(Number, End)]) -> Int {
   pid
 }
 
-fn tell(process: Str, call: SystemCall) {
-  match ask(process, call) {
-    :done => {}
-    :failed(reason) if call is :pipe(_, _) => fail Trouble.cannot_make_pipe(reason)
+fn make_pipe(process: Str, reading: Number, writing: Number) {
+  match ask(process, :pipe(reading, writing)) {
+    :made_pipe(_) => {}
+    :failed(reason) => fail Trouble.cannot_make_pipe(reason)
     else => fail Trouble.contradiction
   }
+}
+
+fn tell(process: Str, call: SystemCall) {
+  if ask(process, call) is not :done { fail Trouble.contradiction }
 }

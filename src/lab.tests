@@ -1,5 +1,5 @@
 import ./board { Outcome }
-import ./fake_children { FakeChildren }
+import ./fake_children { FakeChildren, fake_capacity }
 import ./moves { Move }
 import ./orders { close, exit, filler, text_payload, write }
 import ./pipe { Side }
@@ -56,5 +56,24 @@ test "the board matches the model's pipes after every order" (moves: List<Move>)
     for call in board.pending {
       expect ask(call.process, call.attempt(board.capacity)) == :would_block
     }
+  }
+}
+
+fn make_pipes(at_first: PipeCount) {
+  var board = start(["sh"], at_first)
+  loop {
+    expect Children.capacities == List.filled(board.pipes.size, board.capacity)
+    if board.pipes.size == orders.max_pipes { return }
+    _ = perform(edit board, orders.make_pipe("sh"))
+  }
+}
+
+test "whichever pipe has another size, it's refused before it's on the board" {
+  earlier = each(0..orders.max_pipes)
+  odd_size = each(fake_capacity / 8, fake_capacity * 2)
+  Children.coming_sizes = [odd_size] + List.filled(earlier, fake_capacity)
+  make_pipes(each(0, 2, orders.max_pipes)) catch Trouble(trouble) {
+    expect trouble.message().starts_with("Linux gave a pipe a different size.")
+    expect Children.capacities.has(odd_size)
   }
 }

@@ -1,6 +1,7 @@
 import cli
 import io
 import system
+import ./board
 import ./child
 import ./lab { Children }
 import ./orders { max_pipes }
@@ -44,6 +45,10 @@ claim before lab.start(_, _) {
 
 // Every prompt goes through `student.ask`, which gives one line at a time.
 claim never uses Student.ask except [student.ask]
+
+// A pipe gets on a board only through the two functions whose claims cover its capacity.
+claim never uses board.Board.new except [lab.start]
+claim never uses board.Board.record_order except [lab.perform]
 
 fn main() -> u8 {
   options = cli.read<Options>("pipes") catch e { return cli.report(e) }

@@ -15,6 +15,7 @@ pub type Reply =
   | broken
   | would_block
   | done
+  | made_pipe(capacity: Int)
   | forked(pid: Int)
   | failed(reason: Text)  // the system has run out of something
 

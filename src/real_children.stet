@@ -7,6 +7,7 @@ import ./board { Process, SystemCall }
 import ./lab { Children, Trouble }
 import ./orders { End, Number, PipeCount, all_ends }
 import ./pipe { Reply }
+import ./pipe_size
 
 // After this long the student is told about a slow child. The wait for it goes on regardless.
 const patience = 2s
@@ -21,8 +22,8 @@ pub RealChildren is Children {
   fn start(edit self, names: [Text], pipe_count: PipeCount) -> Children.start {
     @kill_all()
     capacity = measure_capacity() catch e { return :failed(e) }
-    processes = @start_all(names, pipe_count) catch e { return :failed(e) }
-    :started(processes, capacity)
+    (processes, pipe_sizes) = @start_all(names, pipe_count) catch e { return :failed(e) }
+    :started(processes, capacity, pipe_sizes)
   }
 
   fn ask(edit self, process: Str, call: SystemCall) -> Children.ask {
@@ -74,11 +75,17 @@ fn RealChildren.kill_all(edit self) {
   @by_name.clear()
 }
 
-fn RealChildren.start_all(edit self, names: [Text], pipe_count: PipeCount) -> List<Process> {
+// Returns the processes, and the capacity of each pipe.
+fn RealChildren.start_all(
+  edit self,
+  names: [Text],
+  pipe_count: PipeCount,
+) -> (List<Process>, List<Int>) {
   // These close on return. If the tutor kept one, it would be the spare end that nobody can see.
-  var ends = List<net.Conn>()
+  var ends = List<net.Conn>(), pipe_sizes = List<Int>()
   for _ in 0..pipe_count {
     (reading, writing) = open_pipe()
+    pipe_sizes.push(pipe_size.measure(reading, writing))
     ends.push(reading)
     ends.push(writing)
   }
@@ -91,7 +98,7 @@ fn RealChildren.start_all(edit self, names: [Text], pipe_count: PipeCount) -> Li
     processes.push(Process { name, pid })
   }
 
-  processes
+  (processes, pipe_sizes)
 }
 
 // The tutor starts every process itself, so that it can watch each, and each dies with it. Only the
@@ -169,14 +176,10 @@ fn open_pipe() -> (net.Conn, net.Conn) {
   }
 }
 
-// A pipe's capacity depends on the page size and the user's limits, so fill one to find out.
+// Measures a spare pipe, since a lesson may begin with none.
 fn measure_capacity() -> Int {
   (reading, writing) = open_pipe()
-  page = List.filled(4096, u8(0))
-  var capacity = 0
-  while Net.write_some(writing, page) is :sent(count) and count > 0 { capacity += count }
-  Net.close(reading)
-  capacity
+  pipe_size.measure(reading, writing)
 }
 
 fn RealChildren.exchange(edit self, name: Str, call: SystemCall) -> Reply {

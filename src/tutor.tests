@@ -169,7 +169,7 @@ test "an undo names the order as it was typed, but prints no control character" 
 }
 
 test "an undo whose children can't start begins the sandbox again" {
-  Children.start.answer_next(:started([Process { name: "sh", pid: 1 }], fake_capacity))
+  Children.start.answer_next(:started([Process { name: "sh", pid: 1 }], fake_capacity, []))
   Children.start.answer_next(each(:failed(:cannot_start("no room")), :timed_out, :malformed))
   screen = alone("sh pipe; undo;; undo")
   expect screen.contains("Press Enter for a fresh start") and not screen.contains("Took back")
@@ -201,7 +201,7 @@ test "there's nothing to undo once a puzzle is solved or skipped, and the pause 
 }
 
 test "there's nothing to undo at the pause after a child's death" {
-  Children.ask.answer_next(:replied(:done))
+  Children.ask.answer_next(:replied(:made_pipe(fake_capacity)))
   Children.ask.answer_next(:failed(:died("sh")))
   screen = alone("sh pipe; sh pipe;undo;")
   expect screen.contains("fresh start, or type quit.\nnext> undo\nNothing to undo.\nnext> \n")
