@@ -21,6 +21,7 @@ None.
 12. An undo never adds, removes or changes a mark.
 13. A blocked write never passes an older one on its pipe.
 14. A pause ends for no line but a blank one, `undo` or `quit`.
+15. Every pipe that I'm shown has the capacity that it's drawn with.
 
 ## Other rules
 - A write with no reader fails with EPIPE, and its process lives on. The tutor says that SIGPIPE
@@ -65,4 +66,5 @@ None.
 - After 2 seconds the tutor says that it's still waiting for a child, and goes on waiting.
 - A child that can't start or dies before a puzzle's first picture ends the tutor with code 1. After
   that, a fork or a pipe that the system refuses leaves the turn unmarked, and restarts the puzzle.
+  A pipe of another size counts as refused. A restart goes by the size that new pipes have by then.
 - A progress file that's damaged or can't be saved ends the tutor with code 1, and is left as it is.

@@ -60,6 +60,11 @@ blocked although the picture after your order has room for the rest of it. If yo
 and the order was that write or a read, the tutor says why and doesn't mark or save that prediction.
 Each blocked write is judged alone.
 
+All of an attempt's pipes have to be the same size, which is that of a new pipe as it begins. Linux
+makes new pipes smaller once an account has too many open. If all are small, the tutor draws them
+so. If one differs, it says that Linux gave a pipe a different size, and starts the puzzle again, or
+ends with code 1 if there's no picture yet. Close other programs that hold pipes, and try again.
+
 Your recent answers are kept in pipes-in-slow-motion/progress.json, under `$XDG_STATE_HOME` or
 ~/.local/state. They belong to the Linux account, so students who share one should each set
 `XDG_STATE_HOME` to a folder of their own, every time that they run the tutor:
@@ -73,6 +78,8 @@ timer ran out. After each order, the blocked calls are tried again, oldest first
 has its turn only once no older one is blocked on its pipe. The tutor waits as long as a child
 takes, and checks each reply against its own record of the pipe. The picture, the yes-or-no answers
 and the numbers of ends come from that record.
+
+Each new pipe is filled and emptied once before it's drawn, to measure its capacity.
 
 For a fork, the parent starts a stand-in that inherits its ends. The tutor then starts the new
 process, which opens those ends through /proc, and the stand-in is gone before the next picture.
@@ -162,7 +169,8 @@ puzzle starts again. An outsider who uses a pipe isn't always noticed at once.
 Checked on every undo: that the new pipes have the old ones' capacity, and have taken as many bytes
 as those had after each repeated order. If not, the puzzle starts again.
 
-Assumed: that every pipe has the capacity of one that the tutor makes and fills as the puzzle starts.
+Checked on every new pipe: that its measured capacity is the one that it will be drawn with. That no
+pipe gets into the record without passing this check is proved. The measuring is only tested.
 
 Only tested:
 - That the printed picture matches the real pipes, by /proc and FIONREAD after random orders. That
@@ -171,6 +179,8 @@ Only tested:
   process holds just the ends that it's shown with. That the terminal's numbers aren't free.
 - That an undo brings back the picture, the goals and the real ends and bytes, and that later orders
   go as if the undone one had never been given. Which prompts and pauses take `undo`.
+- That on an account that's really short of pipe pages, each pipe is drawn with its real capacity or
+  refused. That's slow/few_pipe_pages.py, which is run by hand since it uses up the account's pages.
 - That no process outlives its puzzle or the tutor, even if it's stopped or the tutor is killed.
 - That the retried calls end as real blocking ones do, and leave as many bytes queued, apart from
   the two differences above. The orders are random with one call blocked at a time, and chosen by

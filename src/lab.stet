@@ -7,6 +7,7 @@ import ./pipe { Contradiction, Count, Reply }
 pub type Trouble =
   | cannot_start(Text)
   | cannot_make_pipe(Text)
+  | different_size
   | died(process: Text)
   | contradiction
   | no_answer
@@ -16,6 +17,8 @@ pub fn Trouble.message(self) -> Text {
   match self {
     :cannot_start(reason) => "The children couldn't be started: {reason}."
     :cannot_make_pipe(reason) => "The pipe couldn't be made: {reason}."
+    :different_size =>
+      "Linux gave a pipe a different size. This account may have too many pipes open."
     :died(process) => "{process} ended without being told to."
     :contradiction => "Something outside the tutor has used or held one of its pipes."
     :no_answer => "The tutor lost touch with its children."
@@ -52,7 +55,10 @@ pub fn start(names: [Text], pipe_count: PipeCount) -> Board {
   }
 
   match Children.start(names, pipe_count) {
-    :started(processes, capacity, _) => Board.new(processes, pipe_count, capacity)
+    :started(processes, capacity, pipe_sizes) => {
+      if pipe_sizes != List.filled(pipe_count, capacity) { fail Trouble.different_size }
+      Board.new(processes, pipe_count, capacity)
+    }
     :failed(trouble) => fail trouble
     :timed_out | :canceled | :malformed => fail Trouble.no_answer
   }
@@ -177,7 +183,7 @@ pub fn perform(edit board: Board, order: Order) -> List<Event> {
 
   claim if succeeds { board.history == (old board).history + result }
 
-  // It gives up only on a child that fails, or on a reply that can't be true.
+  // It gives up only on a child that fails, a reply that can't be true or a pipe of another size.
   claim if fails {
     ask failed _
       or tell failed _
@@ -193,7 +199,7 @@ pub fn perform(edit board: Board, order: Order) -> List<Event> {
     :exit => tell(order.process, :exit)
     :pipe => {
       (reading, writing) = board.ends.free_pair(order.process) else panic("the board would refuse")
-      make_pipe(order.process, reading, writing)
+      make_pipe(order.process, reading, writing, board.capacity)
     }
     :fork(child) => new_pid = fork(order.process, child, board.ends.held_by(order.process))
     :dup2(from, to) => tell(order.process, :dup2(from, to))
@@ -262,9 +268,12 @@ fn fork(parent: Str, child: Str, ends: [(Number, End)]) -> Int {
   pid
 }
 
-fn make_pipe(process: Str, reading: Number, writing: Number) {
+fn make_pipe(process: Str, reading: Number, writing: Number, capacity: Count) {
+  // A pipe of the right size is never refused.
+  claim if last ask returned :made_pipe(size) { succeeds == (size == capacity) }
+
   match ask(process, :pipe(reading, writing)) {
-    :made_pipe(_) => {}
+    :made_pipe(size) => if size != capacity { fail Trouble.different_size }
     :failed(reason) => fail Trouble.cannot_make_pipe(reason)
     else => fail Trouble.contradiction
   }
