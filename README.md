@@ -53,17 +53,17 @@ nothing, and your marks stay, including the mistake for a loss. An order that yo
 predicted and marked like any other.
 
 Between attempts the tutor pauses at `next>`, and only a blank line goes on. `help`, `progress` and
-`quit` work there too, and any other line just gets the tutor's offer again.
+`quit` work there too, and any other line but `undo` just gets the tutor's offer again.
 
 Linux gives out a pipe's room in whole pages, which the picture doesn't show. So a write can be left
 blocked although the picture after your order has room for the rest of it. If you predicted `ok`,
 and the order was that write or a read, the tutor says why and doesn't mark or save that prediction.
-Each blocked write is judged alone.
+Each blocked write is judged alone, even one that's waiting behind an older write.
 
 All of an attempt's pipes have to be the same size, which is that of a new pipe as it begins. Linux
 makes new pipes smaller once an account has too many open. If all are small, the tutor draws them
 so. If one differs, it says that Linux gave a pipe a different size, and starts the puzzle again, or
-ends with code 1 if there's no picture yet. Close other programs that hold pipes, and try again.
+ends with code 1 if the attempt has no picture yet. Closing other programs can free some pipes.
 
 Your recent answers are kept in pipes-in-slow-motion/progress.json, under `$XDG_STATE_HOME` or
 ~/.local/state. They belong to the Linux account, so students who share one should each set
@@ -74,8 +74,8 @@ Your recent answers are kept in pipes-in-slow-motion/progress.json, under `$XDG_
 ## How it works
 Each child is a copy of this program, which holds real ends of the pipes in the picture. It uses
 them without blocking, so "blocked" means that the kernel had no bytes or no room, and never that a
-timer ran out. After each order, the blocked calls are tried again, oldest first, but a blocked write
-has its turn only once no older one is blocked on its pipe. The tutor waits as long as a child
+timer ran out. After each order, the blocked calls are tried again, oldest first, but a blocked
+write has its turn only once no older one is blocked on its pipe. The tutor waits as long as a child
 takes, and checks each reply against its own record of the pipe. The picture, the yes-or-no answers
 and the numbers of ends come from that record.
 
