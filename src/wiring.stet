@@ -1,6 +1,6 @@
 // The goal of a wiring puzzle: to get bytes from one process's 1 to another's 0, on any one pipe.
 // Neither process need have been forked yet, and the pipe need not have been made.
-import ./board { Board, Outcome }
+import ./board { Board, Event }
 import ./orders {
   End, Number, Order, filler, max_pipes, max_processes, pipe_name, reading_end, writing_end,
 }
@@ -22,16 +22,18 @@ fn Wiring.left_to_write(self, pipe: Size, board: Board) -> Int {
   max(@size - board.written_through(@writer, standard_output, pipe), 0)
 }
 
-fn Wiring.reads(self, pipe: Size, board: Board) -> List<Outcome> {
-  board.history
-    .filter(
-      event => event.process == @reader and event.number == standard_input and event.pipe == pipe
-    )
-    .map(event => event.outcome)
+fn Wiring.is_own_read(self, event: Event, pipe: Size) -> Bool {
+  event.process == @reader and event.number == standard_input and event.pipe == pipe
 }
 
 fn Wiring.left_to_read(self, pipe: Size, board: Board) -> Int {
-  max(@size - @reads(pipe, board).sum(outcome => outcome.bytes_read()), 0)
+  received = board.history.sum(event => if @is_own_read(event, pipe) {
+    event.outcome.bytes_read()
+  } else {
+    0
+  })
+
+  max(@size - received, 0)
 }
 
 // No read gets bytes after end of input, so that needs no check of the order that they came in.
@@ -49,7 +51,9 @@ pub fn Wiring.is_met(self, board: Board) -> Bool {
   for pipe in 0..board.pipes.size {
     if @left_to_write(pipe, board) == 0
         and @left_to_read(pipe, board) == 0
-        and @reads(pipe, board).has(:end_of_input) {
+        and board.history.any(
+          event => @is_own_read(event, pipe) and event.outcome is :end_of_input
+        ) {
       return true
     }
   }
