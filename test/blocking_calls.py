@@ -45,12 +45,12 @@ def forked_sandbox():
     return tutor
 
 
-def play(lines):
-    play_with(forked_sandbox(), lines)
-    return play_with(Tutor("sandbox"), lines)
+def compare_lesson(lines):
+    compare_lesson_in(forked_sandbox(), lines)
+    return compare_lesson_in(Tutor("sandbox"), lines)
 
 
-def play_with(tutor, lines):
+def compare_lesson_in(tutor, lines):
     with Reference() as reference:
         for line in lines.split("; "):
             output = compare(tutor, reference, line)
@@ -67,7 +67,7 @@ def random_order(rng):
     return rng.choice(["ann ", "bob ", "eve "]) + rng.choices(calls, [30, 20, 8, 5, 4, 1])[0]
 
 
-def play_at_random(seed):
+def compare_random_lesson(seed):
     rng, transcript = random.Random(seed), ""
     tutor = Tutor("sandbox") if seed < 60 else forked_sandbox()
     with Reference() as reference:
@@ -84,22 +84,22 @@ def play_at_random(seed):
 
 
 # The odd 368 bytes of the long write share a page with "hello".
-assert "write finished" in play("ann write 4 hello; ann fill 4 70000; bob read 3 8192")
+assert "write finished" in compare_lesson("ann write 4 hello; ann fill 4 70000; bob read 3 8192")
 
 # A write that was already waiting doesn't share the page on which the one before it ended.
 for first in 2, 3192, 4096, 4100:
     for second in 4096, 4097, 5000, 70000:
         for room in 8192, 12288:
-            play(f"ann fill 4 65536; ann fill 4 {first}; bob fill 4 {second}; eve read 3 {room}; "
-                 "eve read 3 99999; eve read 3 99999")
+            compare_lesson(f"ann fill 4 65536; ann fill 4 {first}; bob fill 4 {second}; "
+                           f"eve read 3 {room}; eve read 3 99999; eve read 3 99999")
 
 # Nobody reads between the two halves of a resumed write.
-play("bob read 3 99999; eve read 3 99999; ann fill 4 70000")
+compare_lesson("bob read 3 99999; eve read 3 99999; ann fill 4 70000")
 
 # One write or close wakes all who wait for it.
-play("eve read 3 3; bob read 3 3; ann write 4 hello")
-play("bob close 4; eve close 4; bob read 3 1; eve read 3 1; ann exit")
-play("ann close 3; bob close 3; ann fill 4 70000; bob write 4 hi; eve close 3")
+compare_lesson("eve read 3 3; bob read 3 3; ann write 4 hello")
+compare_lesson("bob close 4; eve close 4; bob read 3 1; eve read 3 1; ann exit")
+compare_lesson("ann close 3; bob close 3; ann fill 4 70000; bob write 4 hi; eve close 3")
 
 # These are the two cases of NOTES.md in which blocking calls can differ from the tutor's rule.
 page = mmap.PAGESIZE
@@ -112,6 +112,6 @@ for lines, finishing in [
     assert re.findall(r"(\w+)'s write finished, with 2 bytes", output) == finishing, output
     tutor.quit()
 
-transcript = "".join(map(play_at_random, range(90)))
+transcript = "".join(map(compare_random_lesson, range(90)))
 for seen in "returned 0", "(EPIPE).", "(EPIPE) after", "blocked reading", "blocked writing":
     assert seen in transcript, seen

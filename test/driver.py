@@ -59,16 +59,27 @@ def new_student(*arguments):
     return Tutor(*arguments or ("sandbox", "--alone"))
 
 
+def verdicts(output):
+    """Has a ✓ or a ✗ for each prediction, or a - if it wasn't marked."""
+    found = re.findall(r"(?m)^(?:(✓) Right|(✗) Wrong|Your prediction about \w+ wasn't)", output)
+    return "".join(right or wrong or "-" for right, wrong in found)
+
+
 def play(tutor, turns):
-    """Each turn is an order, and then its predictions in brackets. Returns the last one's output."""
+    """Plays turns such as "ann fill 4 70000 [blocks]; bob read 3 10 [10, ok ✗]".
+
+    Each is an order, and then its predictions in brackets. A prediction has to get a ✓, unless
+    another verdict follows it. Returns the last turn's output.
+    """
     for turn in turns.split("; "):
         line, _, bracket = turn.partition(" [")
-        predictions = re.findall(r"\w+", bracket)
-        output = tutor.type(line)
-        for prediction in predictions:
+        output, expected = tutor.type(line), ""
+        for entry in bracket.removesuffix("]").split(", ") if bracket else []:
+            prediction, _, verdict = entry.partition(" ")
             assert output.endswith("predict> "), (turn, output)
             output = tutor.type(prediction)
-        assert " pid " in output and output.count("✓ Right") == len(predictions), (turn, output)
+            expected += verdict or "✓"
+        assert " pid " in output and verdicts(output) == expected, (turn, output)
     return output
 
 

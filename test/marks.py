@@ -2,41 +2,18 @@
 """Checks which predictions get a ✓, a ✗ or no mark on real pipes, and what's saved for them."""
 import random
 import re
-import shutil
-from pathlib import Path
 
-from driver import Tutor, play
-
-
-def new_student(*arguments):
-    if Path("state").exists():
-        shutil.rmtree("state")
-    return Tutor(*arguments)
-
-
-def verdicts(output):
-    """Has a - for each prediction that wasn't marked."""
-    found = re.findall(r"(?m)^(?:([✓✗])|Your prediction about \w+ wasn't marked)", output)
-    return "".join(mark or "-" for mark in found)
+from driver import new_student, play, verdicts
 
 
 def saved(tutor):
     return dict(re.findall(r"(?m)^([a-z-]+) .* ([✓✗]+) ", tutor.type("progress")))
 
 
-def turn(tutor, line, predictions, expected):
-    output = tutor.type(line)
-    for prediction in predictions.split():
-        assert output.endswith("predict> "), (line, output)
-        output = tutor.type(prediction)
-    assert not output.endswith("predict> ") and verdicts(output) == expected, (line, output)
-    return output
-
-
 # The last 1,018 bytes of a puzzle's write would fit in the picture.
 tutor = new_student("--topic", "full-pipe", "--seed", "1")
 tutor.type("python interrupt")
-output = turn(tutor, "python read 5 46074", "46074 ok", "✓-")
+output = play(tutor, "python read 5 46074 [46074, ok -]")
 assert "= 64,518 queued" in output and "no room" not in output, output
 assert ("The bytes would fit, but Linux gives out room in whole pages, and can leave them part "
         "empty.") in " ".join(output.split()), output
@@ -45,12 +22,12 @@ tutor.quit()
 
 # The write still blocks, and finishes once a whole page is free.
 tutor = new_student("sandbox")
-turn(tutor, "ann fill 4 70000", "blocks", "✓")
-output = turn(tutor, "bob read 3 4464", "4464 ok", "✓-")
+play(tutor, "ann fill 4 70000 [blocks]")
+output = play(tutor, "bob read 3 4464 [4464, ok -]")
 assert "ann is blocked writing to pipe a, 69,632 of 70,000 bytes in" in output, output
 assert "= 65,168 queued" in output, output
 assert saved(tutor) == {"full-pipe": "✓", "byte-stream": "✓"}
-turn(tutor, "bob read 3 3728", "3728 ok", "✓✓")
+play(tutor, "bob read 3 3728 [3728, ok]")
 tutor.quit()
 
 # With one byte too little room, or any other prediction, it's marked and saved.
@@ -60,47 +37,47 @@ for count, prediction, mark, topics in [
     (4464, "epipe", "✗", {"full-pipe": "✓", "spare-reader": "✗"}),
 ]:
     tutor = new_student("sandbox")
-    turn(tutor, "ann fill 4 70000", "blocks", "✓")
-    turn(tutor, f"bob read 3 {count}", f"{count} {prediction}", f"✓{mark}")
+    play(tutor, "ann fill 4 70000 [blocks]")
+    play(tutor, f"bob read 3 {count} [{count}, {prediction} {mark}]")
     assert saved(tutor) == {"byte-stream": "✓", **topics}
     tutor.quit()
 
 # Half of the pipe is free. But neither a close nor somebody else's write could have made room.
 tutor = new_student("sandbox")
 for _ in range(16):
-    turn(tutor, "ann fill 4 2049", "ok", "✓")
-assert "= 32,784 queued" in turn(tutor, "ann fill 4 2049", "ok", "-")
+    play(tutor, "ann fill 4 2049 [ok]")
+assert "= 32,784 queued" in play(tutor, "ann fill 4 2049 [ok -]")
 assert saved(tutor) == {}
-turn(tutor, "eve close 3", "ok", "✗")
-turn(tutor, "bob fill 4 2049", "ok ok", "-✗")
-turn(tutor, "eve exit", "ok ok", "✗✗")
+play(tutor, "eve close 3 [ok ✗]")
+play(tutor, "bob fill 4 2049 [ok -, ok ✗]")
+play(tutor, "eve exit [ok ✗, ok ✗]")
 assert saved(tutor) == {"full-pipe": "✗✗✗✗"}
 tutor.quit()
 
 # A new write is judged to the byte, too.
 for count, mark in (4000, "-"), (4001, "✗"):
     tutor = new_student("sandbox")
-    turn(tutor, "ann fill 4 65536", "ok", "✓")
-    turn(tutor, "bob read 3 4000", "4000", "✓")
-    assert "ann is blocked" in turn(tutor, f"ann fill 4 {count}", "ok", mark)
+    play(tutor, "ann fill 4 65536 [ok]")
+    play(tutor, "bob read 3 4000 [4000]")
+    assert "ann is blocked" in play(tutor, f"ann fill 4 {count} [ok {mark}]")
     tutor.quit()
 
 # Each blocked write is judged alone, even if there isn't room for both.
 for count, mark in (3001, "✗"), (3000, "-"):
     tutor = new_student("sandbox")
-    turn(tutor, "ann fill 4 65536", "ok", "✓")
-    turn(tutor, "ann fill 4 3000", "blocks", "✓")
-    turn(tutor, f"eve fill 4 {count}", "blocks blocks", "✓✓")
-    output = turn(tutor, "bob read 3 3000", "3000 ok ok", f"✓-{mark}")
+    play(tutor, "ann fill 4 65536 [ok]")
+    play(tutor, "ann fill 4 3000 [blocks]")
+    play(tutor, f"eve fill 4 {count} [blocks, blocks]")
+    output = play(tutor, f"bob read 3 3000 [3000, ok -, ok {mark}]")
     assert "ann is blocked" in output and "eve is blocked" in output, output
     assert saved(tutor) == {"byte-stream": "✓", "full-pipe": "✓✓✓" + mark.strip("-")}
     tutor.quit()
 
 # A count can be typed as the tutor prints it.
 tutor = new_student("sandbox")
-turn(tutor, "ann fill 4 65,536", "ok", "✓")
-turn(tutor, "bob read 3 65,536", "65,536", "✓")
-output = turn(tutor, "ann write 4 65,536", "ok", "✓")
+play(tutor, "ann fill 4 65,536 [ok]")
+play(tutor, "bob read 3 65,536 [65,536]")
+output = play(tutor, "ann write 4 65,536 [ok]")
 assert "│ 65,536 " in output and "= 6 queued" in output, output
 tutor.quit()
 
@@ -119,24 +96,24 @@ def three_blocked_writes(middle_size):
 
 # eve's bytes would fit on ann's page, but she waits until bob has finished.
 tutor = three_blocked_writes(8192)
-output = turn(tutor, "dan read 3 4096", "4096 ok blocks blocks", "✓✓✓✓")
+output = play(tutor, "dan read 3 4096 [4096, ok, blocks, blocks]")
 assert "= 61,442 queued" in output and "eve waits behind bob" in reason("eve", output), output
-assert "= 61,442 queued" in turn(tutor, "dan read 3 8192", "8192 ok blocks", "✓✓✓")
-assert "= 57,351 queued" in turn(tutor, "dan read 3 4096", "4096 ok", "✓✓")
+assert "= 61,442 queued" in play(tutor, "dan read 3 8192 [8192, ok, blocks]")
+assert "= 57,351 queued" in play(tutor, "dan read 3 4096 [4096, ok]")
 assert "✗" not in tutor.type("progress")
 tutor.quit()
 
 # Or until he's interrupted. Expecting her to finish before that goes unmarked.
 tutor = three_blocked_writes(8192)
-output = turn(tutor, "dan read 3 4096", "4096 ok blocks ok", "✓✓✓-")
+output = play(tutor, "dan read 3 4096 [4096, ok, blocks, ok -]")
 assert "eve waits behind bob" in reason("eve", output), output
-output = turn(tutor, "bob interrupt", "", "")
+output = play(tutor, "bob interrupt")
 assert "eve's write finished" in output and "= 61,447 queued" in output, output
 tutor.quit()
 
 # So she doesn't take the room that excuses an `ok` for bob.
 tutor = three_blocked_writes(4100)
-output = turn(tutor, "dan read 3 4106", "4106 ok ok blocks", "✓✓-✓")
+output = play(tutor, "dan read 3 4106 [4106, ok, ok -, blocks]")
 assert re.findall(r"(\w+) +pid \d+ +blocked", output) == ["bob", "eve"], output
 assert "= 61,432 queued" in output, output
 tutor.quit()
