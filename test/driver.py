@@ -83,6 +83,42 @@ def play(tutor, turns):
     return output
 
 
+def follow_hints(tutor, most_orders=20):
+    """Solves the puzzle. The student mustn't have had a hint in this attempt yet."""
+    tutor.type("hint")
+    for _ in range(most_orders):
+        output = tutor.order(re.search("Try: (.*)", tutor.type("hint"))[1])
+        if output.endswith("next> "):
+            break
+    assert "Solved!" in output, output
+
+
+def marks_in(report):
+    """Returns {topic: its recent marks} for each topic of the progress table that has any."""
+    return dict(re.findall(r"(?m)^(\S+) .* ([✓✗]+) ", report))
+
+
+def saved_marks(tutor):
+    return marks_in(tutor.type("progress"))
+
+
+def blocked_writes(picture):
+    """Returns {process: (pipe, bytes in, bytes to go)}."""
+    rows = re.findall(r"(\w+) +pid \d+ +blocked writing to pipe (.) (\d+) of (\d+) ",
+                      picture.replace(",", ""))
+    return {name: (pipe, int(sent), int(size) - int(sent)) for name, pipe, sent, size in rows}
+
+
+def room(pipe, picture):
+    capacity, queued = re.search(rf"pipe {pipe} which holds up to (\d+).*\n.*\n.* = (\d+) queued",
+                                 picture.replace(",", "")).groups()
+    return int(capacity) - int(queued)
+
+
+def without_pids(output):
+    return re.sub(r"pid \d+ +", "pid ", output)
+
+
 def real_ends(pid):
     """Returns the pipes that a process has open, as (inode, whether it's the writing end)."""
     found = set()

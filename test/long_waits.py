@@ -5,7 +5,7 @@ import re
 import signal
 from concurrent.futures import ThreadPoolExecutor
 
-from driver import Tutor, stop
+from driver import Tutor, stop, without_pids
 
 # The last order of each needs an answer from ann.
 lessons = ["ann close 4", "ann exit"] + [
@@ -33,7 +33,7 @@ def last_turn(lesson, is_stopped):
         elif "Still waiting" in reply:
             os.kill(tutor.pids["ann"], signal.SIGCONT)
     tutor.quit()
-    return re.subn("Still waiting for ann.*\n", "", re.sub(r"pid \d+ +", "", output))
+    return re.subn("Still waiting for ann.*\n", "", without_pids(output))
 
 
 def check(lesson):

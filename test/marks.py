@@ -3,12 +3,7 @@
 import random
 import re
 
-from driver import new_student, play, verdicts
-
-
-def saved(tutor):
-    return dict(re.findall(r"(?m)^([a-z-]+) .* ([✓✗]+) ", tutor.type("progress")))
-
+from driver import blocked_writes, new_student, play, room, saved_marks, verdicts
 
 # The last 1,018 bytes of a puzzle's write would fit in the picture.
 tutor = new_student("--topic", "full-pipe", "--seed", "1")
@@ -17,7 +12,7 @@ output = play(tutor, "python read 5 46074 [46074, ok -]")
 assert "= 64,518 queued" in output and "no room" not in output, output
 assert ("The bytes would fit, but Linux gives out room in whole pages, and can leave them part "
         "empty.") in " ".join(output.split()), output
-assert saved(tutor) == {"byte-stream": "✓"}
+assert saved_marks(tutor) == {"byte-stream": "✓"}
 tutor.quit()
 
 # The write still blocks, and finishes once a whole page is free.
@@ -26,7 +21,7 @@ play(tutor, "ann fill 4 70000 [blocks]")
 output = play(tutor, "bob read 3 4464 [4464, ok -]")
 assert "ann is blocked writing to pipe a, 69,632 of 70,000 bytes in" in output, output
 assert "= 65,168 queued" in output, output
-assert saved(tutor) == {"full-pipe": "✓", "byte-stream": "✓"}
+assert saved_marks(tutor) == {"full-pipe": "✓", "byte-stream": "✓"}
 play(tutor, "bob read 3 3728 [3728, ok]")
 tutor.quit()
 
@@ -39,7 +34,7 @@ for count, prediction, mark, topics in [
     tutor = new_student("sandbox")
     play(tutor, "ann fill 4 70000 [blocks]")
     play(tutor, f"bob read 3 {count} [{count}, {prediction} {mark}]")
-    assert saved(tutor) == {"byte-stream": "✓", **topics}
+    assert saved_marks(tutor) == {"byte-stream": "✓", **topics}
     tutor.quit()
 
 # Half of the pipe is free. But neither a close nor somebody else's write could have made room.
@@ -47,11 +42,11 @@ tutor = new_student("sandbox")
 for _ in range(16):
     play(tutor, "ann fill 4 2049 [ok]")
 assert "= 32,784 queued" in play(tutor, "ann fill 4 2049 [ok -]")
-assert saved(tutor) == {}
+assert saved_marks(tutor) == {}
 play(tutor, "eve close 3 [ok ✗]")
 play(tutor, "bob fill 4 2049 [ok -, ok ✗]")
 play(tutor, "eve exit [ok ✗, ok ✗]")
-assert saved(tutor) == {"full-pipe": "✗✗✗✗"}
+assert saved_marks(tutor) == {"full-pipe": "✗✗✗✗"}
 tutor.quit()
 
 # A new write is judged to the byte, too.
@@ -70,7 +65,7 @@ for count, mark in (3001, "✗"), (3000, "-"):
     play(tutor, f"eve fill 4 {count} [blocks, blocks]")
     output = play(tutor, f"bob read 3 3000 [3000, ok -, ok {mark}]")
     assert "ann is blocked" in output and "eve is blocked" in output, output
-    assert saved(tutor) == {"byte-stream": "✓", "full-pipe": "✓✓✓" + mark.strip("-")}
+    assert saved_marks(tutor) == {"byte-stream": "✓", "full-pipe": "✓✓✓" + mark.strip("-")}
     tutor.quit()
 
 # A count can be typed as the tutor prints it.
@@ -130,16 +125,12 @@ tutor.quit()
 
 def verdict_by_picture(name, line, output):
     """What `ok` deserves for this process's write, going only by the order and what's printed."""
-    plain = output.replace(",", "")
-    blocked = re.search(rf"{name} +pid \d+ +blocked writing to pipe (.) (\d+) of (\d+) ", plain)
-    if not blocked:
+    blocked = blocked_writes(output)
+    if name not in blocked:
         return "✓" if f"{name}'s write finished" in output else "✗"
-    pipe, sent, size = blocked.groups()
-    capacity, queued = re.search(
-        rf"pipe {pipe} which holds up to (\d+).*\n.*\n.* = (\d+) queued", plain).groups()
+    pipe, _, to_go = blocked[name]
     process, call, *_ = line.split()
-    has_room = int(size) - int(sent) <= int(capacity) - int(queued)
-    return "-" if has_room and (call == "read" or process == name) else "✗"
+    return "-" if to_go <= room(pipe, output) and (call == "read" or process == name) else "✗"
 
 
 def random_order(rng):
@@ -169,7 +160,7 @@ for seed in range(30):
                 is_ordinary = verdict == "✓" and line.startswith(name)
                 if not is_ordinary and f"{name}'s write met" not in output:
                     marks += verdict.strip("-")
-    assert saved(tutor).get("full-pipe", "") == marks[-8:], (seed, marks)
+    assert saved_marks(tutor).get("full-pipe", "") == marks[-8:], (seed, marks)
     tutor.quit()
 
 assert seen >= {(call, verdict) for call in ("read", "fill") for verdict in "✓✗-"}, seen

@@ -1,11 +1,10 @@
 #!/usr/bin/env python3
 """Solves each topic's puzzles on real pipes by following the hints, in several lessons at once."""
 import os
-import re
 import subprocess
 from concurrent.futures import ThreadPoolExecutor
 
-from driver import Tutor
+from driver import Tutor, follow_hints, marks_in
 
 
 def run(*arguments):
@@ -17,12 +16,7 @@ def run(*arguments):
 def solve_puzzles(topic):
     tutor = Tutor("--topic", topic, "--seed", "1")
     for _ in range(10):
-        tutor.type("hint")
-        for _ in range(40):
-            output = tutor.order(re.search("Try: (.*)", tutor.type("hint"))[1])
-            if output.endswith("next> "):
-                break
-        assert "Solved!" in output, output
+        follow_hints(tutor, most_orders=40)
         tutor.type("")
     tutor.quit()
 
@@ -34,7 +28,7 @@ with ThreadPoolExecutor(4) as pool:
 
 # The lessons shared one progress file, and each left its marks there.
 report = run("progress").stdout
-assert len(re.findall("[✓✗]{8}", report)) == 9, report
+assert [len(marks) for marks in marks_in(report).values()] == [8] * 9, report
 
 assert run().returncode == 0
 assert run("sandbox", "--alone").returncode == 0

@@ -10,7 +10,7 @@ import subprocess
 import tempfile
 import termios
 
-from driver import stop, wait_until_gone
+from driver import stop, wait_until_gone, without_pids
 
 UP, LEFT, BACKSPACE = "\x1b[A", "\x1b[D", "\x7f"
 CTRL_C, CTRL_D, CTRL_Z = "\x03", "\x04", "\x1a"
@@ -84,7 +84,7 @@ def paste(text):
 
 
 def finished_rows(text):
-    return [row.rstrip() for row in re.sub(r"pid \d+ +", "pid ", text).split("\n")[:-1]]
+    return [row.rstrip() for row in without_pids(text).split("\n")[:-1]]
 
 
 # README.md's puzzle reads as it does through a pipe, which is how the other scripts see it.

@@ -2,52 +2,43 @@
 """Takes orders back on real processes: in worked lessons, and then at random."""
 import os
 import random
-import re
 import resource
 import signal
 from pathlib import Path
 
-from driver import (Tutor, children, lesson_ends, new_student, play, queued_bytes, stop,
-                    wait_until_gone)
+from driver import (Tutor, children, follow_hints, lesson_ends, marks_in, new_student, play,
+                    queued_bytes, saved_marks, stop, wait_until_gone, without_pids)
 
 SAVED = Path("state/pipes-in-slow-motion/progress.json")
 
 
-def without_pids(output):
-    return re.sub(r"pid \d+ +", "pid ", output)
-
-
-def picture(tutor):
+def show_without_pids(tutor):
     return without_pids(tutor.type("show").partition("\n")[2])
 
 
-def saved_marks():
+def saved_bytes():
     return SAVED.exists() and SAVED.read_bytes()
 
 
 def undo(tutor, line):
     """Checks that the old processes are gone and the marks aren't touched. Returns the picture."""
-    marks, old_pids, tutor.pids = saved_marks(), tutor.pids, {}
+    marks, old_pids, tutor.pids = saved_bytes(), tutor.pids, {}
     said, _, shown = tutor.type("undo").partition(f"Took back: {line}\n")
     assert said == "undo\n" and shown.endswith("order> "), (line, said, shown)
     assert not any(Path(f"/proc/{pid}").exists() for pid in old_pids.values())
-    assert saved_marks() == marks
+    assert saved_bytes() == marks
     return without_pids(shown)
 
 
 def nothing_to_undo(tutor, prompt="order> "):
-    before = saved_marks(), children(tutor.process.pid)
+    before = saved_bytes(), children(tutor.process.pid)
     assert tutor.type("undo") == f"undo\nNothing to undo.\n{prompt}"
-    assert (saved_marks(), children(tutor.process.pid)) == before
-
-
-def marks_shown(tutor):
-    return re.findall(r"(?m)^(\S+) .* ([✓✗]+) ", tutor.type("progress"))
+    assert (saved_bytes(), children(tutor.process.pid)) == before
 
 
 # There's nothing to undo at the first picture.
 tutor = new_student("sandbox")
-first = picture(tutor)
+first = show_without_pids(tutor)
 nothing_to_undo(tutor)
 play(tutor, "ann read 3 5 [blocks]")
 assert undo(tutor, "ann read 3 5") == first and "ann     pid ready" in first
@@ -78,24 +69,20 @@ tutor = new_student("sandbox")
 tutor.type("ann read 3 5")
 assert "✗" in tutor.type("eof")
 undo(tutor, "ann read 3 5")
-assert marks_shown(tutor) == [("own-writer", "✗")]
+assert saved_marks(tutor) == {"own-writer": "✗"}
 play(tutor, "ann read 3 5 [blocks]")
-assert marks_shown(tutor) == [("own-writer", "✗✓")]
+assert saved_marks(tutor) == {"own-writer": "✗✓"}
 tutor.quit()
 
 # A lost puzzle goes on, but a solved one doesn't.
 tutor = new_student("--topic", "wiring", "--seed", "3")
 play(tutor, "sh fork printf")
-before = picture(tutor)
+before = show_without_pids(tutor)
 assert play(tutor, "sh fork wc").endswith("or type undo or quit.\nnext> ")
 assert not children(tutor.process.pid)
 assert undo(tutor, "sh fork wc") == before and list(tutor.pids) == ["sh", "printf"]
-assert marks_shown(tutor) == [("wiring", "✗")]
-output = tutor.type("hint")
-for _ in range(20):
-    if output.endswith("order> "):
-        output = tutor.order(re.search("Try: (.*)", tutor.type("hint"))[1])
-assert "Solved!" in output, output
+assert saved_marks(tutor) == {"wiring": "✗"}
+follow_hints(tutor)
 nothing_to_undo(tutor, "next> ")
 assert "Puzzle 2" in tutor.type("")
 tutor.quit()
@@ -108,7 +95,7 @@ for line in "udno", "Undo", "hint":
     assert tutor.type(line) == f"{line}\nPress Enter for another try, or type undo or quit.\nnext> "
 assert tutor.type("help") == f"{help_text}next> "
 output = tutor.type("progress")
-assert re.findall(r"(?m)^(\S+) .* ([✓✗]+) ", output) == [("wiring", "✗")], output
+assert marks_in(output) == {"wiring": "✗"}, output
 assert output.endswith("%\nnext> ") and not children(tutor.process.pid), output
 undo(tutor, "sh fork wc")
 tutor.quit()
@@ -141,13 +128,13 @@ tutor.quit()
 for turn in "head read 3 1 [1, blocks]", "head exit [epipe]":
     tutor = new_student("--topic", "broken-pipe", "--seed", "1")
     play(tutor, turn)
-    marks, limits = saved_marks(), resource.prlimit(tutor.process.pid, resource.RLIMIT_NOFILE)
+    marks, limits = saved_bytes(), resource.prlimit(tutor.process.pid, resource.RLIMIT_NOFILE)
     resource.prlimit(tutor.process.pid, resource.RLIMIT_NOFILE, (3, limits[1]))
     output = tutor.type("undo")
     assert "couldn't be started" in output and "Took back" not in output, output
     resource.prlimit(tutor.process.pid, resource.RLIMIT_NOFILE, limits)
     nothing_to_undo(tutor, "next> ")
-    assert "afresh" in tutor.type("") and saved_marks() == marks
+    assert "afresh" in tutor.type("") and saved_bytes() == marks
     tutor.quit()
 
 # So does the sandbox if a write that an outsider's bytes had blocked would now go in.
@@ -188,7 +175,7 @@ def take_detour(rng, tutor):
     """Gives a few orders, and then takes each back. Returns those that were carried out."""
     taken = []
     for _ in range(6):
-        line, before = random_order(rng, tutor), picture(tutor)
+        line, before = random_order(rng, tutor), show_without_pids(tutor)
         if " pid " in tutor.order(line):
             taken.append((line, before))
     for line, before in reversed(taken):
@@ -220,7 +207,7 @@ lines = (["sh pipe"] * 26 + [f"sh dup2 54 {number}" for number in [0, 1, 2, *ran
          + [f"a fill 63 {2**63 - 1}", f"sh read 53 {2**63 - 1}"])
 pictures = []
 for line in lines:
-    pictures.append(picture(tutor))
+    pictures.append(show_without_pids(tutor))
     assert " pid " in tutor.order(line), line
 for line in reversed(lines):
     assert undo(tutor, line) == pictures.pop(), line

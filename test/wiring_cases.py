@@ -6,16 +6,17 @@ import signal
 import time
 from pathlib import Path
 
-from driver import new_student, play, stop, wait_until_gone
+from driver import follow_hints, new_student, play, saved_marks, stop, wait_until_gone
 
 
-def picture(tutor):
+def board_and_progress(tutor):
     return tutor.type("show"), tutor.type("progress")
 
 
 def refused(tutor, line, reason):
-    before, output = picture(tutor), tutor.type(line)
-    assert reason in output and output.count("\n") == 2 and picture(tutor) == before, output
+    before, output = board_and_progress(tutor), tutor.type(line)
+    assert reason in output and output.count("\n") == 2, output
+    assert board_and_progress(tutor) == before, output
 
 
 # The usual code, in which sh forgets a close.
@@ -27,7 +28,7 @@ assert "reading ends: sh:3  cat:3  wc:0  wc:3\n" in output, output
 play(tutor, "cat close 3 [no]; cat close 4 [no]; wc close 3 [no]; wc close 4 [no]; "
      "sh close 3 [no]; cat write 1 hello [ok]; cat exit [no]; wc read 0 10 [5]; "
      "wc read 0 10 [blocks]; sh close 4 [eof]")
-assert re.search(r"(?m)^wiring .* ✓✓✓✓ ", tutor.type("progress"))
+assert saved_marks(tutor)["wiring"] == "✓✓✓✓"
 assert all(f"NAME {call}" in tutor.type("help") for call in ("pipe", "fork", "dup2"))
 tutor.quit()
 
@@ -118,12 +119,8 @@ for start, losing in [(f"sh fork {writer}", f"sh fork {reader}"),
                       (f"sh pipe; sh fork {writer} [2]; sh close 3 [no]", f"sh fork {reader} [3]")]:
     assert play(tutor, start).endswith("order> ")
     assert "can't be finished" in play(tutor, losing) and "afresh" in tutor.type("")
-output = play(tutor, f"sh fork {writer}; sh pipe; sh exit [yes, yes]")
-tutor.type("hint")
-for _ in range(20):
-    if output.endswith("order> "):
-        output = tutor.order(re.search("Try: (.*)", tutor.type("hint"))[1])
-assert "Solved!" in output, output
+play(tutor, f"sh fork {writer}; sh pipe; sh exit [yes, yes]")
+follow_hints(tutor)
 tutor.quit()
 
 # The reason for a loss is what the losing order took away, and never an earlier exit.

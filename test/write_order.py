@@ -3,21 +3,9 @@
 import random
 import re
 
-from driver import new_student
+from driver import blocked_writes, new_student, room
 
 WRITERS = ["ann", "bob", "eve", "dan", "fay", "gus"]
-
-
-def blocked_writes(picture):
-    """Returns {process: (pipe, bytes in, bytes to go)}."""
-    rows = re.findall(r"(\w+) +pid \d+ +blocked writing to pipe (.) (\d+) of (\d+) ", picture)
-    return {name: (pipe, int(sent), int(size) - int(sent)) for name, pipe, sent, size in rows}
-
-
-def room(pipe, picture):
-    capacity, queued = re.search(
-        rf"pipe {pipe} which holds up to (\d+).*\n.*\n.* = (\d+) queued", picture).groups()
-    return int(capacity) - int(queued)
 
 
 def random_order(rng, blocked):
