@@ -11,13 +11,25 @@ import termios
 import time
 from pathlib import Path
 
+PROGRESS_FILE = Path("state/pipes-in-slow-motion/progress.json")
+
+
+def environment():
+    return {**os.environ, "XDG_STATE_HOME": os.path.abspath("state")}
+
+
+def run(*arguments):
+    """Runs the program to its end, with no input."""
+    return subprocess.run([os.environ["PROGRAM"], *arguments], stdin=subprocess.DEVNULL,
+                          capture_output=True, text=True, env=environment())
+
 
 class Tutor:
     def __init__(self, *arguments):
         self.process = subprocess.Popen(
             [os.environ["PROGRAM"], *arguments],
             stdin=subprocess.PIPE, stdout=subprocess.PIPE, stderr=subprocess.STDOUT, bufsize=0,
-            env={**os.environ, "XDG_STATE_HOME": os.path.abspath("state")})
+            env=environment())
         self.pids = {}
         self.opening = self.read()
 

@@ -77,52 +77,6 @@ assert "│ 65,536 " in output and "= 6 queued" in output, output
 tutor.quit()
 
 
-def reason(name, output):
-    """Returns what was said of the prediction about this process, on one line."""
-    return " ".join(re.search(rf"about {name}\b(.*(\n  .*)*)", output)[1].split())
-
-
-def three_blocked_writes(middle_size):
-    tutor = new_student("sandbox")
-    play(tutor, "ann fork dan [4]; dan fill 4 65536 [ok]; ann write 4 hi [blocks]; "
-         f"bob fill 4 {middle_size} [blocks, blocks]; eve write 4 hello [blocks, blocks, blocks]")
-    return tutor
-
-
-# eve's bytes would fit on ann's page, but she waits until bob has finished.
-tutor = three_blocked_writes(8192)
-output = play(tutor, "dan read 3 4096 [4096, ok, blocks, blocks]")
-assert "= 61,442 queued" in output and "eve waits behind bob" in reason("eve", output), output
-assert "= 61,442 queued" in play(tutor, "dan read 3 8192 [8192, ok, blocks]")
-assert "= 57,351 queued" in play(tutor, "dan read 3 4096 [4096, ok]")
-assert "✗" not in tutor.type("progress")
-tutor.quit()
-
-# Or until he's interrupted. Expecting her to finish before that goes unmarked.
-tutor = three_blocked_writes(8192)
-output = play(tutor, "dan read 3 4096 [4096, ok, blocks, ok -]")
-assert "eve waits behind bob" in reason("eve", output), output
-output = play(tutor, "bob interrupt")
-assert "eve's write finished" in output and "= 61,447 queued" in output, output
-tutor.quit()
-
-# So she doesn't take the room that excuses an `ok` for bob.
-tutor = three_blocked_writes(4100)
-output = play(tutor, "dan read 3 4106 [4106, ok, ok -, blocks]")
-assert re.findall(r"(\w+) +pid \d+ +blocked", output) == ["bob", "eve"], output
-assert "= 61,432 queued" in output, output
-tutor.quit()
-
-# A new write takes any room that Linux gives it, and a blocked one waits for a whole page.
-tutor = new_student("sandbox")
-play(tutor, "eve fill 4 65000 [ok]; bob fill 4 8192 [blocks]; ann write 4 hello [ok, blocks]")
-tutor.quit()
-tutor = new_student("sandbox")
-output = play(tutor, "ann fill 4 70000 [blocks]; bob read 3 4464 [4464, blocks]")
-assert "ann waits for a whole page" in reason("ann", output) and "no room" not in output, output
-tutor.quit()
-
-
 def verdict_by_picture(name, line, output):
     """What `ok` deserves for this process's write, going only by the order and what's printed."""
     blocked = blocked_writes(output)

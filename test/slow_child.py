@@ -4,7 +4,7 @@ import os
 import signal
 import time
 
-from driver import Tutor, stop, wait_until_gone
+from driver import PROGRESS_FILE, Tutor, stop, wait_until_gone
 
 
 def with_bob_blocked():
@@ -104,6 +104,5 @@ for name in "ann", "bob", "eve":
         assert f"{name}:4" not in output and "ann:4  bob:4  eve:4" in tutor.type(""), output
         tutor.quit()
 
-with open("state/pipes-in-slow-motion/progress.json") as saved:
-    marks = saved.read()
+marks = PROGRESS_FILE.read_text()
 assert "true" in marks and "false" not in marks, marks

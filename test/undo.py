@@ -6,10 +6,9 @@ import resource
 import signal
 from pathlib import Path
 
-from driver import (Tutor, children, follow_hints, lesson_ends, marks_in, new_student, play,
-                    queued_bytes, saved_marks, stop, wait_until_gone, without_pids)
-
-SAVED = Path("state/pipes-in-slow-motion/progress.json")
+from driver import (PROGRESS_FILE, Tutor, children, follow_hints, lesson_ends, marks_in,
+                    new_student, play, queued_bytes, saved_marks, stop, wait_until_gone,
+                    without_pids)
 
 
 def show_without_pids(tutor):
@@ -17,7 +16,7 @@ def show_without_pids(tutor):
 
 
 def saved_bytes():
-    return SAVED.exists() and SAVED.read_bytes()
+    return PROGRESS_FILE.exists() and PROGRESS_FILE.read_bytes()
 
 
 def undo(tutor, line):

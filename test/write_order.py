@@ -1,11 +1,57 @@
 #!/usr/bin/env python3
-"""Keeps many writes blocked at once on real pipes, and checks their order and their reasons."""
+"""Checks the order and the reasons of blocked writes: in worked lessons, and then at random."""
 import random
 import re
 
-from driver import blocked_writes, new_student, room
+from driver import blocked_writes, new_student, play, room
 
 WRITERS = ["ann", "bob", "eve", "dan", "fay", "gus"]
+
+
+def reason(name, output):
+    """Returns what was said of the prediction about this process, on one line."""
+    return " ".join(re.search(rf"about {name}\b(.*(\n  .*)*)", output)[1].split())
+
+
+def three_blocked_writes(middle_size):
+    tutor = new_student("sandbox")
+    play(tutor, "ann fork dan [4]; dan fill 4 65536 [ok]; ann write 4 hi [blocks]; "
+         f"bob fill 4 {middle_size} [blocks, blocks]; eve write 4 hello [blocks, blocks, blocks]")
+    return tutor
+
+
+# eve's bytes would fit on ann's page, but she waits until bob has finished.
+tutor = three_blocked_writes(8192)
+output = play(tutor, "dan read 3 4096 [4096, ok, blocks, blocks]")
+assert "= 61,442 queued" in output and "eve waits behind bob" in reason("eve", output), output
+assert "= 61,442 queued" in play(tutor, "dan read 3 8192 [8192, ok, blocks]")
+assert "= 57,351 queued" in play(tutor, "dan read 3 4096 [4096, ok]")
+assert "✗" not in tutor.type("progress")
+tutor.quit()
+
+# Or until he's interrupted. Expecting her to finish before that goes unmarked.
+tutor = three_blocked_writes(8192)
+output = play(tutor, "dan read 3 4096 [4096, ok, blocks, ok -]")
+assert "eve waits behind bob" in reason("eve", output), output
+output = play(tutor, "bob interrupt")
+assert "eve's write finished" in output and "= 61,447 queued" in output, output
+tutor.quit()
+
+# So she doesn't take the room that excuses an `ok` for bob.
+tutor = three_blocked_writes(4100)
+output = play(tutor, "dan read 3 4106 [4106, ok, ok -, blocks]")
+assert re.findall(r"(\w+) +pid \d+ +blocked", output) == ["bob", "eve"], output
+assert "= 61,432 queued" in output, output
+tutor.quit()
+
+# A new write takes any room that Linux gives it, and a blocked one waits for a whole page.
+tutor = new_student("sandbox")
+play(tutor, "eve fill 4 65000 [ok]; bob fill 4 8192 [blocks]; ann write 4 hello [ok, blocks]")
+tutor.quit()
+tutor = new_student("sandbox")
+output = play(tutor, "ann fill 4 70000 [blocks]; bob read 3 4464 [4464, blocks]")
+assert "ann waits for a whole page" in reason("ann", output) and "no room" not in output, output
+tutor.quit()
 
 
 def random_order(rng, blocked):
@@ -18,6 +64,7 @@ def random_order(rng, blocked):
     return f"wc read {reading} {rng.choice([10, 3000, 4096, 4096, 4106])}"
 
 
+# Up to six writes are blocked at once.
 seen = set()
 for seed in range(15):
     rng, tutor = random.Random(seed), new_student("sandbox", "--pipes", "2")
@@ -40,7 +87,7 @@ for seed in range(15):
                 assert now.get(name) == before[name], (seed, line, name, output)
 
         # A write is said to have no room just when the picture has none for the rest of it.
-        for name, reason in re.findall(r"✓ Right about (\w+)\.(.*(?:\n  .*)*)", output):
+        for name, said in re.findall(r"✓ Right about (\w+)\.(.*(?:\n  .*)*)", output):
             if name in after:
                 pipe, _, to_go = after[name]
                 on_pipe = [each for each in after if after[each][0] == pipe]
@@ -48,7 +95,7 @@ for seed in range(15):
                 expected = ("There's no room" if to_go > room(pipe, output)
                             else f"{name} waits behind {older} who" if older
                             else f"{name} waits for a whole page")
-                assert " ".join(reason.split()).startswith(expected), (seed, line, expected, output)
+                assert " ".join(said.split()).startswith(expected), (seed, line, expected, output)
                 seen.add(expected.split()[2])
         before = after
     tutor.quit()
