@@ -123,6 +123,34 @@ fn replies(screen: Str, line: Str) -> List<Text> {
   parts[1..].map(part => copy part.cut_text("order> ").0)
 }
 
+test "each hint in a sandbox gives its challenge" {
+  (mode, challenge) = each(
+    (Mode.sandbox, "Can you get bob's read to return end of input?"),
+    (Mode.alone, "Can you wire up cat | wc, so that wc sees end of input?"),
+  )
+  answer = "There's no goal here. {challenge}\n"
+  expect replies(lesson(mode, "hint; hint"), "hint") == [answer, answer]
+}
+
+test "a skip in the sandbox brings a new one, with no pause and nothing to undo" {
+  screen = lesson(:sandbox, "ann write 4 hi; ok; skip; undo")
+  fresh = replies(screen, "skip")[0]
+  expect fresh.starts_with("\nSandbox\n") and fresh.contains("(empty)")
+  expect replies(screen, "undo") == ["Nothing to undo.\n"] and not screen.contains("next> ")
+}
+
+test "a question mark is help in place of an order, but not at a pause" {
+  screen = lesson(:topic(:broken_pipe), "?; help; head exit; e; ?")
+  expect replies(screen, "?") == ["{help}\n"] and replies(screen, "help") == ["{help}\n"]
+  expect screen.count("✓") == 1 and screen.contains("This can't be finished now.")
+  expect screen.ends_with("next> ?\nPress Enter for another try, or type undo or quit.\n")
+}
+
+test "a prediction can be one letter, in either case" {
+  screen = lesson(:sandbox, "ann write 4 hi; O; bob close 3; n; eve read 3 5; 2; eve read 3 5; B")
+  expect screen.count("✓") == 4
+}
+
 test "an undo takes back the last order, and then there's nothing to undo" {
   screen = lesson(:sandbox, "show; undo; ann read 3 5; blocks; undo; undo")
   first_picture = replies(screen, "show")[0]

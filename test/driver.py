@@ -18,10 +18,11 @@ def environment():
     return {**os.environ, "XDG_STATE_HOME": os.path.abspath("state")}
 
 
-def run(*arguments):
-    """Runs the program to its end, with no input."""
-    return subprocess.run([os.environ["PROGRAM"], *arguments], stdin=subprocess.DEVNULL,
-                          capture_output=True, text=True, env=environment())
+def run(*arguments, typed=None, env=None):
+    """Runs the program to its end, with no input unless some is given."""
+    return subprocess.run(
+        [os.environ["PROGRAM"], *arguments], input=typed, capture_output=True, text=True,
+        stdin=None if typed else subprocess.DEVNULL, env=env or environment())
 
 
 class Tutor:
@@ -75,6 +76,11 @@ def verdicts(output):
     """Has a ✓ or a ✗ for each prediction, or a - if it wasn't marked."""
     found = re.findall(r"(?m)^(?:(✓) Right|(✗) Wrong|Your prediction about \w+ wasn't)", output)
     return "".join(right or wrong or "-" for right, wrong in found)
+
+
+def reason(name, output):
+    """Returns what was said of the prediction about this process, on one line."""
+    return " ".join(re.search(rf"about {name}\b(.*(\n  .*)*)", output)[1].split())
 
 
 def play(tutor, turns):

@@ -3,7 +3,7 @@
 import random
 import re
 
-from driver import blocked_writes, new_student, play, room, saved_marks, verdicts
+from driver import blocked_writes, new_student, play, reason, room, saved_marks, verdicts
 
 # The last 1,018 bytes of a puzzle's write would fit in the picture.
 tutor = new_student("--topic", "full-pipe", "--seed", "1")
@@ -67,6 +67,15 @@ for count, mark in (3001, "✗"), (3000, "-"):
     assert "ann is blocked" in output and "eve is blocked" in output, output
     assert saved_marks(tutor) == {"byte-stream": "✓", "full-pipe": "✓✓✓" + mark.strip("-")}
     tutor.quit()
+
+# With no room the mistake is explained, and the pages come into it once the pipe isn't full.
+tutor = new_student("sandbox")
+no_room = ". There's no room, and a reading end is still open in ann and bob and eve."
+pages = "Linux stores a pipe in pages, and frees one only when all of it has been read."
+rule = "A write blocks until all of its bytes fit, and only a read makes room."
+assert reason("ann", play(tutor, "ann fill 4 70000 [ok ✗]")) == f"{no_room} {rule}"
+assert reason("ann", play(tutor, "bob read 3 10 [10, ok ✗]")) == f"{no_room} {pages} {rule}"
+tutor.quit()
 
 # A count can be typed as the tutor prints it.
 tutor = new_student("sandbox")

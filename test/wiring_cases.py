@@ -130,6 +130,10 @@ for seed, turns, reason in [
     ("1", "cksum interrupt; printf exit; cksum close 0 [yes]", needed_end),
     ("1", "cksum interrupt; printf exit; cksum exit [yes]",
      f"{needed_end}That end is closed because cksum has exited.\n"),
+    ("3", "sh pipe; sh fork printf [2]; sh fork wc [3]; printf dup2 4 1 [4]; "
+     "printf write 1 hi [ok]; printf close 4 [no]; printf dup2 3 1 [4, no]",
+     "printf still needed a writing end of pipe a, to write 3 bytes through its 1.\n"
+     "That end is closed because the dup2 replaced printf's 1.\n"),
     ("3", "sh fork printf; printf exit",
      "No pipe can take the bytes from printf's 1 to wc's 0,\nand printf has exited.\n"),
 ]:

@@ -3,14 +3,9 @@
 import random
 import re
 
-from driver import blocked_writes, new_student, play, room
+from driver import blocked_writes, new_student, play, reason, room
 
 WRITERS = ["ann", "bob", "eve", "dan", "fay", "gus"]
-
-
-def reason(name, output):
-    """Returns what was said of the prediction about this process, on one line."""
-    return " ".join(re.search(rf"about {name}\b(.*(\n  .*)*)", output)[1].split())
 
 
 def three_blocked_writes(middle_size):
