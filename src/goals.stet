@@ -1,5 +1,5 @@
 // What a puzzle asks for, and a way to get there from wherever the student has wandered.
-import ./board { Board, Outcome }
+import ./board { Board, Event }
 import ./orders { End, Order, filler, pipe_name, reading_end, writing_end }
 import ./picture { byte_count }
 import ./pipe { Count }
@@ -16,33 +16,26 @@ pub fn Goal.wording(self) -> Text {
   }
 }
 
-pub fn Goal.is_met(self, board: Board) -> Bool {
+// Returns the goal as it's listed under the picture.
+pub fn Goal.status(self, board: Board) -> Text {
+  box = if @is_met(board) { "[x]" } else { "[ ]" }
+  to_go = if self is :task(task) { task.bytes_to_go(board) } else { 0 }
+  note = if to_go > 0 { " ({to_go.with_commas()} to go)" } else { "" }
+  "  Goal {box} {@wording().replace("\n", "\n           ")}{note}"
+}
+
+fn Goal.is_met(self, board: Board) -> Bool {
   match self {
     :task(task) => task.is_met(board)
     :wiring(wiring) => wiring.is_met(board)
   }
 }
 
+// Whether the goal is unmet, and no orders could meet it.
 fn Goal.is_lost(self, board: Board) -> Bool {
   match self {
-    :task(task) => task.obstacle(board) is not none
+    :task(task) => task.is_lost(board)
     :wiring(wiring) => wiring.is_lost(board)
-  }
-}
-
-// Returns the pipe on which an open goal depends, or none while a new one would do.
-pub fn Goal.pipe_needed(self, board: Board) -> Size? {
-  match self {
-    :task(task) => task.pipe
-    :wiring(wiring) => wiring.pipe_needed(board)
-  }
-}
-
-// Says why the order has lost this goal. `needed` is what `pipe_needed` said before that order.
-pub fn Goal.why_lost(self, order: Order, needed: Size?, board: Board) -> Text {
-  match self {
-    :task(task) => task.obstacle(board) else panic("the goal is lost")
-    :wiring(wiring) => wiring.why_lost(order, needed, board)
   }
 }
 
@@ -53,20 +46,44 @@ fn Goal.next_order(self, board: Board) -> Order {
   }
 }
 
-pub type Standing = solved | lost(goal_at: Size) | open(next: Order)
+pub type Standing = solved | lost | open(next: Order)
 
 pub fn standing(goals: [Goal], board: Board) -> Standing {
-  var first_unmet: Size? = none
-  for at, goal in goals {
-    if goal.is_met(board) { continue }
-    if goal.is_lost(board) { return :lost(at) }
-    first_unmet = first_unmet else at
-  }
-
-  next = goals[first_unmet else return :solved].next_order(board)
+  if goals.any(goal => goal.is_lost(board)) { return :lost }
+  unmet = goals.first_where(goal => not goal.is_met(board)) else return :solved
+  next = unmet.next_order(board)
   :open(
     if board.blocked_call(next.process) is none { next } else { orders.interrupt(next.process) }
   )
+}
+
+// The goals as they stood before an order, which is what it takes to explain a loss. The earlier
+// board would do, but it holds every byte that has been read, so it's too slow to copy each turn.
+pub type Stakes { by_goal: List<Stake> }
+
+type Stake = task(Task) | wiring(Wiring, needed: Size?)
+
+pub fn Stakes.new(goals: [Goal], before: Board) -> Stakes {
+  by_goal = goals.map(goal => match goal {
+    :task(task) => Stake.task(task)
+    :wiring(wiring) => Stake.wiring(wiring, wiring.pipe_needed(before))
+  })
+
+  Stakes { by_goal }
+}
+
+// Says why the order has lost a goal. If it has lost several, this is the first one's reason.
+pub fn Stakes.why_lost(self, order: Order, after: Board) -> Text {
+  for stake in @by_goal {
+    match stake {
+      :task(task) => if task.is_lost(after) { return task.why_lost(after) }
+      :wiring(wiring, needed) => if wiring.is_lost(after) {
+        return wiring.why_lost(order, needed, after)
+      }
+    }
+  }
+
+  panic("a goal is lost")
 }
 
 pub type Aim = read(Count) | read_to_end(Count) | meet_broken_pipe
@@ -83,15 +100,11 @@ fn Task.wording(self) -> Text {
   }
 }
 
-fn Task.outcomes(self, board: Board) -> List<Outcome> {
-  board.history
-    .filter(event => event.process == @process and event.pipe == @pipe)
-    .map(event => event.outcome)
-}
+fn Task.is_own(self, event: Event) -> Bool { event.process == @process and event.pipe == @pipe }
 
 // How many more bytes the process has to read. Reading more than the goal asks for is fine.
-pub fn Task.bytes_to_go(self, board: Board) -> Int {
-  received = @outcomes(board).sum(outcome => outcome.bytes_read())
+fn Task.bytes_to_go(self, board: Board) -> Int {
+  received = board.history.sum(event => if @is_own(event) { event.outcome.bytes_read() } else { 0 })
   match @aim {
     :read(count) | :read_to_end(count) => max(count - received, 0)
     :meet_broken_pipe => 0
@@ -101,8 +114,9 @@ pub fn Task.bytes_to_go(self, board: Board) -> Int {
 fn Task.is_met(self, board: Board) -> Bool {
   match @aim {
     :read(_) => @bytes_to_go(board) == 0
-    :read_to_end(_) => @bytes_to_go(board) == 0 and @outcomes(board).has(:end_of_input)
-    :meet_broken_pipe => @outcomes(board).any(outcome => outcome is :broken(_))
+    :read_to_end(_) => @bytes_to_go(board) == 0
+      and board.history.any(event => @is_own(event) and event.outcome is :end_of_input)
+    :meet_broken_pipe => board.history.any(event => @is_own(event) and event.outcome is :broken(_))
   }
 }
 
@@ -110,21 +124,34 @@ fn Task.needed_end(self) -> End {
   if @aim is :meet_broken_pipe { writing_end(@pipe) } else { reading_end(@pipe) }
 }
 
-// A closed end can't be opened again, so closing the wrong one can put an unmet goal out of reach.
-fn Task.obstacle(self, board: Board) -> Text? {
-  needed = @needed_end()
-  if board.ends.number_of(@process, needed) is none {
-    return "{@process} still needed its {needed.side.name} end of {pipe_name(@pipe)}."
-  }
-
-  missing = @bytes_to_go(board) - board.pipes[@pipe].queued.size
-  if missing <= 0 or board.ends.is_open(writing_end(@pipe)) { return none }
-  "{@process} is {byte_count(missing)} short, and {pipe_name(@pipe)} has no writing end left."
+fn Task.has_needed_end(self, board: Board) -> Bool {
+  board.ends.number_of(@process, @needed_end()) is not none
 }
 
-// Returns a step toward a goal that's unmet and has no obstacle.
+// How many more bytes have to be written, for the process to read its share.
+fn Task.shortfall(self, board: Board) -> Int {
+  @bytes_to_go(board) - board.pipes[@pipe].queued.size
+}
+
+// A closed end can't be opened again, so closing the wrong one can put an unmet goal out of reach.
+fn Task.is_lost(self, board: Board) -> Bool {
+  is_in_reach =
+    @has_needed_end(board) and (board.ends.is_open(writing_end(@pipe)) or @shortfall(board) <= 0)
+  not is_in_reach and not @is_met(board)
+}
+
+fn Task.why_lost(self, board: Board) -> Text {
+  pipe = pipe_name(@pipe)
+  if @has_needed_end(board) {
+    "{@process} is {byte_count(@shortfall(board))} short, and {pipe} has no writing end left."
+  } else {
+    "{@process} still needed its {@needed_end().side.name} end of {pipe}."
+  }
+}
+
+// Returns a step toward a goal that's neither met nor lost.
 fn Task.next_order(self, board: Board) -> Order {
-  number = board.ends.number_of(@process, @needed_end()) else panic("that would be an obstacle")
+  number = board.ends.number_of(@process, @needed_end()) else panic("the goal would be lost")
   if @aim is :meet_broken_pipe {
     if board.is_broken(@pipe) { return orders.write(@process, number, filler(1)) }
     reader = steps.first_ready(reading_end(@pipe), board)

@@ -30,14 +30,14 @@ test "closing everything doesn't solve a puzzle" {
       "wc is 3 bytes short, and pipe a has no writing end left.",
     ),
   )
-  expect reading_five(lines) == :lost(0)
-  expect Task { process: "wc", pipe: 0, aim: :read_to_end(5) }.obstacle(after(lines)) == why
+  expect reading_five(lines) == :lost
+  expect Task { process: "wc", pipe: 0, aim: :read_to_end(5) }.why_lost(after(lines)) == why
 }
 
 test "bytes that another process reads are gone" {
   closed = "cat write 4 hello; cat close 4; wc close 4"
   expect reading_five(closed) is :open(_)
-  expect reading_five("{closed}; cat read 3 1") is :lost(_)
+  expect reading_five("{closed}; cat read 3 1") is :lost
 }
 
 test "a reader that waits for itself has to be interrupted" {
@@ -49,13 +49,13 @@ test "a broken pipe counts once a write has met it" {
   broken = "wc exit; cat close 3"
   expect standing_after("cat", :meet_broken_pipe, broken) is :open(_)
   expect standing_after("cat", :meet_broken_pipe, "{broken}; cat write 4 x") == :solved
-  expect standing_after("cat", :meet_broken_pipe, "{broken}; cat close 4") is :lost(_)
+  expect standing_after("cat", :meet_broken_pipe, "{broken}; cat close 4") is :lost
 }
 
 test "a goal is in reach for as long as any copy of its end is" {
   moved = "wc dup2 3 0; wc close 3; cat write 4 hello"
   expect reading_five(moved) == :open(orders.read("wc", 0, 5))
-  expect reading_five("{moved}; wc fork kid; wc dup2 4 0") is :lost(_)
+  expect reading_five("{moved}; wc fork kid; wc dup2 4 0") is :lost
   expect reading_five("cat fork kid; cat exit; wc close 4")
     == :open(orders.write("kid", 4, filler(5)))
 }

@@ -57,7 +57,7 @@ test "after any orders, a puzzle is declared lost or the hints solve it" (
     )
 
     // A puzzle is only declared lost when nothing can save it.
-    is_lost = standing(puzzle.goals, board) is :lost(_)
+    is_lost = standing(puzzle.goals, board) is :lost
     expect is_lost or not was_lost
     was_lost = is_lost
   }
@@ -72,7 +72,7 @@ test "the hints solve a puzzle from every point of a long detour that hasn't los
   var board = puzzle.set_up(), rng = random.new(seed), was_lost = false
   for _ in 0..40 {
     _ = perform(edit board, moves.draw(edit rng).order(board) else break)
-    is_lost = standing(puzzle.goals, board) is :lost(_)
+    is_lost = standing(puzzle.goals, board) is :lost
     expect is_lost or not was_lost
     was_lost = is_lost
     if is_lost { continue }

@@ -2,7 +2,7 @@
 import printf
 import random
 import ./board { Board }
-import ./goals { standing }
+import ./goals { Stakes, standing }
 import ./journal { Journal }
 import ./lab
 import ./orders { Order, PipeCount, all_ends }
@@ -135,7 +135,7 @@ fn play(puzzle: Puzzle, topic: Topic?, progress_file: Path) -> Ending {
       }
       else => {
         order = understand(line, board) else continue
-        needed = puzzle.goals.map(goal => goal.pipe_needed(board))
+        stakes = Stakes.new(puzzle.goals, board)
         was_carried_out = turn.take_turn(
           edit board,
           order,
@@ -155,8 +155,8 @@ fn play(puzzle: Puzzle, topic: Topic?, progress_file: Path) -> Ending {
             say(about.rule)
             return :move_on
           }
-          :lost(at) => {
-            lose(puzzle.goals[at].why_lost(order, needed[at], board), about, progress_file)
+          :lost => {
+            lose(stakes.why_lost(order, board), about, progress_file)
             offer = "Press Enter for another try, or type undo or quit."
             begin_pause(offer)
             if read_choice(offer, progress_file) is :go_on { return :again }
@@ -200,13 +200,7 @@ fn understand(line: Str, board: Board) -> Order? {
 fn show(puzzle: Puzzle, board: Board) {
   lab.check_alive()
   say("\n{picture.draw(board)}\n")
-  for goal in puzzle.goals {
-    box = if goal.is_met(board) { "[x]" } else { "[ ]" }
-    to_go = if goal is :task(task) { task.bytes_to_go(board) } else { 0 }
-    note = if to_go > 0 { " ({to_go.with_commas()} to go)" } else { "" }
-    say("  Goal {box} {goal.wording().replace("\n", "\n           ")}{note}")
-  }
-
+  for goal in puzzle.goals { say(goal.status(board)) }
   if not puzzle.goals.is_empty() { say("") }
 }
 

@@ -120,10 +120,10 @@ fn Wiring.why_no_new_pipe(self, board: Board) -> Text? {
   }
 }
 
-// Whether an unmet goal is out of reach.
 pub fn Wiring.is_lost(self, board: Board) -> Bool {
-  not @has_room_to_fork(board)
-    or (@best_pipe(board) is none and @why_no_new_pipe(board) is not none)
+  is_in_reach =
+    @has_room_to_fork(board) and (@why_no_new_pipe(board) is none or @best_pipe(board) is not none)
+  not is_in_reach and not @is_met(board)
 }
 
 // Returns the pipe on which an open goal depends, or none while a new one would do.

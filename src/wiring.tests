@@ -1,6 +1,6 @@
 import random
 import ./fake_children { FakeChildren }
-import ./goals { Standing, standing }
+import ./goals { Stakes, Standing, standing }
 import ./lab { Children, perform }
 import ./moves
 import ./syntax { parse_order }
@@ -34,10 +34,9 @@ fn follow_hints(take start: Board, size: Count = 5) {
 
 // Carries out the order, and returns the reason that's given if the goal is then lost.
 fn reason_for(order: Order, edit board: Board) -> Text? {
-  goal = Wiring { writer: "cat", reader: "wc", size: 5 }
-  needed = goal.pipe_needed(board)
+  stakes = Stakes.new([:wiring(Wiring { writer: "cat", reader: "wc", size: 5 })], board)
   _ = perform(edit board, order)
-  if state(board) is :lost(_) { goal.why_lost(order, needed, board) } else { none }
+  if state(board) is :lost { stakes.why_lost(order, board) } else { none }
 }
 
 fn why_lost(lines: Str) -> Text {
@@ -65,7 +64,7 @@ test "bytes and end of input count only through the writer's 1 and the reader's 
 
 test "bytes on two pipes don't add up" {
   first = "sh pipe; {wired}; cat write 1 hey; wc read 0 3; cat dup2 6 1; wc dup2 5 0; wc close 6"
-  expect state(after("{first}; cat write 1 ho; cat exit")) is :lost(_)
+  expect state(after("{first}; cat write 1 ho; cat exit")) is :lost
 }
 
 test "a write that didn't finish counts for what it put in" {
@@ -139,8 +138,8 @@ test "a goal is lost just when it's out of reach" {
   var board = lab.start(["sh"], 0), was_lost = false
   for _ in 0..60 {
     now = state(board, size)
-    expect now is :lost(_) or not was_lost
-    was_lost = now is :lost(_)
+    expect now is :lost or not was_lost
+    was_lost = now is :lost
     if now is :open(hint) {
       with Children = Children.duplicate() { follow_hints(board, size) }
       if rng.chance(0.4) {
