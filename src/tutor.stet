@@ -8,30 +8,13 @@ import ./lab
 import ./orders { Order, PipeCount, all_ends }
 import ./picture
 import ./progress
+import ./prompts { help, nothing_to_undo, pause }
 import ./puzzles { Puzzle }
 import ./quiz { Mark }
 import ./student { say }
 import ./syntax
 import ./topics { Topic }
 import ./turn
-
-const help = """
-  An order names a process, a call and an end. In the picture, wc:3 is wc's end 3.
-    NAME read END COUNT   read up to COUNT bytes         wc read 3 10
-    NAME write END TEXT   write the rest of the line     cat write 4 hello
-    NAME fill END COUNT   write COUNT bytes in one call  cat fill 4 70000
-    NAME close END        close one end                  cat close 4
-    NAME exit             exit, which closes every end   cat exit
-    NAME interrupt        give up a blocked call         wc interrupt
-    NAME pipe             make a new pipe                sh pipe
-    NAME fork CHILD       start a child with every end   sh fork cat
-    NAME dup2 OLD NEW     close NEW, and copy OLD to it  cat dup2 4 1
-  Each process has its own numbers, 0 to 63. At first, 0 to 2 are the terminal.
-  When several processes are blocked on one pipe, the first to block goes first.
-  A full pipe gets its room back a page at a time, which is usually 4,096 bytes.
-  Type undo to take back your last order, and again for the one before.
-  You can also type hint, show, restart, skip, progress, help or quit.
-  """
 
 // Sets puzzles until the student leaves. Without `only_topic`, their mistakes choose the topics.
 pub fn run_puzzles(only_topic: Topic?, first_seed: u32, progress_file: Path) {
@@ -48,7 +31,7 @@ pub fn run_puzzles(only_topic: Topic?, first_seed: u32, progress_file: Path) {
     }
 
     say("To repeat that puzzle: --topic {topic.word()} --seed {seed}")
-    pause("another puzzle", progress_file)
+    _ = pause(:after_puzzle, progress_file)
     number += 1
     seed = u32(lottery.below(short_seeds))
   }
@@ -116,24 +99,20 @@ fn play(puzzle: Puzzle, topic: Topic?, progress_file: Path) -> Ending {
   show(puzzle, board)
   say("Type an order, or else help, hint or quit.")
   loop {
-    line = student.ask("order> ")
-    match line {
-      "" => {}
-      "help" | "?" => say(help)
-      "show" => show(puzzle, board) catch lab.Trouble(trouble) {
+    match prompts.read_command(progress_file) {
+      :show => show(puzzle, board) catch lab.Trouble(trouble) {
         return give_up(trouble.message(), progress_file)
       }
-      "progress" => say(progress.load(progress_file).report())
-      "restart" => return :again
-      "skip" => return :move_on
-      "undo" => undo(puzzle, edit journal, edit board) catch lab.Trouble(trouble) {
+      :restart => return :again
+      :skip => return :move_on
+      :undo => undo(puzzle, edit journal, edit board) catch lab.Trouble(trouble) {
         return give_up(trouble.message(), progress_file)
       }
-      "hint" => {
+      :hint => {
         say(hint(puzzle, topic, board, has_had_hint))
         has_had_hint = true
       }
-      else => {
+      :order(line) => {
         order = understand(line, board) else continue
         stakes = Stakes.new(puzzle.goals, board)
         was_carried_out = turn.take_turn(
@@ -157,9 +136,7 @@ fn play(puzzle: Puzzle, topic: Topic?, progress_file: Path) -> Ending {
           }
           :lost => {
             lose(stakes.why_lost(order, board), about, progress_file)
-            offer = "Press Enter for another try, or type undo or quit."
-            begin_pause(offer)
-            if read_choice(offer, progress_file) is :go_on { return :again }
+            if pause(:after_loss, progress_file) is :go_on { return :again }
             undo(puzzle, edit journal, edit board) catch lab.Trouble(trouble) {
               return give_up(trouble.message(), progress_file)
             }
@@ -169,8 +146,6 @@ fn play(puzzle: Puzzle, topic: Topic?, progress_file: Path) -> Ending {
     }
   }
 }
-
-const nothing_to_undo = "Nothing to undo."
 
 fn undo(puzzle: Puzzle, edit journal: Journal, edit board: Board) {
   claim Journal.undo.calls.size == 1
@@ -186,7 +161,7 @@ fn undo(puzzle: Puzzle, edit journal: Journal, edit board: Board) {
 
 fn give_up(why: Str, progress_file: Path) -> Ending {
   say(why)
-  pause("a fresh start", progress_file)
+  _ = pause(:after_trouble, progress_file)
   :again
 }
 
@@ -217,32 +192,4 @@ fn lose(why: Str, topic: Topic, progress_file: Path) {
   say("This can't be finished now.", :bad)
   say(why)
   progress.save(progress_file, [Mark { topic, is_right: false }])
-}
-
-// Comes between two attempts.
-fn pause(coming: Str, progress_file: Path) {
-  offer = "Press Enter for {coming}, or type quit."
-  begin_pause(offer)
-  while read_choice(offer, progress_file) is :undo { say(nothing_to_undo) }
-}
-
-// The student may stay away for long, so no child is left waiting.
-fn begin_pause(offer: Str) {
-  lab.stop()
-  say(offer)
-}
-
-type Choice = go_on | undo
-
-// Keeps a pause going until the student has plainly chosen, since going on can't be taken back.
-fn read_choice(offer: Str, progress_file: Path) -> Choice {
-  loop {
-    match student.ask("next> ") {
-      "" => return :go_on
-      "undo" => return :undo
-      "help" => say(help)
-      "progress" => say(progress.load(progress_file).report())
-      else => say(offer)
-    }
-  }
 }
