@@ -1,12 +1,14 @@
 import cli
 import io
 import system
+import ./attempt
 import ./board
 import ./child
 import ./lab { Children }
 import ./orders { max_pipes }
 import ./picture
 import ./progress
+import ./prompts
 import ./real_children { RealChildren }
 import ./student { Keyboard, Student }
 import ./topics { Topic }
@@ -36,12 +38,10 @@ Options is cli.Cli { topic as "--topic", mode as "COMMAND" }
 Sandbox is cli.Cli
 
 // No picture is drawn without first looking for a child that has died.
-claim before picture.draw(_) inside tutor.show { lab.check_alive returned _ }
+claim before picture.draw(_) inside attempt.show { lab.check_alive returned _ }
 
 // No puzzle or sandbox is set up after a pause whose last line wasn't blank or `undo`.
-claim before lab.start(_, _) {
-  if last student.ask(label) returned line { label != "next> " or line is "" | "undo" }
-}
+claim before lab.start(_, _) { not prompts.is_paused() }
 
 // Every prompt goes through `student.ask`, which gives one line at a time.
 claim never uses Student.ask except [student.ask]

@@ -26,7 +26,18 @@ pub const nothing_to_undo = "Nothing to undo."
 // An `order` is any line that isn't one of the other commands, so it may not make sense.
 pub type Command = order(line: Text) | undo | hint | show | restart | skip
 
+// How many times the student has typed `undo`, at any prompt.
+pub spec fn undos_typed() -> Int { student.ask.calls.count(call => call.result == "undo") }
+
 pub fn read_command(progress_file: Path) -> Command {
+  // The command is an undo just when the student has typed one.
+  claim if succeeds and result is :undo { undos_typed() >= 1 }
+  claim if succeeds {
+    last student.ask(label) returned line
+      and label == "order> "
+      and (result is :undo) == (line == "undo")
+  }
+
   loop {
     match ask("order> ", progress_file) {
       "" => {}
@@ -49,8 +60,19 @@ pub table Pause | can_undo: Bool | offer: Str {
 
 pub type Choice = go_on | undo
 
+// Whether the latest line was typed at a pause, and wasn't one that leads on from it.
+pub spec fn is_paused() -> Bool {
+  last student.ask(label) returned line and label == "next> " and line is not "" | "undo"
+}
+
 // Lasts until the student has plainly chosen, since going on can't be taken back.
 pub fn pause(kind: Pause, progress_file: Path) -> Choice {
+  // The choice is the student's own: `undo`, or a blank line to go on.
+  claim if succeeds and result is :undo { undos_typed() >= 1 }
+  claim if succeeds {
+    last student.ask returned line and line == if result is :undo { "undo" } else { "" }
+  }
+
   lab.stop()  // The student may stay away for long, so no child is left waiting.
   say(kind.offer)
   loop {

@@ -45,8 +45,13 @@ pub fn take_turn(
   claim if succeeds { result == (lab.perform returned _) }
   claim before lab.perform(_, done) { done == order }
 
+  // It asks for nothing but predictions.
+  claim if last student.ask(label) returned _ { label == "predict> " }
+
   var predictions = List<(Question, Answer)>()
   for question in quiz.questions(order, board) {
+    invariant every (asked, guess) in predictions { ask_prediction(asked) returned some(guess) }
+
     predictions.push((question, ask_prediction(question, board) else return false))
   }
 
