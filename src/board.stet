@@ -118,6 +118,20 @@ pub fn Board.blocked_call(self, process: Str) -> Pending? {
   @pending.first_where(call => call.process == process)
 }
 
+// Returns how the process's latest read or write on the pipe ended.
+pub fn Board.latest_outcome(self, process: Str, pipe: Size) -> Outcome {
+  event = @history.last_where(each => each.process == process and each.pipe == pipe)
+    else panic("a call that isn't blocked has returned")
+  event.outcome
+}
+
+// Whether the picture has room for the rest of a blocked write.
+pub fn Board.seems_to_fit(self, writer: Str, pipe: Size) -> Bool {
+  @blocked_call(writer) is some(call)
+    and call.transfer is :write(payload)
+    and payload.size - call.sent <= @capacity - @pipes[pipe].queued.size
+}
+
 // Returns the processes whose writes this pending call has to wait for, oldest first. A write that
 // has just been ordered waits for nobody, since Linux may have room for it on the last page.
 pub fn Board.writers_ahead(self, at: Size) -> List<Text> {

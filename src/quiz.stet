@@ -1,8 +1,8 @@
 // Asks for predictions before an order, and marks them against the board after it.
-import ./board { Board, Outcome }
+import ./board { Board }
 import ./orders { End, Order, Transfer, pipe_name, reading_end, writing_end }
-import ./picture { byte_count }
-import ./pipe { Pipe, Side }
+import ./picture
+import ./pipe { Side }
 import ./topics { Topic }
 
 // What is asked about a pipe: how a process's read or write ends, or what state it is left in.
@@ -159,18 +159,12 @@ pub fn Question.answer(self, board: Board) -> Answer uses nothing {
   }
 
   if board.blocked_call(name) is not none { return :blocks }
-  match latest_outcome(name, @pipe, board) {
+  match board.latest_outcome(name, @pipe) {
     :got(bytes, _) => :bytes(bytes.size)
     :end_of_input => :end_of_input
     :wrote(_) => :finishes
     :broken(_) => :broken
   }
-}
-
-fn latest_outcome(process: Str, pipe: Size, board: Board) -> Outcome {
-  event = board.history.last_where(each => each.process == process and each.pipe == pipe)
-    else panic("a call that isn't blocked has returned")
-  event.outcome
 }
 
 // Whether the student expected a write to finish, on that write or on a read, and it's left blocked
@@ -201,12 +195,11 @@ pub fn Question.mark(self, guess: Answer, order: Order, board: Board) -> Mark? u
     == (guess != @answer(board) and not @excuses(guess, order, board))
 
   answer = @answer(board)
-  pipe = board.pipes[@pipe]
   topic: Topic = match (@subject, answer, guess) {
     (:open_ends(_), _, _) => :wiring
     (:write(name), :finishes, :finishes) if name == order.process => return none
     (:write(name), :blocks, :finishes)
-      if could_finish(order, name) and seems_to_fit(name, pipe, board) => return none
+      if could_finish(order, name) and board.seems_to_fit(name, @pipe) => return none
     (_, :broken, _) | (:is_broken, :yes, _) => :broken_pipe
     (_, _, :broken) | (:is_broken, _, _) => :spare_reader
     (:write(_), _, :blocks) if order.call is :close(_) | :exit | :dup2(_, _) => :spare_reader
@@ -226,58 +219,8 @@ fn could_finish(order: Order, writer: Str) -> Bool {
   order.call is :transfer(_, transfer) and (transfer is :read(_) or order.process == writer)
 }
 
-// Whether the picture has room for the rest of a blocked write.
-fn seems_to_fit(writer: Str, pipe: Pipe, board: Board) -> Bool {
-  board.blocked_call(writer) is some(call)
-    and call.transfer is :write(payload)
-    and payload.size - call.sent <= board.capacity - pipe.queued.size
-}
-
 fn Question.waits_for_itself(self, board: Board) -> Bool {
   writers = board.ends.processes_with(writing_end(@pipe))
   if @subject is :read(name) { return writers.has(name) }
   board.ends.processes_with(reading_end(@pipe)) is [only] and writers.has(only)
-}
-
-// Says whom a blocked write waits behind, if anyone.
-pub fn Question.older_writes(self, board: Board) -> Text? {
-  :write(name) = @subject else return none
-  ahead = board.writers_ahead(try board.pending.find_where(call => call.process == name))
-  if ahead.is_empty() { return none }
-  "{name} waits behind {ahead.join(" and ")}, who blocked first"
-}
-
-// Says why the right answer is right, by the board after the order.
-pub fn Question.reason(self, board: Board) -> Text {
-  pipe = board.pipes[@pipe]
-  readers = board.ends.processes_with(reading_end(@pipe))
-  writers = board.ends.processes_with(writing_end(@pipe))
-  match (@subject, @answer(board)) {
-    (:open_ends(side), _) => match board.ends.holders(End { pipe: @pipe, side })
-        .map(each => each.label()) {
-      [] => "No {side.name} end is open."
-      [only] => "1 {side.name} end is open: {only}."
-      all => "{all.size} {side.name} ends are open: {all.join(", ")}."
-    }
-    (:read(name), :bytes(count))
-      if latest_outcome(name, @pipe, board) is :got(_, asked) and count < asked =>
-        "The read found {byte_count(count)}, and didn't wait for more."
-    (_, :bytes(count)) => "Bytes were queued, so the read took {count.with_commas()} of them."
-    (_, :finishes) => "A reading end is open, and every byte found room."
-    (_, :broken) | (:is_broken, :yes) =>
-      "No reading end is left. Most programs would be killed by SIGPIPE for writing."
-    (_, :end_of_input | :yes) => "The pipe is empty, and its last writing end is closed."
-    (:is_broken, _) => "A reading end is still open in {readers.join(" and ")}."
-    (:write(name), _) => {
-      has_reader = "a reading end is still open in {readers.join(" and ")}"
-      has_room = seems_to_fit(name, pipe, board)
-      if has_room and @older_writes(board) is some(wait) { return "{wait}, and {has_reader}." }
-      cause = if has_room { "{name} waits for a whole page" } else { "There's no room" }
-      reason = "{cause}, and {has_reader}."
-      if pipe.queued.size == board.capacity { return reason }
-      reason + " Linux stores a pipe in pages, and frees one only when all of it has been read."
-    }
-    (_, _) if writers.is_empty() => "The pipe still has {byte_count(pipe.queued.size)} to be read."
-    else => "A writing end is still open in {writers.join(" and ")}, so more bytes could come."
-  }
 }

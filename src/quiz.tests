@@ -3,6 +3,7 @@ import ./blocking_model { Model }
 import ./fake_children { FakeChildren, fake_capacity }
 import ./lab { Children, perform }
 import ./moves { Move }
+import ./reasons
 import ./syntax { parse_order }
 
 with Children = FakeChildren {}
@@ -15,7 +16,7 @@ fn outcome(lines: Str, guess: Answer) -> (Answer, Topic?, Text) {
     asked = questions(order, board)
     _ = perform(edit board, order)
     last = asked.last() else continue
-    found = (last.answer(board), last.mark(guess, order, board)?.topic, last.reason(board))
+    found = (last.answer(board), last.mark(guess, order, board)?.topic, reasons.reason(last, board))
   }
 
   found else panic("nothing was asked")
@@ -69,7 +70,7 @@ test "a read that left bytes for the next reader isn't said to have run out" {
     _ = perform(edit board, parse_order(line, board))
   }
 
-  expect Question { pipe: 0, subject: :read("wc") }.reason(board)
+  expect reasons.reason(Question { pipe: 0, subject: :read("wc") }, board)
     == "Bytes were queued, so the read took 3 of them."
 }
 
@@ -122,7 +123,8 @@ fn checked_answers(moves: [Move]) -> List<Answer> {
     if order.call is :transfer(_, :read(count)) { counts[order.process] = count }
     for (question, answer) in found {
       (:read(name), :bytes(got)) = (question.subject, answer) else continue
-      expect question.reason(board).contains("didn't wait for more") == (counts.get(name) != got)
+      expect reasons.reason(question, board).contains("didn't wait for more")
+        == (counts.get(name) != got)
     }
   }
 

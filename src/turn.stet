@@ -6,10 +6,8 @@ import ./orders { Order }
 import ./picture
 import ./progress
 import ./quiz { Answer, Mark, Question }
+import ./reasons { reason, why_unmarked }
 import ./student { Tone, say }
-
-const hidden_pages =
-  "The bytes would fit, but Linux gives out room in whole pages, and can leave them part empty."
 
 // Returns whether the order was carried out. Does nothing if the student withdraws it.
 pub fn take_turn(
@@ -104,13 +102,15 @@ fn give_feedback(question: Question, guess: Answer, order: Order, board: Board) 
 
   mark = question.mark(guess, order, board)
   if guess == question.answer(board) {
-    say_wrapped("✓ Right about {about}. {question.reason(board)}", :good)
+    say_wrapped("✓ Right about {about}. {reason(question, board)}", :good)
   } else if mark is some(miss) {
-    say_wrapped("✗ Wrong about {about}. {question.reason(board)}", :bad)
+    say_wrapped("✗ Wrong about {about}. {reason(question, board)}", :bad)
     say("  {miss.topic.rule}")
   } else {
-    behind = if question.older_writes(board) is some(wait) { " {wait}." } else { "" }
-    say_wrapped("Your prediction about {about} wasn't marked. {hidden_pages}{behind}", :plain)
+    say_wrapped(
+      "Your prediction about {about} wasn't marked. {why_unmarked(question, board)}",
+      :plain,
+    )
   }
 
   mark
