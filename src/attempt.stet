@@ -4,12 +4,12 @@ import ./board { Board }
 import ./goals { Stakes, standing }
 import ./journal { Journal }
 import ./lab { Trouble }
+import ./marking { Mark }
 import ./orders { Order }
 import ./picture
 import ./progress
 import ./prompts { Command, is_paused, nothing_to_undo, pause, undos_typed }
 import ./puzzles { Puzzle }
-import ./quiz { Mark }
 import ./student { say }
 import ./syntax
 import ./topics { Topic }

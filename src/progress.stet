@@ -3,7 +3,7 @@ import io
 import json { Json }
 import random
 import settings
-import ./quiz { Mark }
+import ./marking { Mark }
 import ./topics { Topic }
 
 // Only this many of a topic's latest answers count, so an old mistake can be worked off.

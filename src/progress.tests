@@ -6,6 +6,7 @@ import ./goals { standing }
 import ./lab { Children }
 import ./mistaken_student
 import ./puzzles
+import ./quiz
 
 with Children = FakeChildren {}, Fs, Disk, FileInfo, FileControl = FakeDisk.new()
 
@@ -45,7 +46,7 @@ test "a student with one wrong belief gets mostly puzzles about it" {
       _ = lab.perform(edit board, order)
       for question in asked {
         guess = mistaken_student.guess(weakness, question, puzzle, board)
-        if question.mark(guess, order, board) is some(mark) { progress.record(mark) }
+        if marking.mark(question, guess, order, board) is some(mark) { progress.record(mark) }
       }
     }
   }

@@ -3,6 +3,7 @@ import sha256
 import ./fake_children { FakeChildren, fake_capacity }
 import ./goals { standing }
 import ./lab { Children, perform }
+import ./marking
 import ./moves { Move }
 import ./picture
 import ./quiz
@@ -22,7 +23,7 @@ fn solve(puzzle: Puzzle, edit board: Board) -> List<Topic> {
     asked = quiz.questions(order, board)
     _ = perform(edit board, order)
     practiced += asked.filter_map(
-      question => question.mark(question.answer(board), order, board)?.topic
+      question => marking.mark(question, question.answer(board), order, board)?.topic
     )
   }
 

@@ -1,9 +1,8 @@
-// Asks for predictions before an order, and marks them against the board after it.
+// Asks for predictions before an order, and finds the right answers on the board after it.
 import ./board { Board }
 import ./orders { End, Order, Transfer, pipe_name, reading_end, writing_end }
 import ./picture
 import ./pipe { Side }
-import ./topics { Topic }
 
 // What is asked about a pipe: how a process's read or write ends, or what state it is left in.
 pub type Subject =
@@ -165,62 +164,4 @@ pub fn Question.answer(self, board: Board) -> Answer uses nothing {
     :wrote(_) => :finishes
     :broken(_) => :broken
   }
-}
-
-// Whether the student expected a write to finish, on that write or on a read, and it's left blocked
-// under a picture with room for the rest of it.
-pub spec fn Question.excuses(self, guess: Answer, order: Order, board: Board) -> Bool {
-  :write(name) = @subject else return false
-  call = board.pending.first_where(each => each.process == name) else return false
-  :write(payload) = call.transfer else return false
-  pipe = board.pipes.get(@pipe) else return false
-  guess is :finishes
-    and pipe.written - pipe.consumed + payload.size - call.sent <= board.capacity
-    and match order.call {
-      :transfer(_, :write(_)) => order.process == name
-      :transfer(_, :read(_)) => true
-      else => false
-    }
-}
-
-pub data Mark { topic: Topic, is_right: Bool }
-
-// Works out which topic a guess shows the student to know, or to have wrong. Returns none if they
-// rightly expected an ordinary write to finish, or if only pages proved them wrong, since those
-// show neither.
-pub fn Question.mark(self, guess: Answer, order: Order, board: Board) -> Mark? uses nothing {
-  // An excused guess gets no mark, and every other wrong one is a mistake.
-  claim if @excuses(guess, order, board) { result is none }
-  claim (result is some(mark) and not mark.is_right)
-    == (guess != @answer(board) and not @excuses(guess, order, board))
-
-  answer = @answer(board)
-  topic: Topic = match (@subject, answer, guess) {
-    (:open_ends(_), _, _) => :wiring
-    (:write(name), :finishes, :finishes) if name == order.process => return none
-    (:write(name), :blocks, :finishes)
-      if could_finish(order, name) and board.seems_to_fit(name, @pipe) => return none
-    (_, :broken, _) | (:is_broken, :yes, _) => :broken_pipe
-    (_, _, :broken) | (:is_broken, _, _) => :spare_reader
-    (:write(_), _, :blocks) if order.call is :close(_) | :exit | :dup2(_, _) => :spare_reader
-    (:write(_), _, _) => :full_pipe
-    (_, :end_of_input | :yes, _) => :end_of_input
-    (_, _, :bytes(_)) if guess != answer => :byte_stream
-    (_, _, _) if not board.ends.is_open(writing_end(@pipe)) => :leftovers
-    (_, :bytes(_), _) => :byte_stream
-    else => if @waits_for_itself(board) { :own_writer } else { :spare_writer }
-  }
-
-  Mark { topic, is_right: guess == answer }
-}
-
-// Only a read makes room for a write that was already blocked.
-fn could_finish(order: Order, writer: Str) -> Bool {
-  order.call is :transfer(_, transfer) and (transfer is :read(_) or order.process == writer)
-}
-
-fn Question.waits_for_itself(self, board: Board) -> Bool {
-  writers = board.ends.processes_with(writing_end(@pipe))
-  if @subject is :read(name) { return writers.has(name) }
-  board.ends.processes_with(reading_end(@pipe)) is [only] and writers.has(only)
 }

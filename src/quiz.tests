@@ -2,9 +2,11 @@ import random
 import ./blocking_model { Model }
 import ./fake_children { FakeChildren, fake_capacity }
 import ./lab { Children, perform }
+import ./marking
 import ./moves { Move }
 import ./reasons
 import ./syntax { parse_order }
+import ./topics { Topic }
 
 with Children = FakeChildren {}
 
@@ -16,7 +18,11 @@ fn outcome(lines: Str, guess: Answer) -> (Answer, Topic?, Text) {
     asked = questions(order, board)
     _ = perform(edit board, order)
     last = asked.last() else continue
-    found = (last.answer(board), last.mark(guess, order, board)?.topic, reasons.reason(last, board))
+    found = (
+      last.answer(board),
+      marking.mark(last, guess, order, board)?.topic,
+      reasons.reason(last, board),
+    )
   }
 
   found else panic("nothing was asked")

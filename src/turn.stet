@@ -2,10 +2,11 @@
 import unicode/wrapping
 import ./board { Board }
 import ./lab
+import ./marking { Mark }
 import ./orders { Order }
 import ./picture
 import ./progress
-import ./quiz { Answer, Mark, Question }
+import ./quiz { Answer, Question }
 import ./reasons { reason, why_unmarked }
 import ./student { Tone, say }
 
@@ -84,7 +85,7 @@ fn ask_prediction(question: Question, board: Board) -> Answer? {
 
 fn give_feedback(question: Question, guess: Answer, order: Order, board: Board) -> Mark? {
   spec is_right = guess == question.answer(board)
-  spec is_excused = question.excuses(guess, order, board)
+  spec is_excused = marking.excuses(question, guess, order, board)
 
   // The student is told and recorded as wrong just when their guess is neither right nor excused.
   claim before say_wrapped(text, _) { text.starts_with("✗") == not (is_right or is_excused) }
@@ -100,7 +101,7 @@ fn give_feedback(question: Question, guess: Answer, order: Order, board: Board) 
     :is_at_end | :is_broken | :open_ends(_) => orders.pipe_name(question.pipe)
   }
 
-  mark = question.mark(guess, order, board)
+  mark = marking.mark(question, guess, order, board)
   if guess == question.answer(board) {
     say_wrapped("✓ Right about {about}. {reason(question, board)}", :good)
   } else if mark is some(miss) {
