@@ -1,6 +1,7 @@
 // Blocking reads and writes, written from pipe(7) and NOTES.md. It uses none of the tutor's logic.
+import ./answers { Answer }
 import ./orders { Order }
-import ./quiz { Answer, Question }
+import ./quiz { Question }
 
 data Sleeper { process: Text, is_reading: Bool, count: Int }
 

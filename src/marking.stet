@@ -1,7 +1,8 @@
 // Marks a prediction, and puts it down to the topic that it shows the student to know or not.
+import ./answers { Answer, right_answer }
 import ./board { Board }
 import ./orders { Order, reading_end, writing_end }
-import ./quiz { Answer, Question }
+import ./quiz { Question }
 import ./topics { Topic }
 
 pub data Mark { topic: Topic, is_right: Bool }
@@ -28,9 +29,9 @@ pub fn mark(question: Question, guess: Answer, order: Order, board: Board) -> Ma
   // An excused guess gets no mark, and every other wrong one is a mistake.
   claim if excuses(question, guess, order, board) { result is none }
   claim (result is some(given) and not given.is_right)
-    == (guess != question.answer(board) and not excuses(question, guess, order, board))
+    == (guess != right_answer(question, board) and not excuses(question, guess, order, board))
 
-  answer = question.answer(board)
+  answer = right_answer(question, board)
   if question.subject is :write(writer) and guess is :finishes {
     is_ordinary = answer is :finishes and writer == order.process
     is_down_to_pages = answer is :blocks

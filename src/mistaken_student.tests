@@ -1,8 +1,9 @@
 // A student who predicts rightly, but for one fixed wrong belief.
+import ./answers { Answer, right_answer }
 import ./board { Board }
 import ./orders { reading_end, writing_end }
 import ./puzzles { Puzzle }
-import ./quiz { Answer, Question }
+import ./quiz { Question }
 import ./topics { Topic }
 
 // Returns the process that's meant to write to the pipe, and the one that's meant to read it.
@@ -19,7 +20,7 @@ fn stages(puzzle: Puzzle, pipe: Size) -> (Text, Text) {
 
 // `board` is as the order left it.
 pub fn guess(weakness: Topic, question: Question, puzzle: Puzzle, board: Board) -> Answer {
-  answer = question.answer(board)
+  answer = right_answer(question, board)
   pipe = board.pipes[question.pipe]
   readers = board.ends.processes_with(reading_end(question.pipe))
   writers = board.ends.processes_with(writing_end(question.pipe))

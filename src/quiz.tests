@@ -1,4 +1,5 @@
 import random
+import ./answers { Answer, right_answer }
 import ./blocking_model { Model }
 import ./fake_children { FakeChildren, fake_capacity }
 import ./lab { Children, perform }
@@ -19,7 +20,7 @@ fn outcome(lines: Str, guess: Answer) -> (Answer, Topic?, Text) {
     _ = perform(edit board, order)
     last = asked.last() else continue
     found = (
-      last.answer(board),
+      right_answer(last, board),
       marking.mark(last, guess, order, board)?.topic,
       reasons.reason(last, board),
     )
@@ -80,24 +81,13 @@ test "a read that left bytes for the next reader isn't said to have run out" {
     == "Bytes were queued, so the read took 3 of them."
 }
 
-test "an answer has to suit its question" {
-  expect Subject.read("wc").parse_answer("65,536") == :bytes(65_536)
-  expect Subject.read("wc").parse_answer(each("0", "EOF", "e")) == :end_of_input
-  expect Subject.read("wc").parse_answer(each("", "-1", "yes", "ok")) is none
-  expect Subject.write("cat").parse_answer("e") == :broken
-  expect Subject.write("cat").parse_answer(each("5", "eof")) is none
-  expect Subject.is_at_end.parse_answer("blocks") is none
-  expect Subject.open_ends(:writing).parse_answer("0") == :ends(0)
-  expect Subject.open_ends(:writing).parse_answer(each("", "-1", "no", "eof")) is none
-}
-
 fn right_answers(moves: [Move]) -> List<Answer> {
   var board = lab.start(["ann", "bob", "eve"], 2), answers = List<Answer>()
   for move in moves {
     order = move.order(board) else break
     asked = questions(order, board)
     _ = perform(edit board, order)
-    answers += asked.map(question => question.answer(board))
+    answers += asked.map(question => right_answer(question, board))
   }
 
   answers
@@ -120,7 +110,7 @@ fn checked_answers(moves: [Move]) -> List<Answer> {
     expected = model.quiz(order)
     asked = questions(order, board)
     _ = perform(edit board, order)
-    found = asked.map(question => (question, question.answer(board)))
+    found = asked.map(question => (question, right_answer(question, board)))
     expect found.size == expected.size and expected.all(pair => found.has(pair))
     expect found.map(pair => pair.0.pipe) == expected.map(pair => pair.0.pipe)
     answers += found.map(pair => pair.1)

@@ -1,4 +1,5 @@
 // What the student is told of why a prediction was right or wrong, or wasn't marked.
+import ./answers { right_answer }
 import ./board { Board }
 import ./orders { End, reading_end, writing_end }
 import ./picture { byte_count }
@@ -9,7 +10,7 @@ pub fn reason(question: Question, board: Board) -> Text {
   pipe = question.pipe
   readers = board.ends.processes_with(reading_end(pipe))
   writers = board.ends.processes_with(writing_end(pipe))
-  match (question.subject, question.answer(board)) {
+  match (question.subject, right_answer(question, board)) {
     (:open_ends(side), _) => match board.ends.holders(End { pipe, side })
         .map(each => each.label()) {
       [] => "No {side.name} end is open."

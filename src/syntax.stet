@@ -1,7 +1,9 @@
-// Orders as the student types them.
+// Orders and predictions as the student types them.
+import ./answers { Answer }
 import ./board { Board, Refusal }
 import ./orders { End, Number, Order, filler, pipe_name, text_payload }
 import ./pipe { Count }
+import ./quiz { Subject }
 
 pub data BadOrder { message: Text }
 
@@ -102,4 +104,29 @@ pub fn spell(order: Order) -> Text {
   }
 
   "{order.process} {call}"
+}
+
+pub table answer_choices(subject: Subject) -> Str {
+  :read(_)                 => "blocks, eof, or the number of bytes that it gets"
+  :write(_)                => "ok, blocks or epipe"
+  :is_at_end or :is_broken => "yes or no"
+  :open_ends(_)            => "with a number, counting every copy"
+}
+
+pub fn parse_answer(line: Str, subject: Subject) -> Answer? {
+  word = line.lower_ascii()
+  match subject {
+    :read(_) | :write(_) if word is "b" | "block" | "blocks" => :blocks
+    :read(_) if word is "e" | "eof" => :end_of_input
+    :read(_) => {
+      count = try orders.parse_number(word)
+      if count > 0 { :bytes(count) } else if count == 0 { :end_of_input } else { none }
+    }
+    :write(_) if word is "o" | "ok" => :finishes
+    :write(_) if word is "e" | "epipe" => :broken
+    :is_at_end | :is_broken if word is "y" | "yes" => :yes
+    :is_at_end | :is_broken if word is "n" | "no" => :no
+    :open_ends(_) if orders.parse_number(word) is some(count) and count >= 0 => :ends(count)
+    else => none
+  }
 }

@@ -2,7 +2,6 @@ import ./fake_children { FakeChildren }
 import ./lab { Children }
 import ./moves { Move }
 import ./picture
-import ./quiz { Subject }
 
 with Children = FakeChildren {}
 
@@ -34,14 +33,14 @@ test "any count that the tutor prints can be typed wherever one is wanted" (coun
   printed = picture.byte_count(count).cut(' ').0
   expect parse_order("cat read 3 {printed}", board) == orders.read("cat", 3, count)
   expect parse_order("cat fill 4 {printed}", board) == orders.write("cat", 4, filler(count))
-  expect Subject.read("cat").parse_answer(printed) == :bytes(count)
+  expect parse_answer(printed, :read("cat")) == :bytes(count)
 }
 
 test "an order takes just the counts that a prediction does" {
   board = lab.start(["cat"], 1)
   keys: List<Text> = ["0", "7", ",", "-", "+", "."]
   word = "{each(keys)}{each(keys)}{each(keys)}"
-  if Subject.read("cat").parse_answer(word) is some(:bytes(count)) {
+  if parse_answer(word, :read("cat")) is some(:bytes(count)) {
     expect parse_order("cat read 3 {word}", board) == orders.read("cat", 3, count)
   } else {
     expect complaint("cat read 3 {word}", board).starts_with("A count is")
@@ -112,4 +111,15 @@ test "a spelled order reads back" (moves: List<Move>) {
     expect parse_order(spell(order), board) == order
     _ = lab.perform(edit board, order)
   }
+}
+
+test "an answer has to suit its question" {
+  expect parse_answer("65,536", :read("wc")) == :bytes(65_536)
+  expect parse_answer(each("0", "EOF", "e"), :read("wc")) == :end_of_input
+  expect parse_answer(each("", "-1", "yes", "ok"), :read("wc")) is none
+  expect parse_answer("e", :write("cat")) == :broken
+  expect parse_answer(each("5", "eof"), :write("cat")) is none
+  expect parse_answer("blocks", :is_at_end) is none
+  expect parse_answer("0", :open_ends(:writing)) == :ends(0)
+  expect parse_answer(each("", "-1", "no", "eof"), :open_ends(:writing)) is none
 }

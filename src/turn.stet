@@ -1,14 +1,16 @@
 // One turn of a lesson: predict, carry out the order, and then see how the prediction did.
 import unicode/wrapping
+import ./answers { Answer, right_answer }
 import ./board { Board }
 import ./lab
 import ./marking { Mark }
 import ./orders { Order }
 import ./picture
 import ./progress
-import ./quiz { Answer, Question }
+import ./quiz { Question }
 import ./reasons { reason, why_unmarked }
 import ./student { Tone, say }
+import ./syntax
 
 // Returns whether the order was carried out. Does nothing if the student withdraws it.
 pub fn take_turn(
@@ -74,17 +76,17 @@ pub fn take_turn(
 
 fn ask_prediction(question: Question, board: Board) -> Answer? {
   say_wrapped(question.wording(board), :heading)
-  say("Answer {question.subject.choices()}.")
+  say("Answer {syntax.answer_choices(question.subject)}.")
   loop {
     line = student.ask("predict> ")
     if line == "back" { return none }
-    if question.subject.parse_answer(line) is some(guess) { return guess }
-    say("Answer {question.subject.choices()}, or type back.")
+    if syntax.parse_answer(line, question.subject) is some(guess) { return guess }
+    say("Answer {syntax.answer_choices(question.subject)}, or type back.")
   }
 }
 
 fn give_feedback(question: Question, guess: Answer, order: Order, board: Board) -> Mark? {
-  spec is_right = guess == question.answer(board)
+  spec is_right = guess == right_answer(question, board)
   spec is_excused = marking.excuses(question, guess, order, board)
 
   // The student is told and recorded as wrong just when their guess is neither right nor excused.
@@ -102,7 +104,7 @@ fn give_feedback(question: Question, guess: Answer, order: Order, board: Board) 
   }
 
   mark = marking.mark(question, guess, order, board)
-  if guess == question.answer(board) {
+  if guess == right_answer(question, board) {
     say_wrapped("✓ Right about {about}. {reason(question, board)}", :good)
   } else if mark is some(miss) {
     say_wrapped("✗ Wrong about {about}. {reason(question, board)}", :bad)
