@@ -413,17 +413,11 @@ pub fn Board.record_attempt(edit self, at: Size, reply: Reply) {
   // A read or write opens and closes nothing.
   claim identical(@ends, old @ends)
 
-  // "Would block" is believed only if the record has a reason for it, and it ends no call.
-  claim if succeeds and reply is :would_block {
-    @pipes == old @pipes
-      and @pending.size == (old @pending).size
-      and @can_block(@pending[at])
-      and @pending[at] == Pending { ..(old @pending)[at], has_begun: true }
-      and every i in 0..@pending.size { i == at or @pending[i] == (old @pending)[i] }
-  }
+  // "Would block" is believed only if the record has a reason for it, and it changes no pipe.
+  claim if succeeds and reply is :would_block { @can_block(@pending[at]) and @pipes == old @pipes }
 
   // A call goes from pending to the history just when the reply ends it, and with that outcome.
-  // Until then it keeps its place.
+  // Until then, as after "would block", it keeps its place.
   claim if succeeds {
     tried = (old @pending)[at]
     if tried.goes_on_after(reply) {

@@ -110,13 +110,16 @@ spec fn carries_out(call: SystemCall, order: Order, board: Board) -> Bool {
 pub fn perform(edit board: Board, order: Order) -> List<Event> {
   require board.refusal(order) is none
 
-  // The record's ends change just as the order says, and only once the child has done it.
+  // The record's ends change just as the order says.
   claim if succeeds {
     every name: Text, number: Number {
       board.ends.end_at(name, number) == (old board).end_after(order, name, number)
     }
   }
 
+  // An order is recorded only once its child has done it. A new pipe also has to have the capacity
+  // that it will be drawn with. No order changes that capacity.
+  claim board.capacity == (old board).capacity
   claim before Board.record_order(now, recorded, pid) {
     recorded == order and match order.call {
       :transfer(_, _) | :interrupt => true
@@ -125,20 +128,13 @@ pub fn perform(edit board: Board, order: Order) -> List<Event> {
         and name == child
         and ends == now.ends.held_by(parent)
         and pid == given
-      :pipe => last Children.ask(process, call) returned :replied(:made_pipe(_))
+      :pipe => last Children.ask(process, call) returned :replied(:made_pipe(measured))
+        and measured == now.capacity
         and process == order.process
         and carries_out(call, order, now)
       else => last Children.ask(process, call) returned :replied(:done)
         and process == order.process
         and carries_out(call, order, now)
-    }
-  }
-
-  // A pipe joins the board only if it has the capacity that it will be drawn with.
-  claim board.capacity == (old board).capacity
-  claim before Board.record_order(now, recorded, _) {
-    if recorded.call is :pipe {
-      last Children.ask returned :replied(:made_pipe(measured)) and measured == now.capacity
     }
   }
 
