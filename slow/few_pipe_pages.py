@@ -27,12 +27,12 @@ def new_pipe():
     return reading
 
 
-def size(end):
+def capacity(end):
     return fcntl.fcntl(end, fcntl.F_GETPIPE_SZ)
 
 
 def use_up_pages():
-    """Returns pipes that hold all of the account's pages. The last few dozen have the usual size."""
+    """Returns pipes that hold all of the account's pages. The last few dozen are ordinary ones."""
     held = []
     try:
         for _ in range(900):
@@ -42,7 +42,7 @@ def use_up_pages():
         release(held, 5)
     for _ in range(100):
         end = new_pipe()
-        if size(end) == 8192:
+        if capacity(end) == 8192:
             os.close(end)
             return held
         held.append(end)
@@ -54,7 +54,7 @@ def release(held, count):
         os.close(held.pop())
 
 
-def real_sizes(tutor):
+def real_capacities(tutor):
     """Returns the capacity of each pipe in the lesson."""
     found = {}
     for name, pid in tutor.pids.items():
@@ -62,12 +62,12 @@ def real_sizes(tutor):
         for path in Path(f"/proc/{pid}/fd").glob("*"):
             if os.readlink(path) in inodes:
                 end = os.open(path, os.O_RDONLY | os.O_NONBLOCK)
-                found[os.fstat(end).st_ino] = size(end)
+                found[os.fstat(end).st_ino] = capacity(end)
                 os.close(end)
     return list(found.values())
 
 
-def drawn_sizes(output):
+def drawn_capacities(output):
     return [int(count) for count in re.findall(r"holds up to (\d+)", output.replace(",", ""))]
 
 
@@ -84,10 +84,10 @@ class Starting(Tutor):
 def start(*arguments):
     """Returns the capacities in the first picture, having checked them, or [] if it has none."""
     tutor = Starting(*arguments)
-    drawn = drawn_sizes(tutor.opening)
+    drawn = drawn_capacities(tutor.opening)
     assert "outside the tutor" not in tutor.opening, tutor.opening
     if drawn:
-        assert drawn == real_sizes(tutor), (arguments, drawn, real_sizes(tutor))
+        assert drawn == real_capacities(tutor), (arguments, drawn, real_capacities(tutor))
         tutor.quit()
     else:
         assert tutor.process.wait(60) == 1 and DIFFERENT in tutor.opening, tutor.opening
@@ -115,9 +115,10 @@ for line in "sh pipe", "undo":
     held, marks = use_up_pages(), tutor.type("progress")
     held += [new_pipe() for _ in range(80)]  # These are more than the lesson's end gives back.
     output = tutor.type(line)
-    assert DIFFERENT in output and output.endswith("next> ") and not drawn_sizes(output), output
+    assert DIFFERENT in output and output.endswith("next> "), output
+    assert not drawn_capacities(output), output
     assert "sh is alone" in tutor.type("") and tutor.type("progress") == marks
-    assert drawn_sizes(play(tutor, "sh pipe")) == real_sizes(tutor) == [8192]
+    assert drawn_capacities(play(tutor, "sh pipe")) == real_capacities(tutor) == [8192]
     play(tutor, "sh fill 4 8192 [ok]; sh read 3 9000 [8192]; sh fill 4 8193 [blocks]")
     tutor.quit()
     release(held, len(held))

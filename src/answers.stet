@@ -1,12 +1,12 @@
 // The right answer to a question, by the board after its order.
 import ./board { Board }
-import ./orders { End, reading_end, writing_end }
+import ./orders { End, PipeIndex, reading_end, writing_end }
 import ./quiz { Question }
 
 pub type Answer = bytes(Int) | end_of_input | blocks | finishes | broken | yes | no | ends(Int)
 
 // Whether this is the answer for how the process's latest read or write on the pipe stands.
-spec fn Answer.describes(self, process: Str, pipe: Size, board: Board) -> Bool {
+spec fn Answer.describes(self, process: Str, pipe: PipeIndex, board: Board) -> Bool {
   if board.pending.any(call => call.process == process) { return self is :blocks }
   latest = board.history.last_where(event => event.process == process and event.pipe == pipe)
     else return false

@@ -3,7 +3,8 @@
 import json { Json }
 import ./descriptors { Descriptors }
 import ./orders {
-  End, Number, Order, PipeCount, Transfer, max_pipes, max_processes, reading_end, writing_end,
+  End, Number, Order, PipeCount, PipeIndex, Transfer, max_pipes, max_processes, reading_end,
+  writing_end,
 }
 import ./pipe { Contradiction, Count, Pipe, Reply }
 
@@ -13,7 +14,7 @@ pub data Process { name: Text, pid: Int, has_exited: Bool = false }
 pub data Pending {
   process: Text,
   number: Number,
-  pipe: Size,
+  pipe: PipeIndex,
   transfer: Transfer,
   sent: Int = 0,            // how many bytes a write has put in so far
   has_begun: Bool = false,  // whether the kernel has seen it yet
@@ -26,7 +27,7 @@ pub fn Outcome.bytes_read(self) -> Int {
   if self is :got(bytes, _) { bytes.size } else { 0 }
 }
 
-pub data Event { process: Text, number: Number, pipe: Size, outcome: Outcome }
+pub data Event { process: Text, number: Number, pipe: PipeIndex, outcome: Outcome }
 
 pub type Refusal =
   | no_such_process
@@ -48,7 +49,7 @@ pub type Board {
   pub readonly ends: Descriptors,
   pub readonly pending: List<Pending> = [],  // the oldest comes first
   pub readonly history: List<Event> = [],
-  written: Map<(Text, Number, Size), Int> = Map(),  // by process, number and pipe
+  written: Map<(Text, Number, PipeIndex), Int> = Map(),  // by process, number and pipe
 }
   // No pipe holds more than its picture says that it can.
   claim every pipe in @pipes { pipe.queued.size <= @capacity }
@@ -98,18 +99,18 @@ pub fn Board.end_used(self, process: Str, number: Number) -> End {
 }
 
 // How many bytes the process has put in the pipe through this number, even by unfinished writes.
-pub fn Board.written_through(self, process: Str, number: Number, pipe: Size) -> Int {
+pub fn Board.written_through(self, process: Str, number: Number, pipe: PipeIndex) -> Int {
   @written.get((process, number, pipe)) else 0
 }
 
-pub fn Board.is_at_end(self, pipe: Size) -> Bool {
+pub fn Board.is_at_end(self, pipe: PipeIndex) -> Bool {
   claim result
     == (@pipes[pipe].written == @pipes[pipe].consumed and @ends.is_closed(writing_end(pipe)))
 
   @pipes[pipe].queued.is_empty() and not @ends.is_open(writing_end(pipe))
 }
 
-pub fn Board.is_broken(self, pipe: Size) -> Bool { not @ends.is_open(reading_end(pipe)) }
+pub fn Board.is_broken(self, pipe: PipeIndex) -> Bool { not @ends.is_open(reading_end(pipe)) }
 
 // Whether a process has this name, even if it has exited.
 pub fn Board.has_process(self, name: Str) -> Bool { @processes.any(each => each.name == name) }
@@ -119,14 +120,14 @@ pub fn Board.blocked_call(self, process: Str) -> Pending? {
 }
 
 // Returns how the process's latest read or write on the pipe ended.
-pub fn Board.latest_outcome(self, process: Str, pipe: Size) -> Outcome {
+pub fn Board.latest_outcome(self, process: Str, pipe: PipeIndex) -> Outcome {
   event = @history.last_where(each => each.process == process and each.pipe == pipe)
     else panic("a call that isn't blocked has returned")
   event.outcome
 }
 
 // Whether the picture has room for the rest of a blocked write.
-pub fn Board.seems_to_fit(self, writer: Str, pipe: Size) -> Bool {
+pub fn Board.seems_to_fit(self, writer: Str, pipe: PipeIndex) -> Bool {
   @blocked_call(writer) is some(call)
     and call.transfer is :write(payload)
     and payload.size - call.sent <= @capacity - @pipes[pipe].queued.size
@@ -402,7 +403,7 @@ pub fn Board.record_attempt(edit self, at: Size, reply: Reply) {
   }
 
   // The bytes are put down to the process and the number that wrote them, and to no other.
-  claim every name: Text, number: Number, pipe: Size {
+  claim every name: Text, number: Number, pipe: PipeIndex {
     tried = (old @pending)[at]
     is_own = succeeds and name == tried.process and number == tried.number and pipe == tried.pipe
     @written_through(name, number, pipe)

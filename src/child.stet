@@ -10,7 +10,7 @@ import system
 import unix
 import ./board { SystemCall }
 import ./pipe { Reply }
-import ./pipe_size
+import ./pipe_capacity
 
 pub type Failure = not_started_by_the_tutor | closed_descriptor | unexpected_result
 
@@ -64,7 +64,7 @@ fn Table.dup2(edit self, from: Int, to: Int) {
 fn Table.open_pipe(edit self, reading: Int, writing: Int) -> Reply {
   match Exec.pipe() {
     :ok(reading_end, writing_end) => {
-      capacity = pipe_size.measure(reading_end, writing_end)
+      capacity = pipe_capacity.measure(reading_end, writing_end)
       @add(reading, reading_end)
       @add(writing, writing_end)
       :made_pipe(capacity)

@@ -1,5 +1,5 @@
 // What each process has open, under its own numbers.
-import ./orders { End, Number, PipeCount, number_count, reading_end, writing_end }
+import ./orders { End, Number, PipeCount, PipeIndex, number_count, reading_end, writing_end }
 
 // `closed` remembers what the process last had there, so that an order on it can be explained.
 pub type Slot = unused | terminal | open(End) | closed(End)
@@ -146,7 +146,7 @@ pub fn Descriptors.free_pair(self, process: Str) -> (Number, Number)? {
   none
 }
 
-pub fn Descriptors.open_pipe(edit self, process: Str, pipe: Size) {
+pub fn Descriptors.open_pipe(edit self, process: Str, pipe: PipeIndex) {
   (reading, writing) = @free_pair(process) else panic("a pipe without two free numbers is refused")
   @tables[process][reading] = :open(reading_end(pipe))
   @tables[process][writing] = :open(writing_end(pipe))

@@ -2,7 +2,7 @@
 import tasks
 import ./board { Process, SystemCall }
 import ./lab { Children }
-import ./orders { End, Number, PipeCount }
+import ./orders { End, Number, PipeCount, PipeIndex }
 import ./pipe { Reply, Side }
 
 pub const fake_capacity = 64
@@ -13,16 +13,16 @@ pub type FakeChildren {
   pub buffers: List<List<u8>> = [],
   pub names: List<Text> = [],
   pub open: List<Open> = [],
-  pub delays: List<Duration> = [],   // how long the coming replies take, from last to first
-  pub capacities: List<Int> = [],    // one for each buffer
-  pub coming_sizes: List<Int> = [],  // the coming pipes' capacities, from last to first
+  pub delays: List<Duration> = [],        // how long the coming replies take, from last to first
+  pub capacities: List<Int> = [],         // one for each buffer
+  pub coming_capacities: List<Int> = [],  // the coming pipes' capacities, from last to first
 }
 
 pub FakeChildren is Children {
   fn start(edit self, names: [Text], pipe_count: PipeCount) -> Children.start {
     @buffers = List.filled(pipe_count, List<u8>())
     @capacities = []
-    for _ in 0..pipe_count { @size_next_pipe() }
+    for _ in 0..pipe_count { @choose_next_capacity() }
     @names = names
     @open = []
     for name in names {
@@ -61,7 +61,7 @@ pub FakeChildren is Children {
         }
 
         @buffers.push([])
-        @size_next_pipe()
+        @choose_next_capacity()
         return :replied(:made_pipe(@capacities[@buffers.size - 1]))
       }
       :dup2(from, to) => {
@@ -103,8 +103,8 @@ pub fn FakeChildren.copies(self, end: End) -> List<Text> {
     .map(held => "{held.process}:{held.descriptor}")
 }
 
-fn FakeChildren.size_next_pipe(edit self) {
-  @capacities.push(@coming_sizes.pop() else fake_capacity)
+fn FakeChildren.choose_next_capacity(edit self) {
+  @capacities.push(@coming_capacities.pop() else fake_capacity)
 }
 
 fn FakeChildren.end_at(self, process: Str, descriptor: Int) -> End {
@@ -116,7 +116,7 @@ fn FakeChildren.close(edit self, process: Str, descriptor: Int) {
   @open.retain(held => held.process != process or held.descriptor != descriptor)
 }
 
-fn FakeChildren.read(edit self, pipe: Size, count: Int) -> Reply {
+fn FakeChildren.read(edit self, pipe: PipeIndex, count: Int) -> Reply {
   has_writer = not @copies(End { pipe, side: :writing }).is_empty()
   edit buffer = @buffers[pipe]
   if buffer.is_empty() {
@@ -128,7 +128,7 @@ fn FakeChildren.read(edit self, pipe: Size, count: Int) -> Reply {
   :got(bytes)
 }
 
-fn FakeChildren.write(edit self, pipe: Size, bytes: [u8]) -> Reply {
+fn FakeChildren.write(edit self, pipe: PipeIndex, bytes: [u8]) -> Reply {
   if @copies(End { pipe, side: :reading }).is_empty() { return :broken }
   edit buffer = @buffers[pipe]
   fitting = bytes.first_items(@capacities[pipe] - buffer.size)

@@ -1,6 +1,6 @@
 // What a puzzle asks for, and a way to get there from wherever the student has wandered.
 import ./board { Board, Event }
-import ./orders { End, Order, filler, pipe_name, reading_end, writing_end }
+import ./orders { End, Order, PipeIndex, filler, pipe_name, reading_end, writing_end }
 import ./picture { byte_count }
 import ./pipe { Count }
 import ./steps
@@ -61,7 +61,7 @@ pub fn standing(goals: [Goal], board: Board) -> Standing {
 // board would do, but it holds every byte that has been read, so it's too slow to copy each turn.
 pub type Stakes { by_goal: List<Stake> }
 
-type Stake = task(Task) | wiring(Wiring, needed: Size?)
+type Stake = task(Task) | wiring(Wiring, needed: PipeIndex?)
 
 pub fn Stakes.new(goals: [Goal], before: Board) -> Stakes {
   by_goal = goals.map(goal => match goal {
@@ -89,7 +89,7 @@ pub fn Stakes.why_lost(self, order: Order, after: Board) -> Text {
 pub type Aim = read(Count) | read_to_end(Count) | meet_broken_pipe
 
 // Something for one process to do with one pipe, under any of its numbers.
-pub data Task { process: Text, pipe: Size, aim: Aim }
+pub data Task { process: Text, pipe: PipeIndex, aim: Aim }
 
 fn Task.wording(self) -> Text {
   pipe = pipe_name(@pipe)

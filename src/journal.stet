@@ -62,7 +62,7 @@ pub fn Journal.undo(edit self, puzzle: Puzzle, edit board: Board) -> Text? {
   undone = try @entries.pop()
   capacity = board.capacity
   board = puzzle.set_up()
-  if board.capacity != capacity { fail Trouble.different_size }
+  if board.capacity != capacity { fail Trouble.different_capacity }
   repeat(@entries, edit board)
   undone.line
 }

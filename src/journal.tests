@@ -50,7 +50,7 @@ test "an undo gives up if the new pipes have another capacity" {
   var board = lone_shell().set_up(), journal = Journal.new()
   carry_out(["sh pipe"], edit journal, edit board)
   Children.start.answer_next(:started([Process { name: "sh", pid: 100 }], fake_capacity / 2, []))
-  expect journal.undo(lone_shell(), edit board) fails :different_size
+  expect journal.undo(lone_shell(), edit board) fails :different_capacity
 }
 
 test "an undo gives up if a write finds room that an outsider had taken" {

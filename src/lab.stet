@@ -7,7 +7,7 @@ import ./pipe { Contradiction, Count, Reply }
 pub type Trouble =
   | cannot_start(Text)
   | cannot_make_pipe(Text)
-  | different_size
+  | different_capacity
   | died(process: Text)
   | contradiction
   | no_answer
@@ -17,7 +17,7 @@ pub fn Trouble.message(self) -> Text {
   match self {
     :cannot_start(reason) => "The children couldn't be started: {reason}."
     :cannot_make_pipe(reason) => "The pipe couldn't be made: {reason}."
-    :different_size =>
+    :different_capacity =>
       "Linux gave a pipe a different size. This account may have too many pipes open."
     :died(process) => "{process} ended without being told to."
     :contradiction => "Something outside the tutor has used or held one of its pipes."
@@ -29,9 +29,9 @@ pub fn Trouble.message(self) -> Text {
 // No operation has a time limit, so a slow child delays its answer but can't change it.
 pub port Children {
   // Replaces any earlier children with new ones, each of which holds both ends of every pipe.
-  // `capacity` is what a new pipe holds just now, and `pipe_sizes` what each of these does.
+  // `capacity` is what a new pipe holds just now, and `pipe_capacities` what each of these does.
   start(names: [Text], pipe_count: PipeCount) within forever
-    -> started(List<Process>, capacity: Count, pipe_sizes: List<Int>) | failed(Trouble)
+    -> started(List<Process>, capacity: Count, pipe_capacities: List<Int>) | failed(Trouble)
 
   ask(process: Str, call: SystemCall) within forever -> replied(Reply) | failed(Trouble)
 
@@ -51,12 +51,12 @@ pub fn start(names: [Text], pipe_count: PipeCount) -> Board {
   claim if succeeds {
     last Children.start returned :started(_, _, measured)
       and measured.size == result.pipes.size
-      and every size in measured { size == result.capacity }
+      and every capacity in measured { capacity == result.capacity }
   }
 
   match Children.start(names, pipe_count) {
-    :started(processes, capacity, pipe_sizes) => {
-      if pipe_sizes != List.filled(pipe_count, capacity) { fail Trouble.different_size }
+    :started(processes, capacity, pipe_capacities) => {
+      if pipe_capacities != List.filled(pipe_count, capacity) { fail Trouble.different_capacity }
       Board.new(processes, pipe_count, capacity)
     }
     :failed(trouble) => fail trouble
@@ -68,8 +68,8 @@ pub fn stop() {
   if Children.stop() is not :stopped { fail Trouble.no_answer }
 }
 
-// How many bytes fill a pipe on this machine. This ends any children that are running.
-pub fn pipe_capacity() -> Int { start([], 1).capacity }
+// Ends any children that are running, and returns how many bytes fill a new pipe.
+pub fn stop_and_measure_capacity() -> Int { start([], 1).capacity }
 
 // A child that died has closed its ends, so the board no longer describes the real pipes.
 pub fn check_alive() {
@@ -179,7 +179,8 @@ pub fn perform(edit board: Board, order: Order) -> List<Event> {
 
   claim if succeeds { board.history == (old board).history + result }
 
-  // It gives up only on a child that fails, a reply that can't be true or a pipe of another size.
+  // It gives up only on a child that fails, a reply that can't be true or a pipe of another
+  // capacity.
   claim if fails {
     ask failed _
       or tell failed _
@@ -265,11 +266,11 @@ fn fork(parent: Str, child: Str, ends: [(Number, End)]) -> Int {
 }
 
 fn make_pipe(process: Str, reading: Number, writing: Number, capacity: Count) {
-  // A pipe of the right size is never refused.
-  claim if last ask returned :made_pipe(size) { succeeds == (size == capacity) }
+  // A pipe of the right capacity is never refused.
+  claim if last ask returned :made_pipe(measured) { succeeds == (measured == capacity) }
 
   match ask(process, :pipe(reading, writing)) {
-    :made_pipe(size) => if size != capacity { fail Trouble.different_size }
+    :made_pipe(measured) => if measured != capacity { fail Trouble.different_capacity }
     :failed(reason) => fail Trouble.cannot_make_pipe(reason)
     else => fail Trouble.contradiction
   }

@@ -68,12 +68,12 @@ fn make_pipes(at_first: PipeCount) {
   }
 }
 
-test "whichever pipe has another size, it's refused before it's on the board" {
+test "whichever pipe has another capacity, it's refused before it's on the board" {
   earlier = each(0..orders.max_pipes)
-  odd_size = each(fake_capacity / 8, fake_capacity * 2)
-  Children.coming_sizes = [odd_size] + List.filled(earlier, fake_capacity)
+  odd_capacity = each(fake_capacity / 8, fake_capacity * 2)
+  Children.coming_capacities = [odd_capacity] + List.filled(earlier, fake_capacity)
   make_pipes(each(0, 2, orders.max_pipes)) catch Trouble(trouble) {
     expect trouble.message().starts_with("Linux gave a pipe a different size.")
-    expect Children.capacities.has(odd_size)
+    expect Children.capacities.has(odd_capacity)
   }
 }

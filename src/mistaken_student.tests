@@ -1,13 +1,13 @@
 // A student who predicts rightly, but for one fixed wrong belief.
 import ./answers { Answer, right_answer }
 import ./board { Board }
-import ./orders { reading_end, writing_end }
+import ./orders { PipeIndex, reading_end, writing_end }
 import ./puzzles { Puzzle }
 import ./quiz { Question }
 import ./topics { Topic }
 
 // Returns the process that's meant to write to the pipe, and the one that's meant to read it.
-fn stages(puzzle: Puzzle, pipe: Size) -> (Text, Text) {
+fn stages(puzzle: Puzzle, pipe: PipeIndex) -> (Text, Text) {
   for goal in puzzle.goals {
     match goal {
       :task(task) => if task.pipe == pipe { return (puzzle.names[pipe], task.process) }

@@ -2,6 +2,8 @@
 import ./pipe { Count, Side }
 
 // Pipes are numbered from 0, and shown to the student as a, b, c and so on.
+pub type PipeIndex = Size
+
 pub const max_pipes = 26
 pub type PipeCount = Int where 0 <= it <= max_pipes
 
@@ -12,16 +14,16 @@ pub fn is_process_name(name: Str) -> Bool {
   1 <= name.size <= 7 and name.bytes.all(letter => letter is 'a'..='z')
 }
 
-pub fn pipe_name(pipe: Size) -> Text { "pipe {Char('a' + u8(pipe))}" }
+pub fn pipe_name(pipe: PipeIndex) -> Text { "pipe {Char('a' + u8(pipe))}" }
 
 // A number of bytes may be typed with commas, as the tutor prints it.
 pub fn parse_number(word: Str) -> Int? { word.replace(",", "").to_int() }
 
-pub data End { pipe: Size, side: Side }
+pub data End { pipe: PipeIndex, side: Side }
 
-pub fn reading_end(pipe: Size) -> End { End { pipe, side: :reading } }
+pub fn reading_end(pipe: PipeIndex) -> End { End { pipe, side: :reading } }
 
-pub fn writing_end(pipe: Size) -> End { End { pipe, side: :writing } }
+pub fn writing_end(pipe: PipeIndex) -> End { End { pipe, side: :writing } }
 
 // Each process has its own numbers for its ends, which are its file descriptors.
 pub const number_count = 64

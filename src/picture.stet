@@ -1,7 +1,7 @@
 // Draws the board. Bytes enter a pipe at its top right, and leave at its bottom left.
 import ./board { Board, Event, Pending, Process }
 import ./descriptors { Descriptors, Holder }
-import ./orders { pipe_name, reading_end, writing_end }
+import ./orders { PipeIndex, pipe_name, reading_end, writing_end }
 import ./pipe { Pipe }
 
 const inner_width = 70
@@ -10,7 +10,7 @@ const ends_width = 51  // the room for a list of ends, between its label and the
 
 type Contents = end_of_input | bytes(first: List<u8>, more: Int)
 
-fn contents(index: Size, pipe: Pipe, ends: Descriptors) -> Contents {
+fn contents(index: PipeIndex, pipe: Pipe, ends: Descriptors) -> Contents {
   claim match result {
     :end_of_input => pipe.written == pipe.consumed and ends.is_closed(writing_end(index))
     :bytes(first, more) => first.size + more == pipe.written - pipe.consumed
@@ -46,7 +46,7 @@ pub fn draw(board: Board) -> Text {
   lines.map(line => if line.is_empty() { line } else { "  {line}" }).join("\n")
 }
 
-fn draw_pipe(index: Size, pipe: Pipe, ends: Descriptors, capacity: Int) -> List<Text> {
+fn draw_pipe(index: PipeIndex, pipe: Pipe, ends: Descriptors, capacity: Int) -> List<Text> {
   inside = match contents(index, pipe, ends) {
     :end_of_input => "(end of input)"
     :bytes([], _) => "(empty)"

@@ -90,7 +90,7 @@ test "the picture agrees with the model's pipe" (moves: List<Move>) {
 }
 
 // Returns the words of one pipe's picture, without its frame.
-fn words_of_pipe(picture: Str, index: Size) -> Text {
+fn words_of_pipe(picture: Str, index: PipeIndex) -> Text {
   part = picture.split_text("\n\n").get(index) else panic("a pipe isn't drawn")
   part.words().filter(word => word.bytes.is_ascii()).join(" ")
 }
@@ -100,7 +100,7 @@ fn model_ends(end: orders.End) -> Text {
   if ends.is_empty() { "all closed" } else { ends.join(" ") }
 }
 
-fn model_contents(index: Size) -> Text {
+fn model_contents(index: PipeIndex) -> Text {
   bytes = Children.buffers[index]
   if bytes.size > 48 {
     return "{bytes[..48].utf8_lossy()} and {bytes.size - 48} more"

@@ -4,7 +4,7 @@ import random { Rng }
 import ./board { Board }
 import ./goals { Goal, Task }
 import ./lab
-import ./orders { End, Order, Payload, PipeCount, all_ends, exit, filler, text_payload }
+import ./orders { End, Order, Payload, PipeCount, PipeIndex, all_ends, exit, filler, text_payload }
 import ./pipe { Side }
 import ./syntax
 import ./topics { Topic }
@@ -61,11 +61,11 @@ const sinks: List<Text> = ["wc", "tail", "cksum", "less"]
 const words: List<Text> = ["fig", "kiwi", "lime", "mango", "melon", "cherry", "papaya", "apricot"]
 
 // In these openings, every end is still under its first number.
-fn read(process: Str, pipe: Size, count: Int) -> Order {
+fn read(process: Str, pipe: PipeIndex, count: Int) -> Order {
   orders.read(process, orders.reading_end(pipe).first_number(), count)
 }
 
-fn write(process: Str, pipe: Size, payload: Payload) -> Order {
+fn write(process: Str, pipe: PipeIndex, payload: Payload) -> Order {
   orders.write(process, orders.writing_end(pipe).first_number(), payload)
 }
 
@@ -74,13 +74,13 @@ fn some_of(choices: [Text], edit rng: Rng) -> List<Text> {
   rng.sample(choices, count)
 }
 
-fn Puzzle.keep(edit self, name: Str, pipe: Size, side: Side) {
+fn Puzzle.keep(edit self, name: Str, pipe: PipeIndex, side: Side) {
   @names.push_unique(name)
   @kept.push((name, End { pipe, side }))
 }
 
 // Connects two processes, and sets the goal of reading `size` bytes and then end of input.
-fn Puzzle.connect(edit self, writer: Str, pipe: Size, reader: Str, size: Int) {
+fn Puzzle.connect(edit self, writer: Str, pipe: PipeIndex, reader: Str, size: Int) {
   @keep(writer, pipe, :writing)
   @keep(reader, pipe, :reading)
   @goals.push(:task(Task { process: reader, pipe, aim: :read_to_end(size) }))

@@ -1,6 +1,6 @@
 // Chooses what the student has to predict before an order, and words those questions.
 import ./board { Board }
-import ./orders { End, Order, Transfer, pipe_name }
+import ./orders { End, Order, PipeIndex, Transfer, pipe_name }
 import ./picture
 import ./pipe { Side }
 
@@ -12,7 +12,7 @@ pub type Subject =
   | is_broken
   | open_ends(Side)
 
-pub data Question { pipe: Size, subject: Subject }
+pub data Question { pipe: PipeIndex, subject: Subject }
 
 pub fn questions(order: Order, board: Board) -> List<Question> {
   match order.call {
@@ -40,7 +40,7 @@ pub fn questions(order: Order, board: Board) -> List<Question> {
   }
 }
 
-fn about(process: Str, pipe: Size, transfer: Transfer) -> Question {
+fn about(process: Str, pipe: PipeIndex, transfer: Transfer) -> Question {
   subject: Subject = match transfer {
     :read(_) => :read(process)
     :write(_) => :write(process)
@@ -49,7 +49,7 @@ fn about(process: Str, pipe: Size, transfer: Transfer) -> Question {
   Question { pipe, subject }
 }
 
-fn about_blocked(pipe: Size, board: Board) -> List<Question> {
+fn about_blocked(pipe: PipeIndex, board: Board) -> List<Question> {
   board.pending
     .filter(call => call.pipe == pipe)
     .map(call => about(call.process, pipe, call.transfer))

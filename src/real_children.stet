@@ -7,7 +7,7 @@ import ./board { Process, SystemCall }
 import ./lab { Children, Trouble }
 import ./orders { End, Number, PipeCount, all_ends }
 import ./pipe { Reply }
-import ./pipe_size
+import ./pipe_capacity
 
 // After this long the student is told about a slow child. The wait for it goes on regardless.
 const patience = 2s
@@ -22,8 +22,8 @@ pub RealChildren is Children {
   fn start(edit self, names: [Text], pipe_count: PipeCount) -> Children.start {
     @kill_all()
     capacity = measure_capacity() catch e { return :failed(e) }
-    (processes, pipe_sizes) = @start_all(names, pipe_count) catch e { return :failed(e) }
-    :started(processes, capacity, pipe_sizes)
+    (processes, pipe_capacities) = @start_all(names, pipe_count) catch e { return :failed(e) }
+    :started(processes, capacity, pipe_capacities)
   }
 
   fn ask(edit self, process: Str, call: SystemCall) -> Children.ask {
@@ -82,10 +82,10 @@ fn RealChildren.start_all(
   pipe_count: PipeCount,
 ) -> (List<Process>, List<Int>) {
   // These close on return. If the tutor kept one, it would be the spare end that nobody can see.
-  var ends = List<net.Conn>(), pipe_sizes = List<Int>()
+  var ends = List<net.Conn>(), pipe_capacities = List<Int>()
   for _ in 0..pipe_count {
     (reading, writing) = open_pipe()
-    pipe_sizes.push(pipe_size.measure(reading, writing))
+    pipe_capacities.push(pipe_capacity.measure(reading, writing))
     ends.push(reading)
     ends.push(writing)
   }
@@ -98,7 +98,7 @@ fn RealChildren.start_all(
     processes.push(Process { name, pid })
   }
 
-  (processes, pipe_sizes)
+  (processes, pipe_capacities)
 }
 
 // The tutor starts every process itself, so that it can watch each, and each dies with it. Only the
@@ -179,7 +179,7 @@ fn open_pipe() -> (net.Conn, net.Conn) {
 // Measures a spare pipe, since a lesson may begin with none.
 fn measure_capacity() -> Int {
   (reading, writing) = open_pipe()
-  pipe_size.measure(reading, writing)
+  pipe_capacity.measure(reading, writing)
 }
 
 fn RealChildren.exchange(edit self, name: Str, call: SystemCall) -> Reply {

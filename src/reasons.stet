@@ -1,7 +1,7 @@
 // What the student is told of why a prediction was right or wrong, or wasn't marked.
 import ./answers { right_answer }
 import ./board { Board }
-import ./orders { End, reading_end, writing_end }
+import ./orders { End, PipeIndex, reading_end, writing_end }
 import ./picture { byte_count }
 import ./quiz { Question }
 
@@ -36,7 +36,7 @@ pub fn reason(question: Question, board: Board) -> Text {
 // What keeps a write blocked. In the last two cases, the picture has room for the rest of it.
 type Holdup = full | too_little_room | older_writes(writers: List<Text>) | whole_page
 
-fn holdup(writer: Str, pipe: Size, board: Board) -> Holdup {
+fn holdup(writer: Str, pipe: PipeIndex, board: Board) -> Holdup {
   at = board.pending.find_where(call => call.process == writer) else panic("the write is blocked")
   ahead = board.writers_ahead(at)
   if board.seems_to_fit(writer, pipe) {
@@ -46,7 +46,7 @@ fn holdup(writer: Str, pipe: Size, board: Board) -> Holdup {
   }
 }
 
-fn why_blocked(writer: Str, pipe: Size, board: Board) -> Text {
+fn why_blocked(writer: Str, pipe: PipeIndex, board: Board) -> Text {
   readers = board.ends.processes_with(reading_end(pipe))
   has_reader = "a reading end is still open in {readers.join(" and ")}"
   pages = "Linux stores a pipe in pages, and frees one only when all of it has been read."

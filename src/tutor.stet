@@ -16,7 +16,7 @@ pub fn run_puzzles(only_topic: Topic?, first_seed: u32, progress_file: Path) {
     record = progress.load(progress_file)
     topic = only_topic else record.choose_topic(edit lottery)
     var rng = random.new(seed)
-    puzzle = puzzles.generate(topic, lab.pipe_capacity(), edit rng)
+    puzzle = puzzles.generate(topic, lab.stop_and_measure_capacity(), edit rng)
     if number == 1 and record.recent.is_empty() { say(help) }
     say("\nPuzzle {number}", :heading)
     while play(puzzle, topic, progress_file) is :again {

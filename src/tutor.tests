@@ -81,14 +81,14 @@ test "a pipe that the system refuses starts the sandbox again" {
   expect Children.start.calls.size == 2
 }
 
-test "a pipe of another size starts the sandbox again, or ends it before the first picture" {
-  Children.coming_sizes = [fake_capacity / 8]
+test "a pipe of another capacity starts the sandbox again, or ends it before the first picture" {
+  Children.coming_capacities = [fake_capacity / 8]
   screen = lesson(:alone, "sh pipe;")
   expect screen.contains("order> sh pipe\nLinux gave a pipe a different size. This account may")
   expect screen.count("sh is alone") == 2 and not screen.contains("holds up to")
 
-  Children.coming_sizes = [fake_capacity / 8, fake_capacity]
-  expect run_sandbox(2, "progress") fails lab.Trouble.different_size
+  Children.coming_capacities = [fake_capacity / 8, fake_capacity]
+  expect run_sandbox(2, "progress") fails lab.Trouble.different_capacity
   expect not Student.screen.contains("holds up to")
 }
 

@@ -2,7 +2,8 @@
 // Neither process need have been forked yet, and the pipe need not have been made.
 import ./board { Board, Event }
 import ./orders {
-  End, Number, Order, filler, max_pipes, max_processes, pipe_name, reading_end, writing_end,
+  End, Number, Order, PipeIndex, filler, max_pipes, max_processes, pipe_name, reading_end,
+  writing_end,
 }
 import ./picture { byte_count }
 import ./pipe { Count }
@@ -18,15 +19,15 @@ pub fn Wiring.wording(self) -> Text {
     + "{@reader} reads {byte_count(@size)} and then end of input through its 0"
 }
 
-fn Wiring.left_to_write(self, pipe: Size, board: Board) -> Int {
+fn Wiring.left_to_write(self, pipe: PipeIndex, board: Board) -> Int {
   max(@size - board.written_through(@writer, standard_output, pipe), 0)
 }
 
-fn Wiring.is_own_read(self, event: Event, pipe: Size) -> Bool {
+fn Wiring.is_own_read(self, event: Event, pipe: PipeIndex) -> Bool {
   event.process == @reader and event.number == standard_input and event.pipe == pipe
 }
 
-fn Wiring.left_to_read(self, pipe: Size, board: Board) -> Int {
+fn Wiring.left_to_read(self, pipe: PipeIndex, board: Board) -> Int {
   received = board.history.sum(event => if @is_own_read(event, pipe) {
     event.outcome.bytes_read()
   } else {
@@ -76,7 +77,7 @@ fn can_have(name: Str, end: End, board: Board) -> Bool {
 
 // Whether the goal can still be met on this pipe, if there's room for the forks. Nothing else can
 // get in the way, since any call can be interrupted, any end closed and any number freed.
-fn Wiring.can_use(self, pipe: Size, board: Board) -> Bool {
+fn Wiring.can_use(self, pipe: PipeIndex, board: Board) -> Bool {
   is_supplied = @left_to_read(pipe, board) <= board.pipes[pipe].queued.size
     or board.ends.is_open(writing_end(pipe))
   is_supplied
@@ -85,8 +86,8 @@ fn Wiring.can_use(self, pipe: Size, board: Board) -> Bool {
 }
 
 // Returns the usable pipe with which the student has got furthest.
-fn Wiring.best_pipe(self, board: Board) -> Size? {
-  var best: (Size, (Int, Int))? = none
+fn Wiring.best_pipe(self, board: Board) -> PipeIndex? {
+  var best: (PipeIndex, (Int, Int))? = none
   for pipe in 0..board.pipes.size {
     if not @can_use(pipe, board) { continue }
     unwired = [
@@ -127,13 +128,13 @@ pub fn Wiring.is_lost(self, board: Board) -> Bool {
 }
 
 // Returns the pipe on which an open goal depends, or none while a new one would do.
-pub fn Wiring.pipe_needed(self, board: Board) -> Size? {
+pub fn Wiring.pipe_needed(self, board: Board) -> PipeIndex? {
   if @why_no_new_pipe(board) is none { none } else { @best_pipe(board) }
 }
 
 // Says what the order that has just lost the goal took away. `needed` is what `pipe_needed` said
 // before it, so whatever that pipe lacks now, or whatever now rules out a new one, is its doing.
-pub fn Wiring.why_lost(self, order: Order, needed: Size?, board: Board) -> Text {
+pub fn Wiring.why_lost(self, order: Order, needed: PipeIndex?, board: Board) -> Text {
   unborn = @unborn(board)
   if not @has_room_to_fork(board) {
     return "There can be only {max_processes} processes, which leaves no room for {unborn.join(" and ")}."
@@ -160,7 +161,7 @@ pub fn Wiring.why_lost(self, order: Order, needed: Size?, board: Board) -> Text 
 }
 
 // Says which end a pipe that can't be used would need.
-fn Wiring.missing_end(self, pipe: Size, board: Board) -> Text {
+fn Wiring.missing_end(self, pipe: PipeIndex, board: Board) -> Text {
   name = pipe_name(pipe)
   to_read = @left_to_read(pipe, board)
   to_write = @left_to_write(pipe, board)
