@@ -147,7 +147,7 @@ fn Attempt.give_hint(edit self) {
   say(match (@topic, standing(@puzzle.goals, @board)) {
     (some(_), :open(next)) if @has_had_hint => "Try: {syntax.spell(next)}"
     (some(topic), :open(_)) => "{topic.rule}\nType hint again for an order to try."
-    else => "There's no goal here. {@puzzle.idea}"
+    else => "There's no goal here. {@puzzle.challenge}"
   })
 
   @has_had_hint = true

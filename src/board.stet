@@ -306,15 +306,15 @@ pub fn Board.record_order(edit self, order: Order, new_pid: Int? = none) {
 
 // One system call, for a child to make without waiting.
 pub type SystemCall =
-  | read(descriptor: Int, count: Int)
-  | write(descriptor: Int, List<u8>)
-  | resume_write(descriptor: Int, List<u8>)  // goes on with a write that had to wait
-  | close(descriptor: Int)
+  | read(number: Int, count: Int)
+  | write(number: Int, List<u8>)
+  | resume_write(number: Int, List<u8>)  // goes on with a write that had to wait
+  | close(number: Int)
   | exit
   | pipe(reading: Int, writing: Int)  // makes a pipe, and keeps its ends under these numbers
   | dup2(from: Int, to: Int)
   // starts a stand-in, which has copies of these as its 3, 4 and so on
-  | fork(descriptors: List<Int>)
+  | fork(numbers: List<Int>)
   | end_stand_in
 
 SystemCall is Json
@@ -322,9 +322,9 @@ SystemCall is Json
 // Whether this system call is on the right end, and asks for all that's left or all that could fit.
 pub spec fn SystemCall.tries(self, call: Pending, capacity: Int) -> Bool {
   match self {
-    :read(descriptor, asked) =>
-      descriptor == call.number and call.transfer is :read(count) and asked == count
-    :write(descriptor, bytes) | :resume_write(descriptor, bytes) => descriptor == call.number
+    :read(number, asked) =>
+      number == call.number and call.transfer is :read(count) and asked == count
+    :write(number, bytes) | :resume_write(number, bytes) => number == call.number
       and call.transfer is :write(payload)
       and min(payload.size - call.sent, capacity) <= bytes.size <= payload.size - call.sent
     else => false

@@ -7,7 +7,7 @@ import ./pipe { Reply, Side }
 
 pub const fake_capacity = 64
 
-pub data Open { process: Text, descriptor: Int, end: End }
+pub data Open { process: Text, number: Int, end: End }
 
 pub type FakeChildren {
   pub buffers: List<List<u8>> = [],
@@ -26,13 +26,13 @@ pub FakeChildren is Children {
     @names = names
     @open = []
     for name in names {
-      for descriptor in 3..3 + 2 * pipe_count {
+      for number in 3..3 + 2 * pipe_count {
         end = End {
-          pipe: (descriptor - 3) / 2,
-          side: if descriptor % 2 == 1 { :reading } else { :writing },
+          pipe: (number - 3) / 2,
+          side: if number % 2 == 1 { :reading } else { :writing },
         }
 
-        @open.push(Open { process: name, descriptor, end })
+        @open.push(Open { process: name, number, end })
       }
     }
 
@@ -42,22 +42,22 @@ pub FakeChildren is Children {
   fn ask(edit self, process: Str, call: SystemCall) -> Children.ask {
     if @delays.pop() is some(delay) { _ = tasks.sleep(delay) }
     match call {
-      :read(descriptor, count) => {
-        end = @end_at(process, descriptor)
+      :read(number, count) => {
+        end = @end_at(process, number)
         expect end.side is :reading
         return :replied(@read(end.pipe, count))
       }
-      :write(descriptor, bytes) | :resume_write(descriptor, bytes) => {
-        end = @end_at(process, descriptor)
+      :write(number, bytes) | :resume_write(number, bytes) => {
+        end = @end_at(process, number)
         expect end.side is :writing
         return :replied(@write(end.pipe, bytes))
       }
-      :close(descriptor) => @close(process, descriptor)
+      :close(number) => @close(process, number)
       :exit => @open.retain(held => held.process != process)
       :pipe(reading, writing) => {
-        for (descriptor, side) in [(reading, Side.reading), (writing, Side.writing)] {
-          expect not @open.any(held => held.process == process and held.descriptor == descriptor)
-          @open.push(Open { process, descriptor, end: End { pipe: @buffers.size, side } })
+        for (number, side) in [(reading, Side.reading), (writing, Side.writing)] {
+          expect not @open.any(held => held.process == process and held.number == number)
+          @open.push(Open { process, number, end: End { pipe: @buffers.size, side } })
         }
 
         @buffers.push([])
@@ -67,7 +67,7 @@ pub FakeChildren is Children {
       :dup2(from, to) => {
         end = @end_at(process, from)
         @close(process, to)
-        @open.push(Open { process, descriptor: to, end })
+        @open.push(Open { process, number: to, end })
       }
       :fork(_) | :end_stand_in => panic("only real children need a stand-in")
     }
@@ -99,21 +99,21 @@ pub fn FakeChildren.duplicate(self) -> FakeChildren { self }
 pub fn FakeChildren.copies(self, end: End) -> List<Text> {
   @open
     .filter(held => held.end == end)
-    .sorted_by(held => (@names.find(held.process) else panic("a stranger"), held.descriptor))
-    .map(held => "{held.process}:{held.descriptor}")
+    .sorted_by(held => (@names.find(held.process) else panic("a stranger"), held.number))
+    .map(held => "{held.process}:{held.number}")
 }
 
 fn FakeChildren.choose_next_capacity(edit self) {
   @capacities.push(@coming_capacities.pop() else fake_capacity)
 }
 
-fn FakeChildren.end_at(self, process: Str, descriptor: Int) -> End {
-  @open.first_where(held => held.process == process and held.descriptor == descriptor)?.end
+fn FakeChildren.end_at(self, process: Str, number: Int) -> End {
+  @open.first_where(held => held.process == process and held.number == number)?.end
     else panic("EBADF")
 }
 
-fn FakeChildren.close(edit self, process: Str, descriptor: Int) {
-  @open.retain(held => held.process != process or held.descriptor != descriptor)
+fn FakeChildren.close(edit self, process: Str, number: Int) {
+  @open.retain(held => held.process != process or held.number != number)
 }
 
 fn FakeChildren.read(edit self, pipe: PipeIndex, count: Int) -> Reply {

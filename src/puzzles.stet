@@ -17,7 +17,7 @@ pub data Puzzle {
   kept: List<(Text, End)> = [],  // each process closes every other end that it inherits
   opening: List<Order> = [],     // what happened before the student arrived
   goals: List<Goal> = [],
-  idea: Text = "",  // what a hint suggests if there are no goals
+  challenge: Text = "",  // what a hint suggests in a sandbox, which has no goals
 }
 
 // Starts the children, and really plays the opening.

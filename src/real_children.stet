@@ -90,8 +90,8 @@ fn RealChildren.start_all(
     ends.push(writing)
   }
 
-  descriptors = all_ends(pipe_count).map(end => "{end.first_number()}")
-  command: Command = "/proc/self/exe child --inherited={any_argument(descriptors)}"
+  numbers = all_ends(pipe_count).map(end => "{end.first_number()}")
+  command: Command = "/proc/self/exe child --inherited={any_argument(numbers)}"
   var processes = List<Process>()
   for name in names {
     pid = @start_one(name, command, ends.map(end => end.id()))

@@ -32,7 +32,7 @@ test "a wrong prediction is explained and remembered, and a typo is asked again"
   expect progress.load("progress").misses(:spare_writer) == 1
 }
 
-test "an order that's taken back does nothing" {
+test "an order that's withdrawn with back does nothing" {
   var board = with_wc_blocked()
   Student.lines = ["blocks", "back"]
   expect not take_turn(edit board, orders.write("cat", 4, orders.filler(3)), "progress", _ => {})

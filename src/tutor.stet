@@ -40,7 +40,7 @@ fn sandbox_with(pipe_count: PipeCount) -> Puzzle {
       story: "sh is alone, and has nothing open but the terminal.",
       names: ["sh"],
       pipe_count,
-      idea: "Can you wire up cat | wc, so that wc sees end of input?",
+      challenge: "Can you wire up cat | wc, so that wc sees end of input?",
     }
   }
 
@@ -50,7 +50,7 @@ fn sandbox_with(pipe_count: PipeCount) -> Puzzle {
     names,
     pipe_count,
     kept: names.flat_map(name => all_ends(pipe_count).map(end => (copy name, end))),
-    idea: "Can you get bob's read to return end of input?",
+    challenge: "Can you get bob's read to return end of input?",
   }
 }
 

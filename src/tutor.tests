@@ -48,7 +48,7 @@ test "a child's death marks nothing, and starts the puzzle again" {
   expect Children.start.calls.size == 2 and progress.load("progress").recent.is_empty()
 }
 
-test "the first hint is the idea, and the second is an order" {
+test "the first hint is the topic's rule, and the second is an order" {
   screen = lesson(:topic(:broken_pipe), "hint; hint")
   expect screen.contains("order> hint\nOnce every reading end is closed")
   expect screen.count("Try: ") == 1 and screen.contains("Try: head read 3 64")
