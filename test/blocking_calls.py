@@ -101,7 +101,8 @@ compare_lesson("eve read 3 3; bob read 3 3; ann write 4 hello")
 compare_lesson("bob close 4; eve close 4; bob read 3 1; eve read 3 1; ann exit")
 compare_lesson("ann close 3; bob close 3; ann fill 4 70000; bob write 4 hi; eve close 3")
 
-# These are the two cases of NOTES.md in which blocking calls can differ from the tutor's rule.
+# Blocking calls can differ from two rules of NOTES.md: that two blocked writes may share a page,
+# and that the call that has been blocked longest goes first.
 page = mmap.PAGESIZE
 for lines, finishing in [
     (f"ann fill 4 {16 * page}; ann write 4 hi; bob write 4 ho; eve read 3 {page}", ["ann", "bob"]),
