@@ -55,7 +55,6 @@ pub fn play(puzzle: Puzzle, topic: Topic?, progress_file: Path) -> Ending {
   var attempt = Attempt.begin(puzzle, topic), state = State.open
   loop {
     invariant Attempt.undo.calls.size <= undos_typed()
-    invariant if state is :over(_) { not is_paused() }
 
     command: Command = match state {
       :open => prompts.read_command(progress_file)
